@@ -3,8 +3,22 @@
 
 pub spec data Rational { top: Int, bottom: Int } where bottom > 0
 
-pub spec fn Rational.squared(self) -> Rational {
-  Rational { top: @top * @top, bottom: @bottom * @bottom }
+pub spec fn Rational.plus(self, other: Rational) -> Rational {
+  Rational { top: @top * other.bottom + other.top * @bottom, bottom: @bottom * other.bottom }
+}
+
+pub spec fn Rational.minus(self, other: Rational) -> Rational {
+  Rational { top: @top * other.bottom - other.top * @bottom, bottom: @bottom * other.bottom }
+}
+
+pub spec fn Rational.times(self, other: Rational) -> Rational {
+  Rational { top: @top * other.top, bottom: @bottom * other.bottom }
+}
+
+pub spec fn Rational.squared(self) -> Rational { @times(self) }
+
+pub spec fn Rational.equals(self, other: Rational) -> Bool {
+  @top * other.bottom == other.top * @bottom
 }
 
 pub spec fn Rational.is_below(self, other: Rational) -> Bool {
@@ -13,4 +27,9 @@ pub spec fn Rational.is_below(self, other: Rational) -> Bool {
 
 pub spec fn Rational.is_at_most(self, other: Rational) -> Bool {
   @top * other.bottom <= other.top * @bottom
+}
+
+pub proof fn equal_is_transitive(a: Rational, b: Rational, c: Rational) {
+  require a.equals(b), b.equals(c)
+  claim a.equals(c)
 }

@@ -1,0 +1,132 @@
+// Movement in a straight line at a steady speed.
+part proofs/motion
+
+import big { Integer }
+import ./fraction { Fraction }
+import ./rational { Rational, equal_is_transitive }
+
+pub data Point { x: Fraction, y: Fraction }
+
+// A position on the floor, and the count on which a dancer reaches it.
+pub data Mark { count: Fraction, place: Point }
+
+// The numerators of a point's x and y, over a denominator that's kept beside them.
+pub data Vector { x: Integer, y: Integer }
+
+// On count t, the dancer is at (origin + velocity * t) / denominator. With one denominator for all
+// four fractions, the numbers stay short without ever being reduced.
+pub data Motion { origin: Vector, velocity: Vector, denominator: Integer }
+  where denominator.sign() > 0
+
+pub spec fn Motion.x_at(self, count: Rational) -> Rational {
+  Rational {
+    top: @origin.x.value() * count.bottom + @velocity.x.value() * count.top,
+    bottom: @denominator.value() * count.bottom,
+  }
+}
+
+pub spec fn Motion.y_at(self, count: Rational) -> Rational {
+  Rational {
+    top: @origin.y.value() * count.bottom + @velocity.y.value() * count.top,
+    bottom: @denominator.value() * count.bottom,
+  }
+}
+
+pub spec fn Motion.is_at(self, place: Point, count: Rational) -> Bool {
+  @x_at(count).equals(place.x.value()) and @y_at(count).equals(place.y.value())
+}
+
+pub fn Motion.standing(place: Point) -> Motion {
+  claim every count: Rational { result.is_at(place, count) }
+
+  zero = Integer.from_int(0)
+  Motion {
+    origin: place.numerators(),
+    velocity: Vector { x: zero, y: zero },
+    denominator: place.denominator(),
+  }
+}
+
+pub fn Motion.between(start: Mark, end: Mark) -> Motion {
+  require start.count.is_below(end.count)
+  claim result.is_at(start.place, start.count.value())
+  claim result.is_at(end.place, end.count.value())
+
+  // Put the two places over one denominator, and the two counts over another.
+  from = start.place.numerators().times(end.place.denominator())
+  to = end.place.numerators().times(start.place.denominator())
+  place_denominator = start.place.denominator().mul(end.place.denominator())
+  departure = start.count.numerator.mul(end.count.denominator)
+  arrival = end.count.numerator.mul(start.count.denominator)
+  count_denominator = start.count.denominator.mul(end.count.denominator)
+
+  // This is (from * (arrival - t) + to * (t - departure)) / (arrival - departure).
+  motion = Motion {
+    origin: from.times(arrival).minus(to.times(departure)),
+    velocity: to.minus(from).times(count_denominator),
+    denominator: place_denominator.mul(arrival.sub(departure)),
+  }
+
+  proof {
+    (t0, t1, bottom) = (start.count.value(), end.count.value(), place_denominator.value())
+    meets_both_ends(motion.x_at(t0), motion.x_at(t1), from.x.value(), to.x.value(), bottom, t0, t1)
+    meets_both_ends(motion.y_at(t0), motion.y_at(t1), from.y.value(), to.y.value(), bottom, t0, t1)
+    equal_is_transitive(
+      motion.x_at(t0),
+      Rational { top: from.x.value(), bottom },
+      start.place.x.value(),
+    )
+    equal_is_transitive(
+      motion.y_at(t0),
+      Rational { top: from.y.value(), bottom },
+      start.place.y.value(),
+    )
+    equal_is_transitive(
+      motion.x_at(t1),
+      Rational { top: to.x.value(), bottom },
+      end.place.x.value(),
+    )
+    equal_is_transitive(
+      motion.y_at(t1),
+      Rational { top: to.y.value(), bottom },
+      end.place.y.value(),
+    )
+  }
+
+  motion
+}
+
+pub fn Motion.place_at(self, count: Fraction) -> Point {
+  claim result.x.value() == @x_at(count.value()) and result.y.value() == @y_at(count.value())
+
+  Vector { x, y } = @origin.times(count.denominator).plus(@velocity.times(count.numerator))
+  denominator = @denominator.mul(count.denominator)
+  Point { x: Fraction { numerator: x, denominator }, y: Fraction { numerator: y, denominator } }
+}
+
+fn Point.numerators(self) -> Vector {
+  Vector { x: @x.numerator.mul(@y.denominator), y: @y.numerator.mul(@x.denominator) }
+}
+
+fn Point.denominator(self) -> Integer { @x.denominator.mul(@y.denominator) }
+
+fn Vector.plus(self, other: Vector) -> Vector {
+  claim result.x.value() == @x.value() + other.x.value()
+  claim result.y.value() == @y.value() + other.y.value()
+
+  Vector { x: @x.add(other.x), y: @y.add(other.y) }
+}
+
+fn Vector.minus(self, other: Vector) -> Vector {
+  claim result.x.value() == @x.value() - other.x.value()
+  claim result.y.value() == @y.value() - other.y.value()
+
+  Vector { x: @x.sub(other.x), y: @y.sub(other.y) }
+}
+
+fn Vector.times(self, factor: Integer) -> Vector {
+  claim result.x.value() == @x.value() * factor.value()
+  claim result.y.value() == @y.value() * factor.value()
+
+  Vector { x: @x.mul(factor), y: @y.mul(factor) }
+}
