@@ -3,7 +3,7 @@ part proofs/motion
 
 import big { Integer }
 import ./fraction { Fraction }
-import ./rational { Rational, equal_is_transitive }
+import ./rational { Rational, equal_is_transitive, order_is_transitive }
 
 pub data Point { x: Fraction, y: Fraction }
 
@@ -104,6 +104,101 @@ pub fn Motion.place_at(self, count: Fraction) -> Point {
   Point { x: Fraction { numerator: x, denominator }, y: Fraction { numerator: y, denominator } }
 }
 
+// The squared distance between two dancers on a count, by Pythagoras.
+pub spec fn squared_distance(a: Motion, b: Motion, count: Rational) -> Rational {
+  opaque
+  a.x_at(count).minus(b.x_at(count)).squared().plus(a.y_at(count).minus(b.y_at(count)).squared())
+}
+
+pub data Approach { count: Fraction, squared_distance: Fraction }
+
+// Finds when two dancers are closest, from one count until another, including both. If they keep
+// the same distance throughout, that's the first count.
+pub fn closest_approach(a: Motion, b: Motion, from: Fraction, until: Fraction) -> Approach {
+  proved require from.value().is_at_most(until.value())
+  claim result.count.value().is_within(from.value(), until.value())
+  claim result.squared_distance.value().equals(squared_distance(a, b, result.count.value()))
+  claim every count: Rational {
+    if count.is_within(from.value(), until.value()) {
+      result.squared_distance.value().is_at_most(squared_distance(a, b, count))
+    }
+  }
+
+  gap = a.seen_from(b)
+  count = gap.nearest_count(from, until)
+  spec best = count.value()
+  approach = Approach { count, squared_distance: gap.squared_length_at(count) }
+  proof length_is_distance(gap, a, b, best)
+  prove every other: Rational {
+    if other.is_within(from.value(), until.value()) {
+      approach.squared_distance.value().is_at_most(squared_distance(a, b, other))
+    }
+  } by {
+    length_is_distance(gap, a, b, other)
+    order_is_transitive(
+      gap.squared_length(best),
+      gap.squared_length(other),
+      squared_distance(a, b, other),
+    )
+  }
+
+  approach
+}
+
+// Returns how this dancer moves as `other` sees it, which is a steady motion too.
+fn Motion.seen_from(self, other: Motion) -> Motion {
+  claim result.is_difference(self, other)
+
+  Motion {
+    origin: @origin.times(other.denominator).minus(other.origin.times(@denominator)),
+    velocity: @velocity.times(other.denominator).minus(other.velocity.times(@denominator)),
+    denominator: @denominator.mul(other.denominator),
+  }
+}
+
+// Returns the count on which this motion is nearest to (0, 0).
+fn Motion.nearest_count(self, from: Fraction, until: Fraction) -> Fraction {
+  proved require from.value().is_at_most(until.value())
+  claim result.value().is_within(from.value(), until.value())
+  claim every count: Rational {
+    if count.is_within(from.value(), until.value()) {
+      @squared_length(result.value()).is_at_most(@squared_length(count))
+    }
+  }
+
+  // The squared length is a parabola in the count, so it's least at the vertex, or else at the end
+  // that's nearer to the vertex.
+  squared_speed = @velocity.dot(@velocity)
+  nearest = if squared_speed.is_zero() {
+    from
+  } else {
+    vertex = Fraction { numerator: @origin.dot(@velocity).neg(), denominator: squared_speed }
+    if vertex.is_below(from) { from } else if until.is_below(vertex) { until } else { vertex }
+  }
+
+  proof still_is_level(self, from.value())
+  prove @is_lowest(nearest.value(), from.value(), until.value())
+  prove every count: Rational {
+    if count.is_within(from.value(), until.value()) {
+      @squared_length(nearest.value()).is_at_most(@squared_length(count))
+    }
+  } by {
+    least_of_parabola(self, nearest.value(), from.value(), until.value(), count)
+  }
+
+  nearest
+}
+
+fn Motion.squared_length_at(self, count: Fraction) -> Fraction {
+  claim result.value() == @squared_length(count.value())
+
+  Point { x, y } = @place_at(count)
+  Fraction {
+    numerator: x.numerator.mul(x.numerator).add(y.numerator.mul(y.numerator)),
+    denominator: x.denominator.mul(y.denominator),
+  }
+}
+
 fn Point.numerators(self) -> Vector {
   Vector { x: @x.numerator.mul(@y.denominator), y: @y.numerator.mul(@x.denominator) }
 }
@@ -129,4 +224,10 @@ fn Vector.times(self, factor: Integer) -> Vector {
   claim result.y.value() == @y.value() * factor.value()
 
   Vector { x: @x.mul(factor), y: @y.mul(factor) }
+}
+
+fn Vector.dot(self, other: Vector) -> Integer {
+  claim result.value() == @x.value() * other.x.value() + @y.value() * other.y.value()
+
+  @x.mul(other.x).add(@y.mul(other.y))
 }

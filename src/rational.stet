@@ -29,6 +29,16 @@ pub spec fn Rational.is_at_most(self, other: Rational) -> Bool {
   @top * other.bottom <= other.top * @bottom
 }
 
+pub spec fn Rational.is_within(self, from: Rational, until: Rational) -> Bool {
+  from.is_at_most(self) and @is_at_most(until)
+}
+
+pub proof fn order_is_transitive(a: Rational, b: Rational, c: Rational) {
+  require a.is_at_most(b), b.is_at_most(c)
+  claim a.is_at_most(c)
+  claim if a.is_below(b) or b.is_below(c) { a.is_below(c) }
+}
+
 pub proof fn equal_is_transitive(a: Rational, b: Rational, c: Rational) {
   require a.equals(b), b.equals(c)
   claim a.equals(c)

@@ -24,3 +24,146 @@ proof fn meets_both_ends(
 
   claim first.equals(Rational { top: from, bottom }) and last.equals(Rational { top: to, bottom })
 }
+
+spec fn Motion.is_difference(self, a: Motion, b: Motion) -> Bool {
+  (a_bottom, b_bottom) = (a.denominator.value(), b.denominator.value())
+  @denominator.value() == a_bottom * b_bottom
+    and @origin.x.value() == a.origin.x.value() * b_bottom - b.origin.x.value() * a_bottom
+    and @origin.y.value() == a.origin.y.value() * b_bottom - b.origin.y.value() * a_bottom
+    and @velocity.x.value() == a.velocity.x.value() * b_bottom - b.velocity.x.value() * a_bottom
+    and @velocity.y.value() == a.velocity.y.value() * b_bottom - b.velocity.y.value() * a_bottom
+}
+
+// The squared distance from (0, 0).
+spec fn Motion.squared_length(self, count: Rational) -> Rational {
+  opaque
+  (x, y) = (@x_at(count), @y_at(count))
+  Rational { top: x.top * x.top + y.top * y.top, bottom: x.bottom * y.bottom }
+}
+
+proof fn axes_subtract(gap: Motion, a: Motion, b: Motion, count: Rational) {
+  require gap.is_difference(a, b)
+  claim gap.x_at(count).equals(a.x_at(count).minus(b.x_at(count)))
+  claim gap.y_at(count).equals(a.y_at(count).minus(b.y_at(count)))
+}
+
+proof fn squares_add(x: Rational, y: Rational, same_x: Rational, same_y: Rational) {
+  spec length = Rational { top: x.top * x.top + y.top * y.top, bottom: x.bottom * y.bottom }
+
+  require x.bottom == y.bottom, x.equals(same_x), y.equals(same_y)
+
+  claim length.equals(same_x.squared().plus(same_y.squared()))
+
+  squares_are_equal(x, same_x)
+  squares_are_equal(y, same_y)
+  sums_are_equal(x.squared(), y.squared(), same_x.squared(), same_y.squared())
+}
+
+proof fn squares_are_equal(a: Rational, b: Rational) {
+  require a.equals(b)
+  claim a.squared().equals(b.squared())
+}
+
+proof fn sums_are_equal(a: Rational, b: Rational, same_a: Rational, same_b: Rational) {
+  require a.bottom == b.bottom, a.equals(same_a), b.equals(same_b)
+  claim Rational { top: a.top + b.top, bottom: a.bottom }.equals(same_a.plus(same_b))
+}
+
+proof fn length_is_distance(gap: Motion, a: Motion, b: Motion, count: Rational) {
+  require gap.is_difference(a, b)
+  claim gap.squared_length(count).equals(squared_distance(a, b, count))
+
+  axes_subtract(gap, a, b, count)
+  squares_add(
+    gap.x_at(count),
+    gap.y_at(count),
+    a.x_at(count).minus(b.x_at(count)),
+    a.y_at(count).minus(b.y_at(count)),
+  )
+  unfold gap.squared_length(count)
+  unfold squared_distance(a, b, count)
+}
+
+// This has the sign of the rate at which the squared length grows.
+spec fn Motion.slope(self, count: Rational) -> Int {
+  (x, y) = (@velocity.x.value(), @velocity.y.value())
+  (x * x + y * y) * count.top + (@origin.x.value() * x + @origin.y.value() * y) * count.bottom
+}
+
+proof fn still_is_level(gap: Motion, count: Rational) {
+  spec (x, y) = (gap.velocity.x.value(), gap.velocity.y.value())
+  claim if x * x + y * y == 0 { x == 0 and y == 0 and gap.slope(count) == 0 }
+}
+
+// The length is least where the slope is level, or at an end from which it only rises.
+spec fn Motion.is_lowest(self, best: Rational, from: Rational, until: Rational) -> Bool {
+  @slope(best) == 0 or (@slope(best) > 0 and best == from) or (@slope(best) < 0 and best == until)
+}
+
+proof fn least_of_parabola(
+  gap: Motion,
+  best: Rational,
+  from: Rational,
+  until: Rational,
+  other: Rational,
+) {
+  require gap.is_lowest(best, from, until), other.is_within(from, until)
+  claim gap.squared_length(best).is_at_most(gap.squared_length(other))
+
+  tops_rise(gap, best, other)
+  bottom_of_length(gap, best)
+  bottom_of_length(gap, other)
+  compare_by_tops(
+    gap.squared_length(best),
+    gap.squared_length(other),
+    gap.denominator.value(),
+    best.bottom,
+    other.bottom,
+  )
+}
+
+proof fn bottom_of_length(gap: Motion, count: Rational) {
+  spec scale = gap.denominator.value()
+  claim gap.squared_length(count).bottom == scale * scale * count.bottom * count.bottom
+}
+
+proof fn compare_by_tops(a: Rational, b: Rational, scale: Int, a_part: Int, b_part: Int) {
+  require a.bottom == scale * scale * a_part * a_part, b.bottom == scale * scale * b_part * b_part
+  require a.top * b_part * b_part <= b.top * a_part * a_part
+  claim a.is_at_most(b)
+
+  mul_monotonic(a.top * b_part * b_part, b.top * a_part * a_part, scale * scale)
+}
+
+proof fn tops_rise(gap: Motion, s: Rational, t: Rational) {
+  spec slope = gap.slope(s)
+
+  require slope == 0 or (slope > 0 and s.is_at_most(t)) or (slope < 0 and t.is_at_most(s))
+
+  claim gap.squared_length(s).top * t.bottom * t.bottom
+    <= gap.squared_length(t).top * s.bottom * s.bottom
+
+  (origin, velocity) = (gap.origin, gap.velocity)
+  parabola_rises(origin.x.value(), origin.y.value(), velocity.x.value(), velocity.y.value(), s, t)
+  unfold gap.squared_length(s)
+  unfold gap.squared_length(t)
+}
+
+proof fn parabola_rises(x: Int, y: Int, dx: Int, dy: Int, s: Rational, t: Rational) {
+  spec (sx, sy) = (x * s.bottom + dx * s.top, y * s.bottom + dy * s.top)
+  spec (tx, ty) = (x * t.bottom + dx * t.top, y * t.bottom + dy * t.top)
+  spec slope = (dx * dx + dy * dy) * s.top + (x * dx + y * dy) * s.bottom
+  spec step = t.top * s.bottom - s.top * t.bottom
+
+  require slope == 0 or (slope > 0 and step >= 0) or (slope < 0 and step <= 0)
+
+  claim (sx * sx + sy * sy) * t.bottom * t.bottom <= (tx * tx + ty * ty) * s.bottom * s.bottom
+
+  rise_is_nonnegative(dx, dy, step, slope, t.bottom)
+}
+
+proof fn rise_is_nonnegative(dx: Int, dy: Int, step: Int, slope: Int, bottom: Int) {
+  require bottom > 0
+  require slope == 0 or (slope > 0 and step >= 0) or (slope < 0 and step <= 0)
+  claim (dx * dx + dy * dy) * (step * step) + 2 * bottom * (step * slope) >= 0
+}
