@@ -2,6 +2,7 @@
 import big { Integer }
 import ./fraction { Fraction }
 import ./motion { Mark, Point }
+import ./route { Action, Cue }
 
 pub fn number(text: Str) -> Fraction { Fraction.parse(text) else panic("not a number") }
 
@@ -15,4 +16,8 @@ pub fn mark(count: Str, x: Str, y: Str) -> Mark {
 
 pub fn is_point(point: Point, x: Str, y: Str) -> Bool {
   point.x.equals(number(x)) and point.y.equals(number(y))
+}
+
+pub fn cue(action: Action, count: Str, x: Str, y: Str) -> Cue {
+  Cue { action, mark: mark(count, x, y) }
 }
