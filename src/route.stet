@@ -12,8 +12,8 @@ pub data Cue { action: Action, mark: Mark }
 pub data Leg { from: Fraction, until: Fraction, motion: Motion } where not until.is_below(from)
 
 // The dancer is off the floor on any count that no leg covers.
-pub data Route { legs: List<Leg> }
-  where every i in 1..legs.size { not legs[i].from.is_below(legs[i - 1].from) }
+pub type Route { pub readonly legs: List<Leg> }
+  claim every i in 1..@legs.size { @legs[i - 1].from.value().is_at_most(@legs[i].from.value()) }
 
 pub spec fn Leg.covers(self, count: Rational) -> Bool {
   count.is_within(@from.value(), @until.value())
@@ -67,17 +67,24 @@ pub fn Route.of(cues: [Cue], start: Fraction, end: Fraction) -> Route {
   // A hold is kept even if it takes no time. It's all that there is of a dancer who enters on the
   // piece's last count, or exits on its first.
   (first, last) = (cues[0], cues[cues.size - 1])
-  var legs = List<Leg>()
+  var route = Route { legs: [] }
   if first.action != :enter {
-    legs.push(Leg.hold(first.mark.place, start, first.mark.count))
+    route.add(Leg.hold(first.mark.place, start, first.mark.count))
   }
 
   for i in 1..cues.size {
-    if cues[i - 1].action != :exit { legs.push(Leg.move(cues[i - 1].mark, cues[i].mark)) }
+    if cues[i - 1].action != :exit { route.add(Leg.move(cues[i - 1].mark, cues[i].mark)) }
   }
 
-  if last.action != :exit { legs.push(Leg.hold(last.mark.place, last.mark.count, end)) }
-  Route { legs }
+  if last.action != :exit { route.add(Leg.hold(last.mark.place, last.mark.count, end)) }
+  route
+}
+
+fn Route.add(edit self, take leg: Leg) {
+  claim @legs == old @legs + [old leg]
+
+  if @legs.last() is some(last) and leg.from.is_below(last.from) { panic("cues are out of order") }
+  @legs.push(leg)
 }
 
 fn Leg.move(start: Mark, end: Mark) -> Leg {

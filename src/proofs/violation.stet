@@ -1,0 +1,53 @@
+// Why the legs that violation.stet skips can't hide a violation.
+part of violation
+
+spec fn ends_before(a: Leg, b: Leg) -> Bool { a.until.value().is_below(b.from.value()) }
+
+proof fn never_together(a: Leg, b: Leg, spacing: Rational) {
+  require ends_before(a, b) or ends_before(b, a)
+  claim keep_apart(a, b, spacing)
+
+  prove every count: Rational { not (a.covers(count) and b.covers(count)) } by {
+    order_is_transitive(b.from.value(), count, a.until.value())
+    order_is_transitive(a.from.value(), count, b.until.value())
+  }
+}
+
+proof fn starts_later(route: Route, i: Int, j: Int) {
+  require 0 <= i <= j < route.legs.size
+  decreases j - i
+  claim route.legs[i].from.value().is_at_most(route.legs[j].from.value())
+
+  if i < j {
+    starts_later(route, i, j - 1)
+    order_is_transitive(
+      route.legs[i].from.value(),
+      route.legs[j - 1].from.value(),
+      route.legs[j].from.value(),
+    )
+  }
+}
+
+proof fn still_over(route: Route, passed: Int, leg: Leg, next: Leg) {
+  require 0 <= passed <= route.legs.size, leg.from.value().is_at_most(next.from.value())
+  require every j in 0..passed { ends_before(route.legs[j], leg) }
+  claim every j in 0..passed { ends_before(route.legs[j], next) } by {
+    order_is_transitive(route.legs[j].until.value(), leg.from.value(), next.from.value())
+  }
+}
+
+// Two legs share the time from the later of their starts until the earlier of their ends.
+proof fn shared_time(a: Leg, b: Leg, from: Rational, until: Rational, count: Rational) {
+  require from
+    == if a.from.value().is_below(b.from.value()) { b.from.value() } else { a.from.value() }
+  require until
+    == if a.until.value().is_below(b.until.value()) { a.until.value() } else { b.until.value() }
+  claim (a.covers(count) and b.covers(count)) == count.is_within(from, until)
+
+  if count.is_within(from, until) {
+    order_is_transitive(a.from.value(), from, count)
+    order_is_transitive(b.from.value(), from, count)
+    order_is_transitive(count, until, a.until.value())
+    order_is_transitive(count, until, b.until.value())
+  }
+}

@@ -1,0 +1,176 @@
+// Finds where two dancers come too close.
+part proofs/violation
+
+import ./fraction { Fraction }
+import ./motion { Point, closest_approach, squared_distance }
+import ./rational { Rational, order_is_transitive }
+import ./route { Leg, Route }
+
+// A moment at which two dancers are too close, and where each of them is.
+pub data Violation {
+  count: Fraction,
+  squared_distance: Fraction,
+  first_place: Point,
+  second_place: Point,
+}
+
+// The rule. Precisely the spacing isn't too close.
+pub spec fn is_too_close(a: Leg, b: Leg, count: Rational, spacing: Rational) -> Bool {
+  a.covers(count)
+    and b.covers(count)
+    and squared_distance(a.motion, b.motion, count).is_below(spacing.squared())
+}
+
+// The dancers on these legs are too close on this count, in these places and at this distance.
+pub spec fn Violation.happens(self, a: Leg, b: Leg, spacing: Rational) -> Bool {
+  opaque
+  is_too_close(a, b, @count.value(), spacing)
+    and a.motion.is_at(@first_place, @count.value())
+    and b.motion.is_at(@second_place, @count.value())
+    and @squared_distance.value().equals(squared_distance(a.motion, b.motion, @count.value()))
+}
+
+// The dancers are never closer than this while they're on these legs.
+pub spec fn Violation.is_closest(self, a: Leg, b: Leg) -> Bool {
+  opaque
+  every count: Rational {
+    if a.covers(count) and b.covers(count) {
+      @squared_distance.value().is_at_most(squared_distance(a.motion, b.motion, count))
+    }
+  }
+}
+
+pub spec fn keep_apart(a: Leg, b: Leg, spacing: Rational) -> Bool {
+  opaque
+  every count: Rational { not is_too_close(a, b, count, spacing) }
+}
+
+pub spec fn is_accounted_for(found: [Violation], a: Leg, b: Leg, spacing: Rational) -> Bool {
+  keep_apart(a, b, spacing) or any violation in found { violation.is_closest(a, b) }
+}
+
+// Returns the closest approach on each pair of legs that comes too close, in order of time.
+pub fn find_violations(a: Route, b: Route, spacing: Fraction) -> List<Violation> {
+  claim every leg in a.legs {
+    every other in b.legs { is_accounted_for(result, leg, other, spacing.value()) }
+  }
+
+  claim every violation in result {
+    any leg in a.legs {
+      any other in b.legs { violation.happens(leg, other, spacing.value()) }
+    }
+  }
+
+  var found = List<Violation>(), passed = 0  // This many of b's legs are over.
+  for i, leg in a.legs {
+    invariant 0 <= passed <= b.legs.size
+    invariant every k in 0..i {
+      every other in b.legs { is_accounted_for(found, a.legs[k], other, spacing.value()) }
+    }
+
+    invariant if i < a.legs.size {
+      every j in 0..passed { ends_before(b.legs[j], a.legs[i]) }
+    }
+
+    while passed < b.legs.size and b.legs[passed].until.is_below(leg.from) {
+      invariant every j in 0..passed { ends_before(b.legs[j], leg) }
+
+      passed += 1
+    }
+
+    found.append(violations_on_leg(leg, b, passed, spacing))
+    prove if i + 1 < a.legs.size {
+      every j in 0..passed { ends_before(b.legs[j], a.legs[i + 1]) }
+    } by {
+      still_over(b, passed, leg, a.legs[i + 1])
+    }
+  }
+
+  found
+}
+
+// Checks one leg against a route, of which the first `passed` legs end before it.
+fn violations_on_leg(leg: Leg, route: Route, passed: Int, spacing: Fraction) -> List<Violation> {
+  proved require 0 <= passed <= route.legs.size
+  proved require every j in 0..passed { ends_before(route.legs[j], leg) }
+  claim every other in route.legs { is_accounted_for(result, leg, other, spacing.value()) }
+  claim every violation in result {
+    any other in route.legs { violation.happens(leg, other, spacing.value()) }
+  }
+
+  var found = List<Violation>(), next = passed
+  while next < route.legs.size and not leg.until.is_below(route.legs[next].from) {
+    invariant passed <= next <= route.legs.size
+    invariant every j in passed..next {
+      is_accounted_for(found, leg, route.legs[j], spacing.value())
+    }
+
+    if check_legs(leg, route.legs[next], spacing) is some(violation) { found.push(violation) }
+    next += 1
+  }
+
+  prove every j in 0..passed { keep_apart(leg, route.legs[j], spacing.value()) } by {
+    never_together(leg, route.legs[j], spacing.value())
+  }
+
+  prove every j in next..route.legs.size { keep_apart(leg, route.legs[j], spacing.value()) } by {
+    starts_later(route, next, j)
+    order_is_transitive(
+      leg.until.value(),
+      route.legs[next].from.value(),
+      route.legs[j].from.value(),
+    )
+    never_together(leg, route.legs[j], spacing.value())
+  }
+
+  found
+}
+
+// Returns the closest approach in the time that two legs share, if it's too close.
+fn check_legs(a: Leg, b: Leg, spacing: Fraction) -> Violation? {
+  claim match result {
+    some(violation) => violation.happens(a, b, spacing.value()) and violation.is_closest(a, b)
+    none => keep_apart(a, b, spacing.value())
+  }
+
+  from = if a.from.is_below(b.from) { b.from } else { a.from }
+  until = if a.until.is_below(b.until) { a.until } else { b.until }
+  prove every count: Rational {
+    (a.covers(count) and b.covers(count)) == count.is_within(from.value(), until.value())
+  } by {
+    shared_time(a, b, from.value(), until.value(), count)
+  }
+
+  if until.is_below(from) {
+    prove every count: Rational { not count.is_within(from.value(), until.value()) } by {
+      order_is_transitive(from.value(), count, until.value())
+    }
+
+    return none
+  }
+
+  closest = closest_approach(a.motion, b.motion, from, until)
+  if not closest.squared_distance.is_below(spacing.squared()) {
+    prove every count: Rational { not is_too_close(a, b, count, spacing.value()) } by {
+      order_is_transitive(
+        spacing.value().squared(),
+        closest.squared_distance.value(),
+        squared_distance(a.motion, b.motion, count),
+      )
+    }
+
+    return none
+  }
+
+  proof order_is_transitive(
+    squared_distance(a.motion, b.motion, closest.count.value()),
+    closest.squared_distance.value(),
+    spacing.value().squared(),
+  )
+  Violation {
+    count: closest.count,
+    squared_distance: closest.squared_distance,
+    first_place: a.motion.place_at(closest.count),
+    second_place: b.motion.place_at(closest.count),
+  }
+}
