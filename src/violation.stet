@@ -40,6 +40,10 @@ pub spec fn Violation.is_closest(self, a: Leg, b: Leg) -> Bool {
   }
 }
 
+pub spec fn Violation.is_as_close_as(self, other: Violation) -> Bool {
+  @squared_distance.value().is_at_most(other.squared_distance.value())
+}
+
 pub spec fn keep_apart(a: Leg, b: Leg, spacing: Rational) -> Bool {
   opaque
   every count: Rational { not is_too_close(a, b, count, spacing) }
