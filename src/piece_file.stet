@@ -1,0 +1,144 @@
+// Reads a piece from a file, whose layout README.md describes.
+import unicode
+import ./fraction { Fraction }
+import ./motion { Mark, Point }
+import ./piece { Dancer, Piece }
+import ./route { Action, Cue, Route }
+
+pub type Problem =
+  | not_utf8
+  | unknown_keyword(Text)
+  | not_a_number(Text)
+  | no_spacing
+  | malformed_spacing
+  | negative_spacing
+  | second_spacing
+  | no_name
+  | unprintable_name
+  | name_taken(line: Int)
+  | no_cues
+  | no_dancer
+  | malformed_cue(Action)
+  | count_not_later
+  | already_on_floor
+  | off_floor
+
+// `line` is none if the problem is with the file as a whole.
+pub data Invalid { line: Int?, problem: Problem }
+
+pub fn Problem.message(self) -> Text {
+  match self {
+    :not_utf8 => "this line isn't UTF-8 text"
+    :unknown_keyword(word) => "expected spacing, dancer, at, enter or exit, but found '{word}'"
+    :not_a_number(word) => "'{word}' isn't a number such as 3, -2.5 or 13/3"
+    :no_spacing => "the file needs a line such as 'spacing 1.5'"
+    :malformed_spacing => "expected 'spacing DISTANCE'"
+    :negative_spacing => "the spacing can't be negative"
+    :second_spacing => "the spacing has already been given"
+    :no_name => "expected 'dancer NAME'"
+    :unprintable_name => "a name can't hold a tab or another control character"
+    :name_taken(line) => "the dancer on line {line} already has this name"
+    :no_cues => "this dancer has no positions"
+    :no_dancer => "a position has to come after a 'dancer' line"
+    :malformed_cue(action) => "expected '{action.name} COUNT X Y'"
+    :count_not_later => "this count has to be later than the dancer's previous one"
+    :already_on_floor => "this dancer is already on the floor, so can't enter"
+    :off_floor => "this dancer has left the floor, so has to come back with 'enter'"
+  }
+}
+
+// A dancer's lines. They can't become a route until the piece's first and last counts are known.
+type Part { name: Text, line: Int, cues: List<Cue> = [] }
+
+type Draft {
+  spacing: Fraction? = none,
+  parts: List<Part> = [],
+  line_by_name: Map<Text, Int> = Map(),
+}
+
+pub fn parse(file: [u8]) -> Piece {
+  // A lone CR ends a line too, or else a comment could swallow the lines that seem to follow it.
+  content = file.strip_prefix("\u{feff}") else file
+  lines = content.replace("\r\n", "\n").replace("\r", "\n")
+  var draft = Draft {}, number = 0
+  for line in lines.split('\n') {
+    number += 1
+    draft.add_line(line, number) catch problem { fail Invalid { line: number, problem } }
+  }
+
+  draft.finish()
+}
+
+fn Draft.add_line(edit self, line: [u8], number: Int) {
+  text = line.utf8() else fail Problem.not_utf8
+  statement = text.cut('#').0.trim()
+  keyword = statement.words().first() else return
+  rest = statement[keyword.size..]
+  match keyword {
+    "spacing" => @set_spacing(rest)
+    "dancer" => @add_dancer(unicode.trim(rest), number)
+    else => @add_cue(Action.from_name(keyword) else fail Problem.unknown_keyword(keyword), rest)
+  }
+}
+
+fn Draft.set_spacing(edit self, text: Str) {
+  [word] = text.words().list() else fail Problem.malformed_spacing
+  spacing = parse_number(word)
+  if spacing.numerator.sign() < 0 { fail Problem.negative_spacing }
+  if @spacing is not none { fail Problem.second_spacing }
+  @spacing = spacing
+}
+
+fn Draft.add_dancer(edit self, name: Str, line: Int) {
+  if name.is_empty() { fail Problem.no_name }
+  if name.chars.any(char => char.is_unsafe_to_print() or char == '\t') {
+    fail Problem.unprintable_name
+  }
+
+  key = unicode.name_key(name)
+  if @line_by_name.get(key) is some(earlier) { fail Problem.name_taken(earlier) }
+  @line_by_name[key] = line
+  @parts.push(Part { name, line })
+}
+
+fn Draft.add_cue(edit self, action: Action, text: Str) {
+  [count, x, y] = text.words().list() else fail Problem.malformed_cue(action)
+  mark = Mark {
+    count: parse_number(count),
+    place: Point { x: parse_number(x), y: parse_number(y) },
+  }
+
+  if @parts.is_empty() { fail Problem.no_dancer }
+  edit cues = @parts[@parts.size - 1].cues
+  if cues.last() is some(previous) {
+    if not previous.mark.count.is_below(mark.count) { fail Problem.count_not_later }
+    if previous.action == :exit and action != :enter { fail Problem.off_floor }
+    if previous.action != :exit and action == :enter { fail Problem.already_on_floor }
+  }
+
+  cues.push(Cue { action, mark })
+}
+
+fn Draft.finish(self) -> Piece {
+  spacing = @spacing else fail Invalid { line: none, problem: :no_spacing }
+  if @parts.first_where(part => part.cues.is_empty()) is some(part) {
+    fail Invalid { line: part.line, problem: :no_cues }
+  }
+
+  (start, end) = first_and_last_count(@parts) else return Piece { spacing, dancers: [] }
+  dancers = @parts.map(part => Dancer { name: part.name, route: Route.of(part.cues, start, end) })
+  Piece { spacing, dancers }
+}
+
+fn first_and_last_count(parts: [Part]) -> (Fraction, Fraction)? {
+  counts = parts.flat_map(part => part.cues.map(cue => cue.mark.count))
+  var first = try counts.first(), last = first
+  for count in counts {
+    if count.is_below(first) { first = count }
+    if last.is_below(count) { last = count }
+  }
+
+  (first, last)
+}
+
+fn parse_number(word: Str) -> Fraction { Fraction.parse(word) else fail Problem.not_a_number(word) }

@@ -1,0 +1,67 @@
+import ./helpers { is_point, number }
+
+const sample = """
+  # A duet
+  dancer  Mary Ann  # in red
+  \tat 2 0 0
+    exit 9/2 1.5 -3
+
+  dancer José
+    at -1 4 4
+    at 8 4 5
+  spacing 0.75
+  """
+
+test "a file gives the spacing, and each dancer's route through the whole piece" {
+  piece = parse("{each("", "\u{feff}")}{sample.replace("\n", each("\n", "\r\n", "\r"))}")
+  expect piece.spacing.equals(number("3/4"))
+  expect piece.dancers.map(dancer => dancer.name) == ["Mary Ann", "José"]
+  [hold, move] = piece.dancers[0].route.legs else panic("expected two legs")
+  expect hold.from.equals(number("-1")) and move.until.equals(number("4.5"))
+  expect is_point(move.motion.place_at(move.until), "1.5", "-3")
+}
+
+fn refusal(file: [u8]) -> Invalid? {
+  _ = parse(file) catch invalid { return invalid }
+  none
+}
+
+fn is_refused(lines: Str, line: Int, problem: Problem) -> Bool {
+  refusal("spacing 1\n{lines}") == Invalid { line, problem }
+}
+
+test "there has to be one spacing, and it can't be negative" {
+  expect refusal(each("", "dancer A\nat 0 0 0")) == Invalid { line: none, problem: :no_spacing }
+  expect is_refused("spacing 1", 2, :second_spacing)
+  expect refusal("spacing -1") == Invalid { line: 1, problem: :negative_spacing }
+  expect refusal(each("spacing", "spacing 1 m")) == Invalid { line: 1, problem: :malformed_spacing }
+  expect refusal("spacing 0") is none
+}
+
+test "each dancer needs a name of their own, and a position" {
+  expect is_refused("dancer #1", 2, :no_name)
+  expect is_refused(each("dancer A\u{1b}[2J", "dancer A\tB"), 2, :unprintable_name)
+  expect is_refused("dancer Zoë\nat 0 0 0\ndancer ZOE\u{308}", 4, :name_taken(2))
+  expect is_refused("dancer A\ndancer B\nat 0 0 0", 2, :no_cues)
+  expect is_refused("at 0 0 0", 2, :no_dancer)
+}
+
+test "a line that can't be understood is refused" {
+  expect is_refused("dancer A\n\nAt 0 0 0", 4, :unknown_keyword("At"))
+  expect is_refused(each("dancer A\nat 0 0", "dancer A\nat 4 1/2 0 0"), 3, :malformed_cue(:at))
+  expect is_refused("dancer A\nat 0 1/0 0", 3, :not_a_number("1/0"))
+  expect refusal(concat(["spacing 1\n", [0xff]])) == Invalid { line: 2, problem: :not_utf8 }
+}
+
+test "a dancer's cues have to follow on from each other" {
+  expect is_refused("dancer A\nat 4 0 0\nat {each("3", "4", "8/2")} 1 1", 4, :count_not_later)
+  expect is_refused("dancer A\n{each("at", "enter")} 0 0 0\nenter 1 0 0", 4, :already_on_floor)
+  expect is_refused("dancer A\nexit 0 0 0\n{each("at", "exit")} 1 0 0", 4, :off_floor)
+}
+
+test "a damaged file is read or refused, and never crashes" (position: u16, new_byte: u8?) {
+  var file = copy sample.bytes
+  index = Int(position) % file.size
+  if new_byte is some(byte) { file[index] = byte } else { file.truncate(index) }
+  _ = refusal(file)
+}
