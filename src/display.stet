@@ -1,0 +1,46 @@
+// Writes numbers for people to read. This is the only place where anything is rounded.
+import big { Integer, Nat }
+import ./fraction { Fraction }
+
+const places = 3
+const scale = 1000  // 10 to the power `places`
+
+// Rounds to the nearest thousandth, with a ~ if that changed the number.
+pub fn rounded(number: Fraction) -> Text {
+  scaled = number.numerator.mul_int(scale)
+  thousandths = scaled.div_rounded(number.denominator, :half_up) else panic("a denominator is 0")
+  decimal(thousandths, is_exact: thousandths.mul(number.denominator) == scaled)
+}
+
+// Rounds a square root down, so that a distance which is too close never looks far enough.
+pub fn rounded_root(square: Fraction) -> Text {
+  require square.numerator.sign() >= 0
+
+  scaled = square.numerator.mul_int(scale * scale)
+  thousandths = quotient(scaled.magnitude, square.denominator.magnitude).sqrt().to_integer()
+  decimal(thousandths, is_exact: thousandths.mul(thousandths).mul(square.denominator) == scaled)
+}
+
+// Writes a short decimal if that's exact, and otherwise a fraction in lowest terms.
+pub fn exact(number: Fraction) -> Text {
+  short = rounded(number)
+  if not short.starts_with("~") { return short }
+  (top, bottom) = (number.numerator.magnitude, number.denominator.magnitude)
+  common = top.gcd(bottom)
+  "{sign(number.numerator)}{quotient(top, common)}/{quotient(bottom, common)}"
+}
+
+fn decimal(thousandths: Integer, is_exact: Bool) -> Text {
+  digits = thousandths.magnitude.decimal().pad_start(places + 1, '0')
+  point = digits.size - places
+  unsigned = "{digits[..point]}.{digits[point..]}".without_trailing_zeros()
+  "{if is_exact { "" } else { "~" }}{sign(thousandths)}{unsigned}"
+}
+
+fn sign(number: Integer) -> Str {
+  if number.negative { "-" } else { "" }
+}
+
+fn quotient(number: Nat, divisor: Nat) -> Nat {
+  (number.div_rem(divisor) else panic("a denominator is 0")).quotient
+}

@@ -1,0 +1,34 @@
+import ./helpers { number }
+
+test "a number is marked if it was rounded" {
+  expect rounded(number("0")) == "0"
+  expect rounded(number("100")) == "100"
+  expect rounded(number("-18/4")) == "-4.5"
+  expect rounded(number("1/200")) == "0.005"
+  expect rounded(number("2/3")) == "~0.667"
+  expect rounded(number("-0.0125")) == "~-0.013"
+  expect rounded(number("-0.0001")) == "~0"
+  expect rounded(number("9.9999")) == "~10"
+  expect rounded(number("123456789012345678901234567890.5")) == "123456789012345678901234567890.5"
+}
+
+test "a distance is never rounded up" {
+  expect rounded_root(number("0")) == "0"
+  expect rounded_root(number("9/4")) == "1.5"
+  expect rounded_root(number("3")) == "~1.732"
+  expect rounded_root(number("0.99999999999999999999999")) == "~0.999"
+  expect rounded_root(number("1.00000000000000000000001")) == "~1"
+}
+
+test "an exact number is a short decimal, or a fraction in lowest terms" {
+  expect exact(number("6/4")) == "1.5"
+  expect exact(number("-26/6")) == "-13/3"
+  expect exact(number("0.0001")) == "1/10000"
+}
+
+type Bottom = u32 where it > 0
+
+test "an exact number reads back the same" (top: Int, bottom: Bottom) {
+  original = number("{top}/{bottom}")
+  expect number(exact(original)).equals(original)
+}
