@@ -8,7 +8,12 @@ import ./route { Leg, Route }
 import ./violation { Violation, find_violations, is_accounted_for, is_too_close, keep_apart }
 
 // `first` and `second` are positions in the piece's list of dancers.
-pub data Conflict { first: Size, second: Size, closest: Violation }
+pub data Conflict {
+  first: Size,
+  second: Size,
+  closest: Violation,
+  others: List<Violation>,  // The closest moment of each other time that the pair is too close.
+}
 
 // The two dancers keep the spacing on every count, whole or not, that both are on the floor.
 spec fn always_apart(a: Route, b: Route, spacing: Rational) -> Bool {
@@ -78,9 +83,25 @@ fn check_pair(piece: Piece, first: Size, second: Size) -> Conflict? {
   violations =
     find_violations(piece.dancers[first].route, piece.dancers[second].route, piece.spacing)
   if violations.is_empty() { return none }
-  closest = violations[find_closest(violations)]
+  closest_at = find_closest(violations)
+  closest = violations[closest_at]
   proof closest_is_worst(closest, violations, a, b, piece.spacing.value())
-  Conflict { first, second, closest }
+  Conflict { first, second, closest, others: other_encounters(violations, closest_at) }
+}
+
+// An encounter lasts for as long as a pair stays too close, which may be for many legs. This
+// returns the closest violation of each, apart from the encounter that has the violation at
+// `skipped`.
+fn other_encounters(violations: [Violation], skipped: Size) -> List<Violation> {
+  var others = List<Violation>(), start = 0
+  for end in 1..=violations.size {
+    if end < violations.size and violations[end].continues(violations[end - 1]) { continue }
+    encounter = violations[start..end]
+    if not (start <= skipped < end) { others.push(encounter[find_closest(encounter)]) }
+    start = end
+  }
+
+  others
 }
 
 // Returns the position of the closest violation, or of the first if several tie.

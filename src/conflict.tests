@@ -13,6 +13,11 @@ fn conflicts_of(dancers: [List<Cue>]) -> List<Conflict> {
 
 fn standing(x: Str, y: Str) -> List<Cue> { [cue(:at, "0", x, y)] }
 
+fn are_on(violations: [Violation], counts: [Str]) -> Bool {
+  violations.size == counts.size
+    and every i in 0..counts.size { violations[i].count.equals(number(counts[i])) }
+}
+
 test "pairs are listed by when they're closest, and then in the dancers' order" {
   walker: List<Cue> = [cue(:at, "0", "0", "0"), cue(:at, "10", "10", "0")]
   found = conflicts_of([standing("8", "0.5"), standing("3", "0.5"), standing("3", "-0.5"), walker])
@@ -30,9 +35,27 @@ test "a pair is listed once, with the closest of its approaches" {
   [conflict] = conflicts_of([standing("0", "0"), walker]) else panic("expected one pair")
   expect conflict.closest.count.equals(number("4"))  // Count 6 is as close, but later.
   expect is_point(conflict.closest.second_place, "0", "0.25")
+  expect are_on(conflict.others, ["1", "6"])
 }
 
 test "two dancers who only stand can be too close" {
   expect conflicts_of([standing("0", "0"), standing("0.6", "0.79")]).size == 1
   expect conflicts_of([standing("0", "0"), standing("0.6", "0.8")]).is_empty()
+}
+
+// Returns the other encounters of a dancer who steps from 0.5 away to `x` away, and back.
+fn others_after_step_to(x: Str) -> List<Violation> {
+  stepper: List<Cue> = [cue(:at, "1", "0.5", "0"), cue(:at, "2", x, "0"), cue(:at, "3", "0.5", "0")]
+  conflicts_of([standing("0", "0"), stepper])[0].others
+}
+
+test "an encounter only ends once the pair has the spacing again" {
+  expect others_after_step_to("0.999").is_empty()
+  expect are_on(others_after_step_to("1"), ["3"])
+}
+
+test "an exit ends an encounter" {
+  visitor: List<Cue> = [cue(:exit, "2", "0.5", "0"), cue(:enter, "3", "0.25", "0")]
+  [conflict] = conflicts_of([standing("0", "0"), visitor]) else panic("expected one pair")
+  expect conflict.closest.count.equals(number("3")) and are_on(conflict.others, ["0"])
 }

@@ -29,6 +29,21 @@ test "dancers who are apart on counts four and five can collide in between" with
   })
 }
 
+test "each time that a pair comes too close gets a line" with scenarios {
+  expected = """
+    Ana and Ben
+      closest on count 4.5, 0 apart: Ana at (3, 0), Ben at (3, 0)
+      also on count 9, 0.5 apart: Ana at (6, 0), Ben at (5.5, 0)
+
+    Checked 2 dancers. 1 pair comes closer than 1.
+
+    """
+  with_tool(() => {
+    expect run_command("-", input: "{swap_places}\nat 9 5.5 0")
+      == CommandResult { exit_code: 1, stdout: expected }
+  })
+}
+
 test "precisely the spacing passes, and the least bit closer fails" with scenarios {
   file = "spacing 1/3\ndancer A\nat 0 0 0\ndancer B\nat 0 -1 Y\nat 1 2 Y"
   expected = """

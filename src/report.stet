@@ -7,7 +7,9 @@ import ./violation { Violation }
 
 pub fn conflict_text(piece: Piece, conflict: Conflict) -> Text {
   (first, second) = (piece.dancers[conflict.first].name, piece.dancers[conflict.second].name)
-  "{first} and {second}\n  closest {violation_text(conflict.closest, first, second)}\n\n"
+  var text = "{first} and {second}\n  closest {violation_text(conflict.closest, first, second)}\n"
+  for other in conflict.others { text.add("  also {violation_text(other, first, second)}\n") }
+  text + "\n"
 }
 
 pub fn summary_text(piece: Piece, conflict_count: Int) -> Text {

@@ -12,6 +12,15 @@ pub data Violation {
   squared_distance: Fraction,
   first_place: Point,
   second_place: Point,
+  window: Window,
+}
+
+// The time that two legs share. Within it, a pair can't part and then come too close again.
+pub data Window { from: Fraction, until: Fraction, starts_too_close: Bool }
+
+// Returns true if the pair stays too close all the way from `previous` to this violation.
+pub fn Violation.continues(self, previous: Violation) -> Bool {
+  @window.starts_too_close and @window.from.equals(previous.window.until)
 }
 
 // The rule. Precisely the spacing isn't too close.
@@ -171,10 +180,13 @@ fn check_legs(a: Leg, b: Leg, spacing: Fraction) -> Violation? {
     closest.squared_distance.value(),
     spacing.value().squared(),
   )
+  at_start = closest_approach(a.motion, b.motion, from, until: from)
+  starts_too_close = at_start.squared_distance.is_below(spacing.squared())
   Violation {
     count: closest.count,
     squared_distance: closest.squared_distance,
     first_place: a.motion.place_at(closest.count),
     second_place: b.motion.place_at(closest.count),
+    window: Window { from, until, starts_too_close },
   }
 }
