@@ -5,15 +5,29 @@ import ./fraction { Fraction }
 const places = 3
 const scale = 1000  // 10 to the power `places`
 
+pub type Style = rounded | exact
+
+pub fn Style.number(self, number: Fraction) -> Text {
+  match self {
+    :rounded => rounded(number)
+    :exact => exact(number)
+  }
+}
+
+pub fn Style.square_root(self, square: Fraction) -> Text {
+  short = rounded_root(square)
+  if self == :exact and is_rounded(short) { "sqrt({exact(square)})" } else { short }
+}
+
 // Rounds to the nearest thousandth, with a ~ if that changed the number.
-pub fn rounded(number: Fraction) -> Text {
+fn rounded(number: Fraction) -> Text {
   scaled = number.numerator.mul_int(scale)
   thousandths = scaled.div_rounded(number.denominator, :half_up) else panic("a denominator is 0")
   decimal(thousandths, is_exact: thousandths.mul(number.denominator) == scaled)
 }
 
 // Rounds a square root down, so that a distance which is too close never looks far enough.
-pub fn rounded_root(square: Fraction) -> Text {
+fn rounded_root(square: Fraction) -> Text {
   require square.numerator.sign() >= 0
 
   scaled = square.numerator.mul_int(scale * scale)
@@ -24,7 +38,7 @@ pub fn rounded_root(square: Fraction) -> Text {
 // Writes a short decimal if that's exact, and otherwise a fraction in lowest terms.
 pub fn exact(number: Fraction) -> Text {
   short = rounded(number)
-  if not short.starts_with("~") { return short }
+  if not is_rounded(short) { return short }
   (top, bottom) = (number.numerator.magnitude, number.denominator.magnitude)
   common = top.gcd(bottom)
   "{sign(number.numerator)}{quotient(top, common)}/{quotient(bottom, common)}"
@@ -36,6 +50,8 @@ fn decimal(thousandths: Integer, is_exact: Bool) -> Text {
   unsigned = "{digits[..point]}.{digits[point..]}".without_trailing_zeros()
   "{if is_exact { "" } else { "~" }}{sign(thousandths)}{unsigned}"
 }
+
+fn is_rounded(text: Str) -> Bool { text.starts_with("~") }
 
 fn sign(number: Integer) -> Str {
   if number.negative { "-" } else { "" }

@@ -26,6 +26,11 @@ test "an exact number is a short decimal, or a fraction in lowest terms" {
   expect exact(number("0.0001")) == "1/10000"
 }
 
+test "an exact distance is a short decimal, or else a square root" {
+  expect Style.exact.square_root(number("9/4")) == "1.5"
+  expect Style.exact.square_root(number("2/6")) == "sqrt(1/3)"
+}
+
 type Bottom = u32 where it > 0
 
 test "an exact number reads back the same" (top: Int, bottom: Bottom) {

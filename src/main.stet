@@ -2,6 +2,7 @@ import cli
 import io
 import system
 import ./conflict { Conflict, find_conflicts }
+import ./display { Style }
 import ./piece { Piece }
 import ./piece_file
 import ./report
@@ -15,7 +16,10 @@ const output_lost: u8 = 3
 // standard input, has a line `spacing DISTANCE`. Each dancer has a line `dancer NAME`, and then a
 // line `at COUNT X Y` for each position, with `enter` or `exit` in place of `at` where they come on
 // or go off.
-data Options { file: cli.FileOrDash }
+data Options {
+  file: cli.FileOrDash,
+  exact: Bool,  // print exact fractions in place of rounded decimals
+}
 
 Options is cli.Cli { file as "FILE" }
 
@@ -31,16 +35,16 @@ fn main() -> u8 {
   }
 
   conflicts = find_conflicts(piece)
-  print_report(piece, conflicts) catch e {
+  print_report(piece, conflicts, if options.exact { :exact } else { :rounded }) catch e {
     return stop(output_lost, "the report is incomplete: {e}")
   }
 
   if conflicts.is_empty() { all_clear } else { too_close }
 }
 
-fn print_report(piece: Piece, conflicts: [Conflict]) {
+fn print_report(piece: Piece, conflicts: [Conflict], style: Style) {
   io.with_stdout(print => {
-    for conflict in conflicts { print(report.conflict_text(piece, conflict)) }
+    for conflict in conflicts { print(report.conflict_text(piece, conflict, style)) }
     print(report.summary_text(piece, conflicts.size))
   })
 }

@@ -61,6 +61,22 @@ test "precisely the spacing passes, and the least bit closer fails" with scenari
   })
 }
 
+test "--exact rounds nothing" with scenarios {
+  file = "spacing 1\ndancer A\nat 0 0 0\ndancer B\nat 0 -1 0\nat 1 1 1"
+  expected = """
+    A and B
+      closest on count 0.4, sqrt(0.2) apart: A at (0, 0), B at (-0.2, 0.4)
+
+    Checked 2 dancers. 1 pair comes closer than 1.
+
+    """
+  with_tool(() => {
+    expect run_command("--exact -", input: file) == CommandResult { exit_code: 1, stdout: expected }
+    expect run_command("--exact -", input: file.replace("at 1 1 1", "at 1/3 1 1")).stdout
+      == expected.replace("count 0.4", "count 2/15")
+  })
+}
+
 test "fewer than two dancers are clear" with scenarios {
   with_tool(() => {
     expect run_command("-", input: "spacing 2")

@@ -1,14 +1,18 @@
 // Words the report.
 import ./conflict { Conflict }
-import ./display
+import ./display { Style }
 import ./motion { Point }
 import ./piece { Piece }
 import ./violation { Violation }
 
-pub fn conflict_text(piece: Piece, conflict: Conflict) -> Text {
+pub fn conflict_text(piece: Piece, conflict: Conflict, style: Style) -> Text {
   (first, second) = (piece.dancers[conflict.first].name, piece.dancers[conflict.second].name)
-  var text = "{first} and {second}\n  closest {violation_text(conflict.closest, first, second)}\n"
-  for other in conflict.others { text.add("  also {violation_text(other, first, second)}\n") }
+  var text = "{first} and {second}\n"
+  text.add("  closest {violation_text(conflict.closest, first, second, style)}\n")
+  for other in conflict.others {
+    text.add("  also {violation_text(other, first, second, style)}\n")
+  }
+
   text + "\n"
 }
 
@@ -23,12 +27,14 @@ pub fn summary_text(piece: Piece, conflict_count: Int) -> Text {
   "Checked {dancers}. {verdict} closer than {display.exact(piece.spacing)}.\n"
 }
 
-fn violation_text(violation: Violation, first: Str, second: Str) -> Text {
-  count = display.rounded(violation.count)
-  distance = display.rounded_root(violation.squared_distance)
-  first_place = point_text(violation.first_place)
-  second_place = point_text(violation.second_place)
+fn violation_text(violation: Violation, first: Str, second: Str, style: Style) -> Text {
+  count = style.number(violation.count)
+  distance = style.square_root(violation.squared_distance)
+  first_place = point_text(violation.first_place, style)
+  second_place = point_text(violation.second_place, style)
   "on count {count}, {distance} apart: {first} at {first_place}, {second} at {second_place}"
 }
 
-fn point_text(point: Point) -> Text { "({display.rounded(point.x)}, {display.rounded(point.y)})" }
+fn point_text(point: Point, style: Style) -> Text {
+  "({style.number(point.x)}, {style.number(point.y)})"
+}
