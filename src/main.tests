@@ -1,5 +1,6 @@
 // These tests run the real main on a simulated machine.
 import server/scenarios { CommandResult, run_command, start_command }
+import ./model { Line, Number, Spot }
 
 const swap_places = """
   spacing 1
@@ -105,5 +106,47 @@ test "a reader that goes away ends the tool with 141" with scenarios {
     process = start_command("swap")
     process.close_output()
     expect process.wait_for_exit(1m) == 141
+  })
+}
+
+// A small floor and few counts, so that ties, shared counts and near misses are common.
+type Small = Int where 0 <= it <= 4
+type Bottom = Int where 1 <= it <= 2
+type Step { wait: Small, x: Small, y: Small, bottom: Bottom, toggles: Small }
+type Steps = List<Step> where 1 <= it.size <= 5
+type Cast = List<Steps> where 2 <= it.size <= 4
+
+fn lines_of(steps: [Step]) -> List<Line> {
+  var lines = List<Line>(), thirds = -3, is_off = steps[0].toggles == 4
+  for step in steps {
+    thirds += step.wait + 1
+    keyword = if is_off { "enter" } else if step.toggles == 3 { "exit" } else { "at" }
+    is_off = keyword == "exit"
+    spot = Spot { x: Number(step.x - 1, step.bottom), y: Number(step.y - 1) }
+    lines.push(Line { keyword, count: Number(thirds, 3), spot })
+  }
+
+  lines
+}
+
+fn written(number: Number) -> Text { "{number.top}/{number.bottom}" }
+
+test "the report matches a plain model's" (cast: Cast, halves: Small) with scenarios {
+  dancers = cast.map(steps => lines_of(steps))
+  var file = "spacing {halves + 1}/2\n"
+  for i, lines in dancers {
+    file.add("dancer D{i}\n")
+    for line in lines {
+      file.add(
+        "{line.keyword} {written(line.count)} {written(line.spot.x)} {written(line.spot.y)}\n"
+      )
+    }
+  }
+
+  expected = model.pair_reports(dancers, Number(halves + 1, 2))
+  with_tool(() => {
+    outcome = run_command("--exact -", input: file)
+    expect outcome.stdout.cut_text("Checked ").0 == expected.join("")
+    expect outcome.exit_code == if expected.is_empty() { 0 } else { 1 }
   })
 }
