@@ -1,0 +1,61 @@
+#!/bin/sh
+# Runs the built program on a large cast, on a long piece, and on very long numbers.
+set -eu
+
+# Checks the file `in`, which has to have a violation, and compares the report with standard input.
+expect_report() {
+  code=0
+  "$PROGRAM" in > out || code=$?
+  [ "$code" = 1 ] || { echo "expected exit code 1, but got $code"; exit 1; }
+  diff - out
+}
+
+# 200 dancers march through 100 formations, in a block at precisely the spacing. One more stands
+# where the corner of the block brushes past, between two formations.
+awk 'BEGIN {
+  print "spacing 1"
+  for (d = 0; d < 200; d++) {
+    print "dancer D" d
+    for (k = 0; k < 100; k++) print "at", 8 * k, d % 20 + 30 * k, int(d / 20) + 30 * (k % 2)
+  }
+  print "dancer Major\nat 0 34.5 14.5"
+}' > in
+expect_report <<'END'
+D19 and Major
+  closest on count 4, ~0.707 apart: D19 at (34, 15), Major at (34.5, 14.5)
+
+Checked 201 dancers. 1 pair comes closer than 1.
+END
+
+# Two dancers with 100,000 positions each, on different timing, are only too close at the very end.
+awk 'BEGIN {
+  print "spacing 1\ndancer A"
+  for (k = 0; k < 100000; k++) print "at", k, k % 2, 0
+  print "dancer B"
+  for (k = 0; k < 100000; k++) print "at", (3 * k + 1) "/3", k % 2, 1
+  print "at 100000 1 0.5"
+}' > in
+expect_report <<'END'
+A and B
+  closest on count 100000, 0.5 apart: A at (1, 0), B at (1, 0.5)
+
+Checked 2 dancers. 1 pair comes closer than 1.
+END
+
+# A dancer crosses 10^20000 meters in one count, and passes 10^-20000 inside the spacing.
+zeros=$(printf '%020000d' 0)
+nines=$(echo "$zeros" | tr 0 9)
+cat > in <<END
+spacing 1
+dancer A
+  at 0 0 0
+dancer B
+  at 4 -5${zeros#0} 0.$nines
+  at 5 5${zeros#0} 0.$nines
+END
+expect_report <<'END'
+A and B
+  closest on count 4.5, ~0.999 apart: A at (0, 0), B at (0, ~1)
+
+Checked 2 dancers. 1 pair comes closer than 1.
+END
