@@ -20,7 +20,7 @@ pub fn summary_text(piece: Piece, conflict_count: Int) -> Text {
   verdict = match conflict_count {
     0 => "No pair comes"
     1 => "1 pair comes"
-    else => "{conflict_count} pairs come"
+    else => "{conflict_count.with_commas()} pairs come"
   }
 
   dancers = piece.dancers.size.with_noun("dancer", "dancers")
