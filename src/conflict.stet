@@ -1,11 +1,10 @@
 // Finds the pairs in a piece that come too close.
 part proofs/conflict
 
-import ./motion { squared_distance }
 import ./piece { Piece }
-import ./rational { Rational, order_is_transitive }
+import ./rational { Rational }
 import ./route { Leg, Route }
-import ./violation { Violation, find_violations, is_accounted_for, is_too_close, keep_apart }
+import ./violation { Violation, find_violations, is_accounted_for, keep_apart }
 
 // `first` and `second` are positions in the piece's list of dancers.
 pub data Conflict {
@@ -112,20 +111,7 @@ fn find_closest(violations: [Violation]) -> Size {
 
   var closest: Size = 0
   for i in 1..violations.size {
-    invariant closest < i
-    invariant every k in 0..i { violations[closest].is_as_close_as(violations[k]) }
-
-    if violations[i].squared_distance.is_below(violations[closest].squared_distance) {
-      prove every k in 0..i { violations[i].is_as_close_as(violations[k]) } by {
-        order_is_transitive(
-          violations[i].squared_distance.value(),
-          violations[closest].squared_distance.value(),
-          violations[k].squared_distance.value(),
-        )
-      }
-
-      closest = i
-    }
+    if violations[i].squared_distance.is_below(violations[closest].squared_distance) { closest = i }
   }
 
   closest

@@ -18,6 +18,7 @@ pub data Vector { x: Integer, y: Integer }
 pub data Motion { origin: Vector, velocity: Vector, denominator: Integer }
   where denominator.sign() > 0
 
+// These are linear in the count, so a motion is fixed by where it is on any two counts.
 pub spec fn Motion.x_at(self, count: Rational) -> Rational {
   Rational {
     top: @origin.x.value() * count.bottom + @velocity.x.value() * count.top,
@@ -134,7 +135,7 @@ pub fn closest_approach(a: Motion, b: Motion, from: Fraction, until: Fraction) -
       approach.squared_distance.value().is_at_most(squared_distance(a, b, other))
     }
   } by {
-    length_is_distance(gap, a, b, other)
+    length_is_distance(gap, a, b, other)  // So the shortest gap is the least distance.
     order_is_transitive(
       gap.squared_length(best),
       gap.squared_length(other),
@@ -176,8 +177,9 @@ fn Motion.nearest_count(self, from: Fraction, until: Fraction) -> Fraction {
     if vertex.is_below(from) { from } else if until.is_below(vertex) { until } else { vertex }
   }
 
+  // The slope is level there, or the parabola only rises from there into the range.
   proof still_is_level(self, from.value())
-  prove @is_lowest(nearest.value(), from.value(), until.value())
+  prove @is_lowest(nearest.value(), from.value(), until.value())  // This is what the lemma needs.
   prove every count: Rational {
     if count.is_within(from.value(), until.value()) {
       @squared_length(nearest.value()).is_at_most(@squared_length(count))

@@ -76,7 +76,6 @@ pub fn find_violations(a: Route, b: Route, spacing: Fraction) -> List<Violation>
 
   var found = List<Violation>(), passed = 0  // This many of b's legs are over.
   for i, leg in a.legs {
-    invariant 0 <= passed <= b.legs.size
     invariant every k in 0..i {
       every other in b.legs { is_accounted_for(found, a.legs[k], other, spacing.value()) }
     }
@@ -85,18 +84,9 @@ pub fn find_violations(a: Route, b: Route, spacing: Fraction) -> List<Violation>
       every j in 0..passed { ends_before(b.legs[j], a.legs[i]) }
     }
 
-    while passed < b.legs.size and b.legs[passed].until.is_below(leg.from) {
-      invariant every j in 0..passed { ends_before(b.legs[j], leg) }
-
-      passed += 1
-    }
+    while passed < b.legs.size and b.legs[passed].until.is_below(leg.from) { passed += 1 }
 
     found.append(violations_on_leg(leg, b, passed, spacing))
-    prove if i + 1 < a.legs.size {
-      every j in 0..passed { ends_before(b.legs[j], a.legs[i + 1]) }
-    } by {
-      still_over(b, passed, leg, a.legs[i + 1])
-    }
   }
 
   found
@@ -113,7 +103,6 @@ fn violations_on_leg(leg: Leg, route: Route, passed: Int, spacing: Fraction) -> 
 
   var found = List<Violation>(), next = passed
   while next < route.legs.size and not leg.until.is_below(route.legs[next].from) {
-    invariant passed <= next <= route.legs.size
     invariant every j in passed..next {
       is_accounted_for(found, leg, route.legs[j], spacing.value())
     }
@@ -122,17 +111,14 @@ fn violations_on_leg(leg: Leg, route: Route, passed: Int, spacing: Fraction) -> 
     next += 1
   }
 
+  // The legs that were skipped end before this one starts.
   prove every j in 0..passed { keep_apart(leg, route.legs[j], spacing.value()) } by {
     never_together(leg, route.legs[j], spacing.value())
   }
 
+  // Those that are left start after it ends.
   prove every j in next..route.legs.size { keep_apart(leg, route.legs[j], spacing.value()) } by {
     starts_later(route, next, j)
-    order_is_transitive(
-      leg.until.value(),
-      route.legs[next].from.value(),
-      route.legs[j].from.value(),
-    )
     never_together(leg, route.legs[j], spacing.value())
   }
 
@@ -155,22 +141,14 @@ fn check_legs(a: Leg, b: Leg, spacing: Fraction) -> Violation? {
   }
 
   if until.is_below(from) {
-    prove every count: Rational { not count.is_within(from.value(), until.value()) } by {
-      order_is_transitive(from.value(), count, until.value())
-    }
+    prove every count: Rational { not count.is_within(from.value(), until.value()) }
 
     return none
   }
 
   closest = closest_approach(a.motion, b.motion, from, until)
   if not closest.squared_distance.is_below(spacing.squared()) {
-    prove every count: Rational { not is_too_close(a, b, count, spacing.value()) } by {
-      order_is_transitive(
-        spacing.value().squared(),
-        closest.squared_distance.value(),
-        squared_distance(a.motion, b.motion, count),
-      )
-    }
+    prove every count: Rational { not is_too_close(a, b, count, spacing.value()) }
 
     return none
   }

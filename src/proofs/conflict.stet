@@ -39,12 +39,6 @@ proof fn closest_is_worst(
 proof fn is_inside_spacing(violation: Violation, a: Leg, b: Leg, spacing: Rational) {
   require violation.happens(a, b, spacing)
   claim violation.squared_distance.value().is_below(spacing.squared())
-
-  order_is_transitive(
-    violation.squared_distance.value(),
-    squared_distance(a.motion, b.motion, violation.count.value()),
-    spacing.squared(),
-  )
 }
 
 proof fn closest_on_legs(
@@ -61,16 +55,7 @@ proof fn closest_on_legs(
 
   claim closest.is_closest(a, b)
 
-  if keep_apart(a, b, spacing) {
-    prove every count: Rational {
-      if a.covers(count) and b.covers(count) {
-        least.is_at_most(squared_distance(a.motion, b.motion, count))
-      }
-    } by {
-      prove not is_too_close(a, b, count, spacing)
-      order_is_transitive(least, spacing.squared(), squared_distance(a.motion, b.motion, count))
-    }
-  } else {
+  if not keep_apart(a, b, spacing) {
     prove every violation in found {
       if violation.is_closest(a, b) { closest.is_closest(a, b) }
     } by {
@@ -80,21 +65,7 @@ proof fn closest_on_legs(
 }
 
 proof fn closer_is_closest(closer: Violation, other: Violation, a: Leg, b: Leg) {
-  spec least = closer.squared_distance.value()
-
   require closer.is_as_close_as(other), other.is_closest(a, b)
 
   claim closer.is_closest(a, b)
-
-  prove every count: Rational {
-    if a.covers(count) and b.covers(count) {
-      least.is_at_most(squared_distance(a.motion, b.motion, count))
-    }
-  } by {
-    order_is_transitive(
-      least,
-      other.squared_distance.value(),
-      squared_distance(a.motion, b.motion, count),
-    )
-  }
 }

@@ -53,20 +53,6 @@ proof fn squares_add(x: Rational, y: Rational, same_x: Rational, same_y: Rationa
   require x.bottom == y.bottom, x.equals(same_x), y.equals(same_y)
 
   claim length.equals(same_x.squared().plus(same_y.squared()))
-
-  squares_are_equal(x, same_x)
-  squares_are_equal(y, same_y)
-  sums_are_equal(x.squared(), y.squared(), same_x.squared(), same_y.squared())
-}
-
-proof fn squares_are_equal(a: Rational, b: Rational) {
-  require a.equals(b)
-  claim a.squared().equals(b.squared())
-}
-
-proof fn sums_are_equal(a: Rational, b: Rational, same_a: Rational, same_b: Rational) {
-  require a.bottom == b.bottom, a.equals(same_a), b.equals(same_b)
-  claim Rational { top: a.top + b.top, bottom: a.bottom }.equals(same_a.plus(same_b))
 }
 
 proof fn length_is_distance(gap: Motion, a: Motion, b: Motion, count: Rational) {
@@ -80,8 +66,6 @@ proof fn length_is_distance(gap: Motion, a: Motion, b: Motion, count: Rational) 
     a.x_at(count).minus(b.x_at(count)),
     a.y_at(count).minus(b.y_at(count)),
   )
-  unfold gap.squared_length(count)
-  unfold squared_distance(a, b, count)
 }
 
 // This has the sign of the rate at which the squared length grows.
@@ -113,26 +97,11 @@ proof fn least_of_parabola(
   tops_rise(gap, best, other)
   bottom_of_length(gap, best)
   bottom_of_length(gap, other)
-  compare_by_tops(
-    gap.squared_length(best),
-    gap.squared_length(other),
-    gap.denominator.value(),
-    best.bottom,
-    other.bottom,
-  )
 }
 
 proof fn bottom_of_length(gap: Motion, count: Rational) {
   spec scale = gap.denominator.value()
   claim gap.squared_length(count).bottom == scale * scale * count.bottom * count.bottom
-}
-
-proof fn compare_by_tops(a: Rational, b: Rational, scale: Int, a_part: Int, b_part: Int) {
-  require a.bottom == scale * scale * a_part * a_part, b.bottom == scale * scale * b_part * b_part
-  require a.top * b_part * b_part <= b.top * a_part * a_part
-  claim a.is_at_most(b)
-
-  mul_monotonic(a.top * b_part * b_part, b.top * a_part * a_part, scale * scale)
 }
 
 proof fn tops_rise(gap: Motion, s: Rational, t: Rational) {
@@ -145,8 +114,6 @@ proof fn tops_rise(gap: Motion, s: Rational, t: Rational) {
 
   (origin, velocity) = (gap.origin, gap.velocity)
   parabola_rises(origin.x.value(), origin.y.value(), velocity.x.value(), velocity.y.value(), s, t)
-  unfold gap.squared_length(s)
-  unfold gap.squared_length(t)
 }
 
 proof fn parabola_rises(x: Int, y: Int, dx: Int, dy: Int, s: Rational, t: Rational) {

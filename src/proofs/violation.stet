@@ -6,11 +6,6 @@ spec fn ends_before(a: Leg, b: Leg) -> Bool { a.until.value().is_below(b.from.va
 proof fn never_together(a: Leg, b: Leg, spacing: Rational) {
   require ends_before(a, b) or ends_before(b, a)
   claim keep_apart(a, b, spacing)
-
-  prove every count: Rational { not (a.covers(count) and b.covers(count)) } by {
-    order_is_transitive(b.from.value(), count, a.until.value())
-    order_is_transitive(a.from.value(), count, b.until.value())
-  }
 }
 
 proof fn starts_later(route: Route, i: Int, j: Int) {
@@ -18,22 +13,7 @@ proof fn starts_later(route: Route, i: Int, j: Int) {
   decreases j - i
   claim route.legs[i].from.value().is_at_most(route.legs[j].from.value())
 
-  if i < j {
-    starts_later(route, i, j - 1)
-    order_is_transitive(
-      route.legs[i].from.value(),
-      route.legs[j - 1].from.value(),
-      route.legs[j].from.value(),
-    )
-  }
-}
-
-proof fn still_over(route: Route, passed: Int, leg: Leg, next: Leg) {
-  require 0 <= passed <= route.legs.size, leg.from.value().is_at_most(next.from.value())
-  require every j in 0..passed { ends_before(route.legs[j], leg) }
-  claim every j in 0..passed { ends_before(route.legs[j], next) } by {
-    order_is_transitive(route.legs[j].until.value(), leg.from.value(), next.from.value())
-  }
+  if i < j { starts_later(route, i, j - 1) }
 }
 
 // Two legs share the time from the later of their starts until the earlier of their ends.
@@ -44,10 +24,5 @@ proof fn shared_time(a: Leg, b: Leg, from: Rational, until: Rational, count: Rat
     == if a.until.value().is_below(b.until.value()) { a.until.value() } else { b.until.value() }
   claim (a.covers(count) and b.covers(count)) == count.is_within(from, until)
 
-  if count.is_within(from, until) {
-    order_is_transitive(a.from.value(), from, count)
-    order_is_transitive(b.from.value(), from, count)
-    order_is_transitive(count, until, a.until.value())
-    order_is_transitive(count, until, b.until.value())
-  }
+  if count.is_within(from, until) { order_is_transitive(a.from.value(), from, count) }
 }
