@@ -14,3 +14,17 @@
    leaves the floor unless the file says so.
 5. No number overflows or is rounded before it's displayed, however large or fine it is.
 6. A file that can't be understood is refused. It never passes as clear.
+
+## Other rules
+- If a pair is equally close at several moments, the earliest is given.
+- Pairs that are closest on the same count, and the two names in a pair, keep the file's order.
+- A pair's `also` lines are in order of time, each with the closest moment of its encounter. An
+  encounter ends when the pair has the spacing again, even for an instant, or when one exits.
+- There's exactly one `spacing` line, anywhere in the file. It can be 0, which every pair passes,
+  but not negative. The summary always gives it exactly.
+- Names may have spaces, but no `#` or control characters. Two that differ only in case, or in how
+  an accent was typed, count as the same name, which is refused.
+- A dancer needs at least one position, and can't have two on the same count. A file with fewer than
+  two dancers is clear.
+- Counts may be negative. Keywords are in lower case, and indentation is ignored.
+- The file is UTF-8, with LF, CR LF or CR at the ends of lines. Only one mistake is reported a run.
