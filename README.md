@@ -73,6 +73,6 @@ They hold for numbers of any size, and for every moment that's a whole or fracti
 - A pair that's listed really is closer than the spacing at its `closest` moment, in the places and
   at the distance given, and is never closer than that.
 
-These are only tested: reading the file, finding the piece's first and last counts, the `also` lines,
-the report's order and its choice among ties, and the wording and rounding of what's printed. The
-tests compare the report with that of a separate, plain checker on generated pieces.
+These are only tested: reading the file, finding the piece's first and last counts, the `also`
+lines, the report's order and its choice among ties, and the wording and rounding of what's printed.
+The tests compare the report with that of a separate, plain checker on generated pieces.
