@@ -57,9 +57,20 @@ pub fn find_conflicts(piece: Piece) -> List<Conflict> {
       )
   }
 
+  // No pair is listed twice, so the size of the list is the number of pairs.
+  claim result.all_distinct(conflict => (conflict.first, conflict.second))
+
   var conflicts = List<Conflict>()
   for first in 0..piece.dancers.size {
+    invariant conflicts.all_distinct(conflict => (conflict.first, conflict.second))
+    invariant every conflict in conflicts { conflict.first < first }
+
     for second in first + 1..piece.dancers.size {
+      invariant conflicts.all_distinct(conflict => (conflict.first, conflict.second))
+      invariant every conflict in conflicts {
+        conflict.first < first or (conflict.first == first and conflict.second < second)
+      }
+
       if check_pair(piece, first, second) is some(conflict) { conflicts.push(conflict) }
     }
   }
