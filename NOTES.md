@@ -28,3 +28,5 @@
   two dancers is clear.
 - Counts may be negative. Keywords are in lower case, and indentation is ignored.
 - The file is UTF-8, with LF, CR LF or CR at the ends of lines. Only one mistake is reported a run.
+- A comment can't hold another kind of line break (VT, FF, U+0085, U+2028 or U+2029), since an
+  editor may show what follows it as a line of its own. Such a file is refused.

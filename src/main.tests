@@ -101,6 +101,15 @@ test "bad input gets a message and no report" with scenarios {
   })
 }
 
+test "a comment can't hide the line that has a collision" with scenarios {
+  line_break = each("\u{b}", "\u{c}", "\u{85}", "\u{2028}", "\u{2029}")
+  file = "spacing 1\ndancer A\nat 0 0 0\ndancer B\nat 0 -3 0 # start{line_break}at 1 3 0"
+  with_tool(() => {
+    expect run_command("-", input: file)
+      == refused("line 5: this comment holds an unusual line break, which could hide a line")
+  })
+}
+
 test "a reader that goes away ends the tool with 141" with scenarios {
   with_tool(() => {
     process = start_command("swap")

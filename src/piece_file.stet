@@ -7,6 +7,7 @@ import ./route { Action, Cue, Route }
 
 pub type Problem =
   | not_utf8
+  | line_break_in_comment
   | unknown_keyword(Text)
   | not_a_number(Text)
   | no_spacing
@@ -29,6 +30,7 @@ pub data Invalid { line: Int?, problem: Problem }
 pub fn Problem.message(self) -> Text {
   match self {
     :not_utf8 => "this line isn't UTF-8 text"
+    :line_break_in_comment => "this comment holds an unusual line break, which could hide a line"
     :unknown_keyword(word) => "expected spacing, dancer, at, enter or exit, but found '{word}'"
     :not_a_number(word) => "'{word}' isn't a number such as 3, -2.5 or 13/3"
     :no_spacing => "the file needs a line such as 'spacing 1.5'"
@@ -71,7 +73,9 @@ pub fn parse(file: [u8]) -> Piece {
 
 fn Draft.add_line(edit self, line: [u8], number: Int) {
   text = line.utf8() else fail Problem.not_utf8
-  statement = text.cut('#').0.trim()
+  (before_comment, comment) = text.cut('#')
+  if hides_a_line(comment else "") { fail Problem.line_break_in_comment }
+  statement = before_comment.trim()
   keyword = statement.words().first() else return
   rest = statement[keyword.size..]
   match keyword {
@@ -79,6 +83,12 @@ fn Draft.add_line(edit self, line: [u8], number: Int) {
     "dancer" => @add_dancer(unicode.trim(rest), number)
     else => @add_cue(Action.from_name(keyword) else fail Problem.unknown_keyword(keyword), rest)
   }
+}
+
+// Some editors end a line at each of these characters. What follows one would look like a line of
+// its own there, and would be skipped here as a part of the comment.
+fn hides_a_line(comment: Str) -> Bool {
+  comment.chars.any(char => char is '\u{b}' | '\u{c}' | '\u{85}' | '\u{2028}' | '\u{2029}')
 }
 
 fn Draft.set_spacing(edit self, text: Str) {
