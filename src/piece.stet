@@ -1,6 +1,74 @@
 // The choreography that's checked.
 import ./fraction { Fraction }
-import ./route { Route }
+import ./rational { order_is_transitive }
+import ./route { Cue, Route }
+
+// A dancer's lines. They can't become a route until the piece's first and last counts are known.
+pub data Part { name: Text, line: Int, cues: List<Cue> = [] }
 
 pub data Dancer { name: Text, route: Route }
 pub data Piece { spacing: Fraction, dancers: List<Dancer> }
+
+spec fn has_count(parts: [Part], count: Fraction) -> Bool {
+  any part in parts {
+    any cue in part.cues { cue.mark.count == count }
+  }
+}
+
+// The piece takes in every count that a dancer has, and is no longer than it has to be.
+spec fn is_span(parts: [Part], start: Fraction, end: Fraction) -> Bool {
+  has_count(parts, start) and has_count(parts, end) and every part in parts {
+    every cue in part.cues { cue.mark.count.value().is_within(start.value(), end.value()) }
+  }
+}
+
+// Each part is one dancer, in the same order, with their own name and the route of their own cues.
+pub spec fn Piece.is_made_of(self, parts: [Part]) -> Bool {
+  opaque
+  @dancers.size == parts.size
+    and (parts.is_empty() or any span: (Fraction, Fraction) {
+      is_span(parts, span.0, span.1) and every i, part in parts {
+        @dancers[i].name == part.name and @dancers[i].route.follows(part.cues, span.0, span.1)
+      }
+    })
+}
+
+pub fn Piece.of(spacing: Fraction, parts: [Part]) -> Piece {
+  proved require every part in parts { part.cues.size > 0 }
+  claim result.spacing == spacing and result.is_made_of(parts)
+
+  if parts.is_empty() { return Piece { spacing, dancers: [] } }
+  span = first_and_last_count(parts)
+  var dancers = List<Dancer>()
+  for i, part in parts {
+    invariant dancers.size == i and every k in 0..i {
+      dancers[k].name == parts[k].name and dancers[k].route.follows(parts[k].cues, span.0, span.1)
+    }
+
+    dancers.push(Dancer { name: part.name, route: Route.of(part.cues, span.0, span.1) })
+  }
+
+  Piece { spacing, dancers }
+}
+
+fn first_and_last_count(parts: [Part]) -> (Fraction, Fraction) {
+  proved require parts.size > 0 and parts[0].cues.size > 0
+  claim is_span(parts, result.0, result.1)
+
+  counts = parts.flat_map(part => part.cues.map(cue => cue.mark.count))
+  extremes(counts)
+}
+
+fn extremes(counts: [Fraction]) -> (Fraction, Fraction) {
+  require counts.size > 0
+  claim counts.has(result.0) and counts.has(result.1)
+  claim every count in counts { count.value().is_within(result.0.value(), result.1.value()) }
+
+  var first = counts[0], last = first
+  for count in counts {
+    if count.is_below(first) { first = count }
+    if last.is_below(count) { last = count }
+  }
+
+  (first, last)
+}

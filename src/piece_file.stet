@@ -2,8 +2,8 @@
 import unicode
 import ./fraction { Fraction }
 import ./motion { Mark, Point }
-import ./piece { Dancer, Piece }
-import ./route { Action, Cue, Route }
+import ./piece { Part, Piece }
+import ./route { Action, Cue }
 
 pub type Problem =
   | not_utf8
@@ -48,9 +48,6 @@ pub fn Problem.message(self) -> Text {
     :off_floor => "this dancer has left the floor, so has to come back with 'enter'"
   }
 }
-
-// A dancer's lines. They can't become a route until the piece's first and last counts are known.
-type Part { name: Text, line: Int, cues: List<Cue> = [] }
 
 type Draft {
   spacing: Fraction? = none,
@@ -135,20 +132,7 @@ fn Draft.finish(self) -> Piece {
     fail Invalid { line: part.line, problem: :no_cues }
   }
 
-  (start, end) = first_and_last_count(@parts) else return Piece { spacing, dancers: [] }
-  dancers = @parts.map(part => Dancer { name: part.name, route: Route.of(part.cues, start, end) })
-  Piece { spacing, dancers }
-}
-
-fn first_and_last_count(parts: [Part]) -> (Fraction, Fraction)? {
-  counts = parts.flat_map(part => part.cues.map(cue => cue.mark.count))
-  var first = try counts.first(), last = first
-  for count in counts {
-    if count.is_below(first) { first = count }
-    if last.is_below(count) { last = count }
-  }
-
-  (first, last)
+  Piece.of(spacing, @parts)
 }
 
 fn parse_number(word: Str) -> Fraction { Fraction.parse(word) else fail Problem.not_a_number(word) }

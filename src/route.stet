@@ -32,37 +32,54 @@ spec fn Leg.is_hold(self, place: Point, from: Fraction, until: Fraction) -> Bool
   @from == from and @until == until and every count: Rational { @motion.is_at(place, count) }
 }
 
-// Joins a dancer's cues, which have to be in order, in a piece that runs from `start` to `end`.
-// Unless the cues say that they enter or exit, they stand on their first mark from the start, and
-// on their last mark to the end.
-pub fn Route.of(cues: [Cue], start: Fraction, end: Fraction) -> Route {
-  require cues.size > 0
-  spec opening = cues[0]
-  spec closing = cues[cues.size - 1]
+// Unless the cues say that the dancer enters or exits, they stand on their first mark from the
+// start of the piece, and on their last mark to the end.
+spec fn Leg.is_opening_hold(self, cues: [Cue], start: Fraction) -> Bool {
+  cues.first() is some(cue)
+    and cue.action != :enter
+    and @is_hold(cue.mark.place, start, cue.mark.count)
+}
+
+spec fn Leg.is_closing_hold(self, cues: [Cue], end: Fraction) -> Bool {
+  cues.last() is some(cue) and cue.action != :exit and @is_hold(cue.mark.place, cue.mark.count, end)
+}
+
+spec fn Leg.is_one_of_the_moves(self, cues: [Cue]) -> Bool {
+  any i in 1..cues.size {
+    cues[i - 1].action != :exit and @is_move(cues[i - 1].mark, cues[i].mark)
+  }
+}
+
+// The route is made of just the moves and holds that these cues call for, in a piece that runs from
+// `start` to `end`.
+pub spec fn Route.follows(self, cues: [Cue], start: Fraction, end: Fraction) -> Bool {
+  opaque
+  opening = cues.first() else return false
+  closing = cues[cues.size - 1]
 
   // The dancer is on the floor whenever they should be.
-  claim if opening.action != :enter {
-    any leg in result.legs { leg.is_hold(opening.mark.place, start, opening.mark.count) }
-  }
-
-  claim every i in 1..cues.size {
+  has_opening = opening.action == :enter or any leg in @legs { leg.is_opening_hold(cues, start) }
+  has_closing = closing.action == :exit or any leg in @legs { leg.is_closing_hold(cues, end) }
+  has_moves = every i in 1..cues.size {
     if cues[i - 1].action != :exit {
-      any leg in result.legs { leg.is_move(cues[i - 1].mark, cues[i].mark) }
+      any leg in @legs { leg.is_move(cues[i - 1].mark, cues[i].mark) }
     }
   }
 
-  claim if closing.action != :exit {
-    any leg in result.legs { leg.is_hold(closing.mark.place, closing.mark.count, end) }
+  // They're never anywhere else.
+  has_nothing_else = every leg in @legs {
+    leg.is_opening_hold(cues, start)
+      or leg.is_one_of_the_moves(cues)
+      or leg.is_closing_hold(cues, end)
   }
 
-  // They're never anywhere else.
-  claim every leg in result.legs {
-    (opening.action != :enter and leg.is_hold(opening.mark.place, start, opening.mark.count))
-      or (closing.action != :exit and leg.is_hold(closing.mark.place, closing.mark.count, end))
-      or any i in 1..cues.size {
-        cues[i - 1].action != :exit and leg.is_move(cues[i - 1].mark, cues[i].mark)
-      }
-  }
+  has_opening and has_moves and has_closing and has_nothing_else
+}
+
+// Joins a dancer's cues, which have to be in order, in a piece that runs from `start` to `end`.
+pub fn Route.of(cues: [Cue], start: Fraction, end: Fraction) -> Route {
+  require cues.size > 0
+  claim result.follows(cues, start, end)
 
   // A hold is kept even if it takes no time. It's all that there is of a dancer who enters on the
   // piece's last count, or exits on its first.
@@ -73,6 +90,17 @@ pub fn Route.of(cues: [Cue], start: Fraction, end: Fraction) -> Route {
   }
 
   for i in 1..cues.size {
+    invariant every leg in route.legs {
+      leg.is_opening_hold(cues, start) or leg.is_one_of_the_moves(cues)
+    }
+
+    invariant first.action == :enter or any leg in route.legs { leg.is_opening_hold(cues, start) }
+    invariant every k in 1..i {
+      if cues[k - 1].action != :exit {
+        any leg in route.legs { leg.is_move(cues[k - 1].mark, cues[k].mark) }
+      }
+    }
+
     if cues[i - 1].action != :exit { route.add(Leg.move(cues[i - 1].mark, cues[i].mark)) }
   }
 
