@@ -1,6 +1,7 @@
 // Exact fractions of any size, so nothing here can overflow or round.
 import big { Integer, Nat }
 import system
+import ./layout { number_in, unsigned_in, whole_in }
 import ./rational { Rational }
 
 // A Fraction isn't kept in lowest terms, so compare two with `equals` and not with `==`.
@@ -30,6 +31,11 @@ pub fn Fraction.squared(self) -> Fraction {
 
 // Reads a whole number, a decimal or a fraction, such as 3, -2.5, .5 or 13/3.
 pub fn Fraction.parse(text: Str) -> Fraction? {
+  claim match result {
+    some(number) => number_in(text) == number.value()
+    none => number_in(text) is none
+  }
+
   unsigned = text.strip_prefix("-") else text.trim_prefix("+")
   (top, bottom) = try parse_unsigned(unsigned)
   if bottom.is_zero() { return none }
@@ -41,6 +47,12 @@ pub fn Fraction.parse(text: Str) -> Fraction? {
 
 // Returns the numerator and the denominator.
 fn parse_unsigned(text: Str) -> (Nat, Nat)? {
+  claim if result is some((top, bottom)) and bottom.value() > 0 {
+    unsigned_in(text) == Rational { top: top.value(), bottom: bottom.value() }
+  } else {
+    unsigned_in(text) is none
+  }
+
   if text.cut('/') is (top, some(bottom)) {
     return (try parse_digits(top), try parse_digits(bottom))
   }
@@ -50,4 +62,11 @@ fn parse_unsigned(text: Str) -> (Nat, Nat)? {
   (try parse_digits("{whole}{places}"), Nat.from_u64(10).pow(places.size))
 }
 
-fn parse_digits(digits: Str) -> Nat? { Nat.parse_decimal(digits, system.no_limit) }
+fn parse_digits(digits: Str) -> Nat? {
+  claim match result {
+    some(number) => whole_in(digits) == number.value()
+    none => whole_in(digits) is none
+  }
+
+  Nat.parse_decimal(digits, system.no_limit)
+}
