@@ -1,6 +1,70 @@
 // The layout of a file as README.md gives it, for claims. None of this is built into the program.
 import big
+import ./piece { Part }
 import ./rational { Rational }
+import ./route { Action, Cue }
+
+// What one line says.
+pub spec type Statement =
+  | blank
+  | spacing(Rational)
+  | dancer
+  | cue(action: Action, count: Rational, x: Rational, y: Rational)
+  | nonsense
+
+pub spec fn lines_in(file: [u8]) -> [[u8]] {
+  content = file.strip_prefix("\u{feff}") else file
+  content.replace("\r\n", "\n").replace("\r", "\n").parts('\n')
+}
+
+pub spec fn statement_in(line: [u8]) -> Statement {
+  opaque
+  words = line.cut('#').0.word_list()
+  keyword = words.first() else return :blank
+  if keyword == "dancer" {
+    return if words.size > 1 { :dancer } else { :nonsense }
+  }
+
+  if keyword == "spacing" { return spacing_in(words[1..]) else :nonsense }
+  action = action_in(keyword) else return :nonsense
+  cue_in(action, words[1..]) else :nonsense
+}
+
+pub spec fn spacing_in(words: [[u8]]) -> Statement? {
+  [word] = words else return none
+  spacing = try number_in(word)
+  if spacing.top >= 0 { :spacing(spacing) } else { none }
+}
+
+pub spec fn action_in(keyword: [u8]) -> Action? {
+  if keyword == "at" { return :at }
+  if keyword == "enter" { return :enter }
+  if keyword == "exit" { :exit } else { none }
+}
+
+pub spec fn cue_in(action: Action, words: [[u8]]) -> Statement? {
+  [count, x, y] = words else return none
+  :cue(action, try number_in(count), try number_in(x), try number_in(y))
+}
+
+// The lines that give the spacing.
+pub spec fn spacings_in(lines: [[u8]]) -> [Statement] {
+  lines.map(line => statement_in(line)).filter(statement => statement is :spacing(_))
+}
+
+// All the other lines that aren't blank, whether or not they make sense.
+pub spec fn choreography_in(lines: [[u8]]) -> [Statement] {
+  lines.map(line => statement_in(line)).filter(statement => statement is not :blank | :spacing(_))
+}
+
+// The lines that these parts would be written as.
+pub spec fn written(parts: [Part]) -> [Statement] {
+  parts.flat_map(part => [Statement.dancer] + part.cues.map(cue => written_cue(cue)))
+}
+
+pub spec fn written_cue(cue: Cue) -> Statement {
+  :cue(cue.action, cue.mark.count.value(), cue.mark.place.x.value(), cue.mark.place.y.value())
+}
 
 // The value of a whole number, a decimal or a fraction, or none if the word is anything else.
 pub spec fn number_in(word: [u8]) -> Rational? {

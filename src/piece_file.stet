@@ -1,6 +1,9 @@
 // Reads a piece from a file, whose layout README.md describes.
 import unicode
 import ./fraction { Fraction }
+import ./layout {
+  Statement, choreography_in, lines_in, spacings_in, statement_in, written, written_cue,
+}
 import ./motion { Mark, Point }
 import ./piece { Part, Piece }
 import ./route { Action, Cue }
@@ -55,12 +58,31 @@ type Draft {
   line_by_name: Map<Text, Int> = Map(),
 }
 
+spec fn Draft.spacings(self) -> [Statement] {
+  if @spacing is some(spacing) { [:spacing(spacing.value())] } else { [] }
+}
+
 pub fn parse(file: [u8]) -> Piece {
+  spec all_lines = lines_in(file)
+
+  // A file is only accepted if it has one spacing, and each other line that isn't blank is in the
+  // piece, under the dancer that it follows. The piece has nothing else.
+  claim if succeeds { spacings_in(all_lines) == [:spacing(result.spacing.value())] }
+  claim if succeeds {
+    any parts: List<Part> {
+      written(parts) == choreography_in(all_lines) and result.is_made_of(parts)
+    }
+  }
+
   // A lone CR ends a line too, or else a comment could swallow the lines that seem to follow it.
   content = file.strip_prefix("\u{feff}") else file
   lines = content.replace("\r\n", "\n").replace("\r", "\n")
   var draft = Draft {}, number = 0
   for line in lines.split('\n') {
+    invariant 0 <= number <= all_lines.size and _rest.remaining() == all_lines[number..]
+    invariant draft.spacings() == spacings_in(all_lines[..number])
+    invariant written(draft.parts) == choreography_in(all_lines[..number])
+
     number += 1
     draft.add_line(line, number) catch problem { fail Invalid { line: number, problem } }
   }
@@ -69,16 +91,23 @@ pub fn parse(file: [u8]) -> Piece {
 }
 
 fn Draft.add_line(edit self, line: [u8], number: Int) {
+  claim if succeeds { @spacings() == (old self).spacings() + spacings_in([line]) }
+  claim if succeeds {
+    written(@parts) == written(old @parts) + choreography_in([line])
+  }
+
   text = line.utf8() else fail Problem.not_utf8
-  (before_comment, comment) = text.cut('#')
+  (statement, comment) = text.cut('#')
   if hides_a_line(comment else "") { fail Problem.line_break_in_comment }
-  statement = before_comment.trim()
-  keyword = statement.words().first() else return
-  rest = statement[keyword.size..]
-  match keyword {
-    "spacing" => @set_spacing(rest)
-    "dancer" => @add_dancer(unicode.trim(rest), number)
-    else => @add_cue(Action.from_name(keyword) else fail Problem.unknown_keyword(keyword), rest)
+  words = statement.words().list()
+  keyword = words.first() else return
+  if keyword == "spacing" {
+    @set_spacing(words[1..])
+  } else if keyword == "dancer" {
+    if words.size == 1 { fail Problem.no_name }
+    @add_dancer(unicode.trim(statement.trim()[keyword.size..]), number)
+  } else {
+    @add_cue(parse_cue(keyword, words[1..]))
   }
 }
 
@@ -88,8 +117,14 @@ fn hides_a_line(comment: Str) -> Bool {
   comment.chars.any(char => char is '\u{b}' | '\u{c}' | '\u{85}' | '\u{2028}' | '\u{2029}')
 }
 
-fn Draft.set_spacing(edit self, text: Str) {
-  [word] = text.words().list() else fail Problem.malformed_spacing
+fn Draft.set_spacing(edit self, words: [Str]) {
+  claim if succeeds {
+    old @spacing is none
+      and @spacing is some(spacing)
+      and layout.spacing_in(words) == :spacing(spacing.value())
+  }
+
+  [word] = words else fail Problem.malformed_spacing
   spacing = parse_number(word)
   if spacing.numerator.sign() < 0 { fail Problem.negative_spacing }
   if @spacing is not none { fail Problem.second_spacing }
@@ -97,6 +132,8 @@ fn Draft.set_spacing(edit self, text: Str) {
 }
 
 fn Draft.add_dancer(edit self, name: Str, line: Int) {
+  claim if succeeds { written(@parts) == written(old @parts) + [:dancer] }
+
   if name.is_empty() { fail Problem.no_name }
   if name.chars.any(char => char.is_unsafe_to_print() or char == '\t') {
     fail Problem.unprintable_name
@@ -108,25 +145,41 @@ fn Draft.add_dancer(edit self, name: Str, line: Int) {
   @parts.push(Part { name, line })
 }
 
-fn Draft.add_cue(edit self, action: Action, text: Str) {
-  [count, x, y] = text.words().list() else fail Problem.malformed_cue(action)
+fn parse_cue(keyword: Str, words: [Str]) -> Cue {
+  claim if succeeds {
+    layout.action_in(keyword) == result.action
+      and layout.cue_in(result.action, words) == written_cue(result)
+  }
+
+  action = Action.from_name(keyword) else fail Problem.unknown_keyword(keyword)
+  [count, x, y] = words else fail Problem.malformed_cue(action)
   mark = Mark {
     count: parse_number(count),
     place: Point { x: parse_number(x), y: parse_number(y) },
   }
 
+  Cue { action, mark }
+}
+
+fn Draft.add_cue(edit self, take cue: Cue) {
+  claim if succeeds {
+    written(@parts) == written(old @parts) + [written_cue(old cue)]
+  }
+
   if @parts.is_empty() { fail Problem.no_dancer }
   edit cues = @parts[@parts.size - 1].cues
   if cues.last() is some(previous) {
-    if not previous.mark.count.is_below(mark.count) { fail Problem.count_not_later }
-    if previous.action == :exit and action != :enter { fail Problem.off_floor }
-    if previous.action != :exit and action == :enter { fail Problem.already_on_floor }
+    if not previous.mark.count.is_below(cue.mark.count) { fail Problem.count_not_later }
+    if previous.action == :exit and cue.action != :enter { fail Problem.off_floor }
+    if previous.action != :exit and cue.action == :enter { fail Problem.already_on_floor }
   }
 
-  cues.push(Cue { action, mark })
+  cues.push(cue)
 }
 
 fn Draft.finish(self) -> Piece {
+  claim if succeeds { @spacing == result.spacing and result.is_made_of(@parts) }
+
   spacing = @spacing else fail Invalid { line: none, problem: :no_spacing }
   if @parts.first_where(part => part.cues.is_empty()) is some(part) {
     fail Invalid { line: part.line, problem: :no_cues }
