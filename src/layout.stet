@@ -49,11 +49,13 @@ pub spec fn cue_in(action: Action, words: [[u8]]) -> Statement? {
 
 // The lines that give the spacing.
 pub spec fn spacings_in(lines: [[u8]]) -> [Statement] {
+  opaque
   lines.map(line => statement_in(line)).filter(statement => statement is :spacing(_))
 }
 
 // All the other lines that aren't blank, whether or not they make sense.
 pub spec fn choreography_in(lines: [[u8]]) -> [Statement] {
+  opaque
   lines.map(line => statement_in(line)).filter(statement => statement is not :blank | :spacing(_))
 }
 
@@ -89,4 +91,11 @@ pub spec fn unsigned_in(word: [u8]) -> Rational? {
 pub spec fn whole_in(digits: [u8]) -> Int? {
   is_whole = digits.size > 0 and every digit in digits { '0' <= digit <= '9' }
   if is_whole { value_of_digits(digits, 10) } else { none }
+}
+
+pub proof fn one_more_line(lines: [[u8]], done: Int) {
+  require 0 <= done < lines.size
+  claim spacings_in(lines[..done + 1]) == spacings_in(lines[..done]) + spacings_in([lines[done]])
+  claim choreography_in(lines[..done + 1])
+    == choreography_in(lines[..done]) + choreography_in([lines[done]])
 }

@@ -37,6 +37,12 @@ pub spec fn Motion.is_at(self, place: Point, count: Rational) -> Bool {
   @x_at(count).equals(place.x.value()) and @y_at(count).equals(place.y.value())
 }
 
+// The two motions are in the same place on this count.
+pub spec fn Motion.meets(self, other: Motion, count: Rational) -> Bool {
+  opaque
+  @x_at(count).equals(other.x_at(count)) and @y_at(count).equals(other.y_at(count))
+}
+
 pub fn Motion.standing(place: Point) -> Motion {
   claim every count: Rational { result.is_at(place, count) }
 

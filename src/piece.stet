@@ -1,7 +1,7 @@
 // The choreography that's checked.
 import ./fraction { Fraction }
 import ./rational { order_is_transitive }
-import ./route { Cue, Route }
+import ./route { Cue, Route, are_in_order }
 
 // A dancer's lines. They can't become a route until the piece's first and last counts are known.
 pub data Part { name: Text, line: Int, cues: List<Cue> = [] }
@@ -22,19 +22,22 @@ spec fn is_span(parts: [Part], start: Fraction, end: Fraction) -> Bool {
   }
 }
 
-// Each part is one dancer, in the same order, with their own name and the route of their own cues.
+// Each part is one dancer, in the same order, with their own name and the route of their own cues,
+// which follow on from each other.
 pub spec fn Piece.is_made_of(self, parts: [Part]) -> Bool {
   opaque
   @dancers.size == parts.size
     and (parts.is_empty() or any span: (Fraction, Fraction) {
       is_span(parts, span.0, span.1) and every i, part in parts {
-        @dancers[i].name == part.name and @dancers[i].route.follows(part.cues, span.0, span.1)
+        are_in_order(part.cues)
+          and @dancers[i].name == part.name
+          and @dancers[i].route.follows(part.cues, span.0, span.1)
       }
     })
 }
 
 pub fn Piece.of(spacing: Fraction, parts: [Part]) -> Piece {
-  proved require every part in parts { part.cues.size > 0 }
+  proved require every part in parts { part.cues.size > 0 and are_in_order(part.cues) }
   claim result.spacing == spacing and result.is_made_of(parts)
 
   if parts.is_empty() { return Piece { spacing, dancers: [] } }

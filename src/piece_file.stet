@@ -6,7 +6,7 @@ import ./layout {
 }
 import ./motion { Mark, Point }
 import ./piece { Part, Piece }
-import ./route { Action, Cue }
+import ./route { Action, Cue, are_in_order }
 
 pub type Problem =
   | not_utf8
@@ -57,6 +57,7 @@ type Draft {
   parts: List<Part> = [],
   line_by_name: Map<Text, Int> = Map(),
 }
+  claim every part in @parts { are_in_order(part.cues) }
 
 spec fn Draft.spacings(self) -> [Statement] {
   if @spacing is some(spacing) { [:spacing(spacing.value())] } else { [] }
@@ -83,6 +84,7 @@ pub fn parse(file: [u8]) -> Piece {
     invariant draft.spacings() == spacings_in(all_lines[..number])
     invariant written(draft.parts) == choreography_in(all_lines[..number])
 
+    proof layout.one_more_line(all_lines, number)
     number += 1
     draft.add_line(line, number) catch problem { fail Invalid { line: number, problem } }
   }

@@ -1,7 +1,9 @@
 // Where one dancer is throughout a piece, given their cues.
+part proofs/route
+
 import ./fraction { Fraction }
 import ./motion { Mark, Motion, Point }
-import ./rational { Rational }
+import ./rational { Rational, equal_is_transitive, order_is_transitive }
 
 // Each puts the dancer on a mark. They're off the floor before an `enter`, and after an `exit`.
 pub type Action = at | enter | exit
@@ -13,7 +15,30 @@ pub data Leg { from: Fraction, until: Fraction, motion: Motion } where not until
 
 // The dancer is off the floor on any count that no leg covers.
 pub type Route { pub readonly legs: List<Leg> }
-  claim every i in 1..@legs.size { @legs[i - 1].from.value().is_at_most(@legs[i].from.value()) }
+  // The legs are in order, and the dancer is never in two places at once.
+  claim every j in 0..@legs.size {
+    every i in 0..j { @legs[i].leads_to(@legs[j]) }
+  }
+
+// This leg is over when the later one begins. If they share that instant, they agree on the place.
+pub spec fn Leg.leads_to(self, later: Leg) -> Bool {
+  @until.value().is_at_most(later.from.value()) and @agrees_with(later)
+}
+
+pub spec fn Leg.agrees_with(self, other: Leg) -> Bool {
+  opaque
+  every count: Rational {
+    if @covers(count) and other.covers(count) { @motion.meets(other.motion, count) }
+  }
+}
+
+// Each count is later than the one before, and the dancer enters just when they've left.
+pub spec fn are_in_order(cues: [Cue]) -> Bool {
+  every i in 1..cues.size {
+    cues[i - 1].mark.count.value().is_below(cues[i].mark.count.value())
+      and (cues[i - 1].action == :exit) == (cues[i].action == :enter)
+  }
+}
 
 pub spec fn Leg.covers(self, count: Rational) -> Bool {
   count.is_within(@from.value(), @until.value())
@@ -76,9 +101,10 @@ pub spec fn Route.follows(self, cues: [Cue], start: Fraction, end: Fraction) -> 
   has_opening and has_moves and has_closing and has_nothing_else
 }
 
-// Joins a dancer's cues, which have to be in order, in a piece that runs from `start` to `end`.
+// Joins a dancer's cues, in a piece that runs from `start` to `end`.
 pub fn Route.of(cues: [Cue], start: Fraction, end: Fraction) -> Route {
   require cues.size > 0
+  proved require are_in_order(cues)
   claim result.follows(cues, start, end)
 
   // A hold is kept even if it takes no time. It's all that there is of a dancer who enters on the
@@ -86,10 +112,11 @@ pub fn Route.of(cues: [Cue], start: Fraction, end: Fraction) -> Route {
   (first, last) = (cues[0], cues[cues.size - 1])
   var route = Route { legs: [] }
   if first.action != :enter {
-    route.add(Leg.hold(first.mark.place, start, first.mark.count))
+    route.legs.push(Leg.hold(first.mark.place, start, first.mark.count))
   }
 
   for i in 1..cues.size {
+    invariant every leg in route.legs { leg.ends_by(cues[i - 1].mark) }
     invariant every leg in route.legs {
       leg.is_opening_hold(cues, start) or leg.is_one_of_the_moves(cues)
     }
@@ -101,28 +128,37 @@ pub fn Route.of(cues: [Cue], start: Fraction, end: Fraction) -> Route {
       }
     }
 
-    if cues[i - 1].action != :exit { route.add(Leg.move(cues[i - 1].mark, cues[i].mark)) }
+    (from, to) = (cues[i - 1].mark, cues[i].mark)
+    prove every leg in route.legs { leg.ends_by(to) } by { still_over(leg, from, to) }
+    if cues[i - 1].action != :exit { route.add(Leg.move(from, to), proof_only(from)) }
   }
 
-  if last.action != :exit { route.add(Leg.hold(last.mark.place, last.mark.count, end)) }
+  if last.action != :exit {
+    route.add(Leg.hold(last.mark.place, last.mark.count, end), proof_only(last.mark))
+  }
+
   route
 }
 
-fn Route.add(edit self, take leg: Leg) {
+fn Route.add(edit self, take leg: Leg, joint: ProofOnly<Mark>) {
+  proved require leg.starts_on(joint) and every earlier in @legs { earlier.ends_by(joint) }
   claim @legs == old @legs + [old leg]
 
-  if @legs.last() is some(last) and leg.from.is_below(last.from) { panic("cues are out of order") }
+  prove every earlier in @legs { earlier.leads_to(leg) } by { legs_join(earlier, joint, leg) }
   @legs.push(leg)
 }
 
 fn Leg.move(start: Mark, end: Mark) -> Leg {
   claim result.is_move(start, end)
+  claim result.starts_on(start) and result.ends_by(end)
 
   Leg { from: start.count, until: end.count, motion: Motion.between(start, end) }
 }
 
 fn Leg.hold(place: Point, from: Fraction, until: Fraction) -> Leg {
   claim result.is_hold(place, from, until)
+  claim result.starts_on(Mark { count: from, place })
+    and result.ends_by(Mark { count: until, place })
 
   Leg { from, until, motion: Motion.standing(place) }
 }

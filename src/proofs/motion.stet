@@ -134,3 +134,29 @@ proof fn rise_is_nonnegative(dx: Int, dy: Int, step: Int, slope: Int, bottom: In
   require slope == 0 or (slope > 0 and step >= 0) or (slope < 0 and step <= 0)
   claim (dx * dx + dy * dy) * (step * step) + 2 * bottom * (step * slope) >= 0
 }
+
+// Where a dancer is doesn't depend on how the count is written.
+proof fn same_place(motion: Motion, s: Rational, t: Rational) {
+  require s.equals(t)
+  claim motion.x_at(s).equals(motion.x_at(t)) and motion.y_at(s).equals(motion.y_at(t))
+}
+
+proof fn still_on_mark(motion: Motion, mark: Mark, count: Rational) {
+  require motion.is_at(mark.place, mark.count.value()), count.equals(mark.count.value())
+  claim motion.is_at(mark.place, count)
+
+  same_place(motion, count, mark.count.value())
+  equal_is_transitive(motion.x_at(count), motion.x_at(mark.count.value()), mark.place.x.value())
+  equal_is_transitive(motion.y_at(count), motion.y_at(mark.count.value()), mark.place.y.value())
+}
+
+pub proof fn meet_on_mark(a: Motion, b: Motion, mark: Mark, count: Rational) {
+  require a.is_at(mark.place, mark.count.value()), b.is_at(mark.place, mark.count.value())
+  require count.equals(mark.count.value())
+  claim a.meets(b, count)
+
+  still_on_mark(a, mark, count)
+  still_on_mark(b, mark, count)
+  equal_is_transitive(a.x_at(count), mark.place.x.value(), b.x_at(count))
+  equal_is_transitive(a.y_at(count), mark.place.y.value(), b.y_at(count))
+}

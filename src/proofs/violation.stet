@@ -10,10 +10,15 @@ proof fn never_together(a: Leg, b: Leg, spacing: Rational) {
 
 proof fn starts_later(route: Route, i: Int, j: Int) {
   require 0 <= i <= j < route.legs.size
-  decreases j - i
   claim route.legs[i].from.value().is_at_most(route.legs[j].from.value())
 
-  if i < j { starts_later(route, i, j - 1) }
+  if i < j {
+    order_is_transitive(
+      route.legs[i].from.value(),
+      route.legs[i].until.value(),
+      route.legs[j].from.value(),
+    )
+  }
 }
 
 // Two legs share the time from the later of their starts until the earlier of their ends.
