@@ -1,6 +1,7 @@
 // Finds the pairs in a piece that come too close.
 part proofs/conflict
 
+import ./encounter { closest_of_each_encounter }
 import ./piece { Piece }
 import ./rational { Rational }
 import ./route { Leg, Route }
@@ -22,15 +23,25 @@ spec fn always_apart(a: Route, b: Route, spacing: Rational) -> Bool {
   }
 }
 
+// The dancers are too close on this count, in these places and at this distance.
+spec fn really_happens(violation: Violation, a: Route, b: Route, spacing: Rational) -> Bool {
+  any leg in a.legs {
+    any other in b.legs { violation.happens(leg, other, spacing) }
+  }
+}
+
 // The violation really happens, and at no moment are the two dancers closer.
 spec fn is_worst(violation: Violation, a: Route, b: Route, spacing: Rational) -> Bool {
   opaque
-  (any leg in a.legs {
-    any other in b.legs { violation.happens(leg, other, spacing) }
-  })
-    and every leg in a.legs {
-      every other in b.legs { violation.is_closest(leg, other) }
-    }
+  really_happens(violation, a, b, spacing) and every leg in a.legs {
+    every other in b.legs { violation.is_closest(leg, other) }
+  }
+}
+
+spec fn Conflict.is_true_of(self, a: Route, b: Route, spacing: Rational) -> Bool {
+  opaque
+  is_worst(@closest, a, b, spacing)
+    and every other in @others { really_happens(other, a, b, spacing) }
 }
 
 // Returns the pairs in the order of their closest approach, with ties in the dancers' order.
@@ -46,11 +57,10 @@ pub fn find_conflicts(piece: Piece) -> List<Conflict> {
     }
   }
 
-  // Each pair that's listed does come too close, and is closest when and where it says.
+  // Each pair that's listed does come too close, and is when and where each of its lines says.
   claim every conflict in result {
     conflict.first < conflict.second < dancers.size
-      and is_worst(
-        conflict.closest,
+      and conflict.is_true_of(
         dancers[conflict.first].route,
         dancers[conflict.second].route,
         spacing,
@@ -86,32 +96,19 @@ fn check_pair(piece: Piece, first: Size, second: Size) -> Conflict? {
   claim match result {
     some(conflict) => conflict.first == first
       and conflict.second == second
-      and is_worst(conflict.closest, a, b, piece.spacing.value())
+      and conflict.is_true_of(a, b, piece.spacing.value())
     none => always_apart(a, b, piece.spacing.value())
   }
 
   violations =
     find_violations(piece.dancers[first].route, piece.dancers[second].route, piece.spacing)
   if violations.is_empty() { return none }
-  closest_at = find_closest(violations)
-  closest = violations[closest_at]
+  var lines = closest_of_each_encounter(violations)
+  spec all_lines = lines
+  closest = lines.remove(find_closest(lines))
+  prove every violation in violations { closest.is_as_close_as(violation) }
   proof closest_is_worst(closest, violations, a, b, piece.spacing.value())
-  Conflict { first, second, closest, others: other_encounters(violations, closest_at) }
-}
-
-// An encounter lasts for as long as a pair stays too close, which may be for many legs. This
-// returns the closest violation of each, apart from the encounter that has the violation at
-// `skipped`.
-fn other_encounters(violations: [Violation], skipped: Size) -> List<Violation> {
-  var others = List<Violation>(), start = 0
-  for end in 1..=violations.size {
-    if end < violations.size and violations[end].continues(violations[end - 1]) { continue }
-    encounter = violations[start..end]
-    if not (start <= skipped < end) { others.push(encounter[find_closest(encounter)]) }
-    start = end
-  }
-
-  others
+  Conflict { first, second, closest, others: lines }
 }
 
 // Returns the position of the closest violation, or of the first if several tie.
