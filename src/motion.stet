@@ -152,6 +152,19 @@ pub fn closest_approach(a: Motion, b: Motion, from: Fraction, until: Fraction) -
   approach
 }
 
+pub fn are_closer_than(a: Motion, b: Motion, count: Fraction, distance: Fraction) -> Bool {
+  claim result == squared_distance(a, b, count.value()).is_below(distance.value().squared())
+
+  gap = a.seen_from(b)
+  proof length_is_distance(gap, a, b, count.value())
+  proof rational.equals_compare_alike(
+    gap.squared_length(count.value()),
+    squared_distance(a, b, count.value()),
+    distance.value().squared(),
+  )
+  gap.squared_length_at(count).is_below(distance.squared())
+}
+
 // Returns how this dancer moves as `other` sees it, which is a steady motion too.
 fn Motion.seen_from(self, other: Motion) -> Motion {
   claim result.is_difference(self, other)

@@ -43,3 +43,8 @@ pub proof fn equal_is_transitive(a: Rational, b: Rational, c: Rational) {
   require a.equals(b), b.equals(c)
   claim a.equals(c)
 }
+
+pub proof fn equals_compare_alike(a: Rational, same: Rational, other: Rational) {
+  require a.equals(same)
+  claim a.is_below(other) == same.is_below(other) and other.is_below(a) == other.is_below(same)
+}

@@ -58,11 +58,34 @@ pub spec fn keep_apart(a: Leg, b: Leg, spacing: Rational) -> Bool {
   every count: Rational { not is_too_close(a, b, count, spacing) }
 }
 
-pub spec fn is_accounted_for(found: [Violation], a: Leg, b: Leg, spacing: Rational) -> Bool {
-  keep_apart(a, b, spacing) or any violation in found { violation.is_closest(a, b) }
+// This is the closest moment of the time that these legs share, and has that time as its window.
+pub spec fn Violation.is_found_on(self, a: Leg, b: Leg, spacing: Rational) -> Bool {
+  opaque
+  (from, until) = (@window.from.value(), @window.until.value())
+  @happens(a, b, spacing)
+    and @is_closest(a, b)
+    and @window.starts_too_close == is_too_close(a, b, from, spacing)
+    and every count: Rational {
+      (a.covers(count) and b.covers(count)) == count.is_within(from, until)
+    }
 }
 
-// Returns the closest approach on each pair of legs that comes too close, in order of time.
+pub spec fn is_accounted_for(found: [Violation], a: Leg, b: Leg, spacing: Rational) -> Bool {
+  keep_apart(a, b, spacing) or any violation in found { violation.is_found_on(a, b, spacing) }
+}
+
+pub spec fn Violation.is_over_by(self, later: Violation) -> Bool {
+  opaque
+  @window.until.value().is_at_most(later.window.from.value())
+}
+
+pub spec fn are_in_time_order(found: [Violation]) -> Bool {
+  every j in 0..found.size {
+    every i in 0..j { found[i].is_over_by(found[j]) }
+  }
+}
+
+// Returns the closest approach on each pair of legs that comes too close.
 pub fn find_violations(a: Route, b: Route, spacing: Fraction) -> List<Violation> {
   claim every leg in a.legs {
     every other in b.legs { is_accounted_for(result, leg, other, spacing.value()) }
@@ -70,9 +93,11 @@ pub fn find_violations(a: Route, b: Route, spacing: Fraction) -> List<Violation>
 
   claim every violation in result {
     any leg in a.legs {
-      any other in b.legs { violation.happens(leg, other, spacing.value()) }
+      any other in b.legs { violation.is_found_on(leg, other, spacing.value()) }
     }
   }
+
+  claim are_in_time_order(result)
 
   var found = List<Violation>(), passed = 0  // This many of b's legs are over.
   for i, leg in a.legs {
@@ -84,9 +109,17 @@ pub fn find_violations(a: Route, b: Route, spacing: Fraction) -> List<Violation>
       every j in 0..passed { ends_before(b.legs[j], a.legs[i]) }
     }
 
+    invariant are_in_time_order(found)
+    invariant every violation in found {
+      any k in 0..i { violation.is_on(a.legs[k]) }
+    }
+
     while passed < b.legs.size and b.legs[passed].until.is_below(leg.from) { passed += 1 }
 
-    found.append(violations_on_leg(leg, b, passed, spacing))
+    on_leg = violations_on_leg(leg, b, passed, spacing)
+    proof appended_in_order(found, on_leg, a, i)
+    proof if i + 1 < a.legs.size { starts_later(a, i, i + 1) }
+    found.append(on_leg)
   }
 
   found
@@ -98,8 +131,10 @@ fn violations_on_leg(leg: Leg, route: Route, passed: Int, spacing: Fraction) -> 
   proved require every j in 0..passed { ends_before(route.legs[j], leg) }
   claim every other in route.legs { is_accounted_for(result, leg, other, spacing.value()) }
   claim every violation in result {
-    any other in route.legs { violation.happens(leg, other, spacing.value()) }
+    any other in route.legs { violation.is_found_on(leg, other, spacing.value()) }
   }
+
+  claim are_in_time_order(result) and every violation in result { violation.is_on(leg) }
 
   var found = List<Violation>(), next = passed
   while next < route.legs.size and not leg.until.is_below(route.legs[next].from) {
@@ -107,7 +142,16 @@ fn violations_on_leg(leg: Leg, route: Route, passed: Int, spacing: Fraction) -> 
       is_accounted_for(found, leg, route.legs[j], spacing.value())
     }
 
-    if check_legs(leg, route.legs[next], spacing) is some(violation) { found.push(violation) }
+    invariant are_in_time_order(found)
+    invariant every violation in found {
+      any j in 0..next { violation.is_on(route.legs[j]) }
+    }
+
+    if check_legs(leg, route.legs[next], spacing) is some(violation) {
+      proof appended_in_order(found, [violation], route, next)
+      found.push(violation)
+    }
+
     next += 1
   }
 
@@ -128,7 +172,8 @@ fn violations_on_leg(leg: Leg, route: Route, passed: Int, spacing: Fraction) -> 
 // Returns the closest approach in the time that two legs share, if it's too close.
 fn check_legs(a: Leg, b: Leg, spacing: Fraction) -> Violation? {
   claim match result {
-    some(violation) => violation.happens(a, b, spacing.value()) and violation.is_closest(a, b)
+    some(violation) =>
+      violation.is_found_on(a, b, spacing.value()) and violation.is_on(a) and violation.is_on(b)
     none => keep_apart(a, b, spacing.value())
   }
 
@@ -158,8 +203,7 @@ fn check_legs(a: Leg, b: Leg, spacing: Fraction) -> Violation? {
     closest.squared_distance.value(),
     spacing.value().squared(),
   )
-  at_start = closest_approach(a.motion, b.motion, from, until: from)
-  starts_too_close = at_start.squared_distance.is_below(spacing.squared())
+  starts_too_close = motion.are_closer_than(a.motion, b.motion, from, spacing)
   Violation {
     count: closest.count,
     squared_distance: closest.squared_distance,

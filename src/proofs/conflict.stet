@@ -57,7 +57,7 @@ proof fn closest_on_legs(
 
   if not keep_apart(a, b, spacing) {
     prove every violation in found {
-      if violation.is_closest(a, b) { closest.is_closest(a, b) }
+      if violation.is_found_on(a, b, spacing) { closest.is_closest(a, b) }
     } by {
       closer_is_closest(closest, violation, a, b)
     }

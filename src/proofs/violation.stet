@@ -1,4 +1,4 @@
-// Why the legs that violation.stet skips can't hide a violation.
+// Why the legs that violation.stet skips can't hide a violation, and why what it finds is in order.
 part of violation
 
 spec fn ends_before(a: Leg, b: Leg) -> Bool { a.until.value().is_below(b.from.value()) }
@@ -30,4 +30,43 @@ proof fn shared_time(a: Leg, b: Leg, from: Rational, until: Rational, count: Rat
   claim (a.covers(count) and b.covers(count)) == count.is_within(from, until)
 
   if count.is_within(from, until) { order_is_transitive(a.from.value(), from, count) }
+}
+
+spec fn Violation.is_on(self, leg: Leg) -> Bool {
+  opaque
+  leg.from.value().is_at_most(@window.from.value())
+    and @window.until.value().is_at_most(leg.until.value())
+}
+
+proof fn in_legs_order(violation: Violation, leg: Leg, later: Violation, later_leg: Leg) {
+  require violation.is_on(leg), later.is_on(later_leg), leg.leads_to(later_leg)
+  claim violation.is_over_by(later)
+
+  order_is_transitive(violation.window.until.value(), leg.until.value(), later_leg.from.value())
+  order_is_transitive(
+    violation.window.until.value(),
+    later_leg.from.value(),
+    later.window.from.value(),
+  )
+}
+
+// Violations on a route's next leg come after those on its earlier legs.
+proof fn appended_in_order(found: [Violation], more: [Violation], route: Route, next: Int) {
+  require 0 <= next < route.legs.size, are_in_time_order(found), are_in_time_order(more)
+  require every violation in found {
+    any i in 0..next { violation.is_on(route.legs[i]) }
+  }
+
+  require every violation in more { violation.is_on(route.legs[next]) }
+  claim are_in_time_order(found + more)
+
+  prove every violation in found {
+    every later in more {
+      every i in 0..next {
+        if violation.is_on(route.legs[i]) { violation.is_over_by(later) }
+      }
+    }
+  } by {
+    in_legs_order(violation, route.legs[i], later, route.legs[next])
+  }
 }
