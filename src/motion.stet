@@ -135,13 +135,13 @@ pub fn closest_approach(a: Motion, b: Motion, from: Fraction, until: Fraction) -
   count = gap.nearest_count(from, until)
   spec best = count.value()
   approach = Approach { count, squared_distance: gap.squared_length_at(count) }
-  proof length_is_distance(gap, a, b, best)
+  proof length_is_distance(a, b, best)
   prove every other: Rational {
     if other.is_within(from.value(), until.value()) {
       approach.squared_distance.value().is_at_most(squared_distance(a, b, other))
     }
   } by {
-    length_is_distance(gap, a, b, other)  // So the shortest gap is the least distance.
+    length_is_distance(a, b, other)  // So the shortest gap is the least distance.
     order_is_transitive(
       gap.squared_length(best),
       gap.squared_length(other),
@@ -156,7 +156,7 @@ pub fn are_closer_than(a: Motion, b: Motion, count: Fraction, distance: Fraction
   claim result == squared_distance(a, b, count.value()).is_below(distance.value().squared())
 
   gap = a.seen_from(b)
-  proof length_is_distance(gap, a, b, count.value())
+  proof length_is_distance(a, b, count.value())
   proof rational.equals_compare_alike(
     gap.squared_length(count.value()),
     squared_distance(a, b, count.value()),
@@ -167,7 +167,7 @@ pub fn are_closer_than(a: Motion, b: Motion, count: Fraction, distance: Fraction
 
 // Returns how this dancer moves as `other` sees it, which is a steady motion too.
 fn Motion.seen_from(self, other: Motion) -> Motion {
-  claim result.is_difference(self, other)
+  claim result.as_gap() == gap_between(self, other)
 
   Motion {
     origin: @origin.times(other.denominator).minus(other.origin.times(@denominator)),
@@ -197,14 +197,14 @@ fn Motion.nearest_count(self, from: Fraction, until: Fraction) -> Fraction {
   }
 
   // The slope is level there, or the parabola only rises from there into the range.
-  proof still_is_level(self, from.value())
-  prove @is_lowest(nearest.value(), from.value(), until.value())  // This is what the lemma needs.
+  proof still_is_level(@as_gap(), from.value())
+  prove @as_gap().is_lowest(nearest.value(), from.value(), until.value())  // The lemma needs this.
   prove every count: Rational {
     if count.is_within(from.value(), until.value()) {
       @squared_length(nearest.value()).is_at_most(@squared_length(count))
     }
   } by {
-    least_of_parabola(self, nearest.value(), from.value(), until.value(), count)
+    length_rises(@as_gap(), nearest.value(), count)
   }
 
   nearest

@@ -25,26 +25,51 @@ proof fn meets_both_ends(
   claim first.equals(Rational { top: from, bottom }) and last.equals(Rational { top: to, bottom })
 }
 
-spec fn Motion.is_difference(self, a: Motion, b: Motion) -> Bool {
+// A motion's numbers, which a proof can work out without running any code.
+spec data Gap { x: Int, y: Int, dx: Int, dy: Int, scale: Int } where scale > 0
+
+spec fn Motion.as_gap(self) -> Gap {
+  Gap {
+    x: @origin.x.value(),
+    y: @origin.y.value(),
+    dx: @velocity.x.value(),
+    dy: @velocity.y.value(),
+    scale: @denominator.value(),
+  }
+}
+
+// How `a` moves as `b` sees it.
+spec fn gap_between(a: Motion, b: Motion) -> Gap {
   (a_bottom, b_bottom) = (a.denominator.value(), b.denominator.value())
-  @denominator.value() == a_bottom * b_bottom
-    and @origin.x.value() == a.origin.x.value() * b_bottom - b.origin.x.value() * a_bottom
-    and @origin.y.value() == a.origin.y.value() * b_bottom - b.origin.y.value() * a_bottom
-    and @velocity.x.value() == a.velocity.x.value() * b_bottom - b.velocity.x.value() * a_bottom
-    and @velocity.y.value() == a.velocity.y.value() * b_bottom - b.velocity.y.value() * a_bottom
+  Gap {
+    x: a.origin.x.value() * b_bottom - b.origin.x.value() * a_bottom,
+    y: a.origin.y.value() * b_bottom - b.origin.y.value() * a_bottom,
+    dx: a.velocity.x.value() * b_bottom - b.velocity.x.value() * a_bottom,
+    dy: a.velocity.y.value() * b_bottom - b.velocity.y.value() * a_bottom,
+    scale: a_bottom * b_bottom,
+  }
+}
+
+spec fn Gap.x_at(self, count: Rational) -> Rational {
+  Rational { top: @x * count.bottom + @dx * count.top, bottom: @scale * count.bottom }
+}
+
+spec fn Gap.y_at(self, count: Rational) -> Rational {
+  Rational { top: @y * count.bottom + @dy * count.top, bottom: @scale * count.bottom }
 }
 
 // The squared distance from (0, 0).
-spec fn Motion.squared_length(self, count: Rational) -> Rational {
+spec fn Gap.squared_length(self, count: Rational) -> Rational {
   opaque
   (x, y) = (@x_at(count), @y_at(count))
   Rational { top: x.top * x.top + y.top * y.top, bottom: x.bottom * y.bottom }
 }
 
-proof fn axes_subtract(gap: Motion, a: Motion, b: Motion, count: Rational) {
-  require gap.is_difference(a, b)
-  claim gap.x_at(count).equals(a.x_at(count).minus(b.x_at(count)))
-  claim gap.y_at(count).equals(a.y_at(count).minus(b.y_at(count)))
+spec fn Motion.squared_length(self, count: Rational) -> Rational { @as_gap().squared_length(count) }
+
+proof fn axes_subtract(a: Motion, b: Motion, count: Rational) {
+  claim gap_between(a, b).x_at(count).equals(a.x_at(count).minus(b.x_at(count)))
+  claim gap_between(a, b).y_at(count).equals(a.y_at(count).minus(b.y_at(count)))
 }
 
 proof fn squares_add(x: Rational, y: Rational, same_x: Rational, same_y: Rational) {
@@ -55,11 +80,11 @@ proof fn squares_add(x: Rational, y: Rational, same_x: Rational, same_y: Rationa
   claim length.equals(same_x.squared().plus(same_y.squared()))
 }
 
-proof fn length_is_distance(gap: Motion, a: Motion, b: Motion, count: Rational) {
-  require gap.is_difference(a, b)
+proof fn length_is_distance(a: Motion, b: Motion, count: Rational) {
+  spec gap = gap_between(a, b)
   claim gap.squared_length(count).equals(squared_distance(a, b, count))
 
-  axes_subtract(gap, a, b, count)
+  axes_subtract(a, b, count)
   squares_add(
     gap.x_at(count),
     gap.y_at(count),
@@ -69,42 +94,39 @@ proof fn length_is_distance(gap: Motion, a: Motion, b: Motion, count: Rational) 
 }
 
 // This has the sign of the rate at which the squared length grows.
-spec fn Motion.slope(self, count: Rational) -> Int {
-  (x, y) = (@velocity.x.value(), @velocity.y.value())
-  (x * x + y * y) * count.top + (@origin.x.value() * x + @origin.y.value() * y) * count.bottom
+spec fn Gap.slope(self, count: Rational) -> Int {
+  (@dx * @dx + @dy * @dy) * count.top + (@x * @dx + @y * @dy) * count.bottom
 }
 
-proof fn still_is_level(gap: Motion, count: Rational) {
-  spec (x, y) = (gap.velocity.x.value(), gap.velocity.y.value())
-  claim if x * x + y * y == 0 { x == 0 and y == 0 and gap.slope(count) == 0 }
+proof fn still_is_level(gap: Gap, count: Rational) {
+  claim if gap.dx * gap.dx + gap.dy * gap.dy == 0 {
+    gap.dx == 0 and gap.dy == 0 and gap.slope(count) == 0
+  }
 }
 
 // The length is least where the slope is level, or at an end from which it only rises.
-spec fn Motion.is_lowest(self, best: Rational, from: Rational, until: Rational) -> Bool {
+spec fn Gap.is_lowest(self, best: Rational, from: Rational, until: Rational) -> Bool {
   @slope(best) == 0 or (@slope(best) > 0 and best == from) or (@slope(best) < 0 and best == until)
 }
 
-proof fn least_of_parabola(
-  gap: Motion,
-  best: Rational,
-  from: Rational,
-  until: Rational,
-  other: Rational,
-) {
-  require gap.is_lowest(best, from, until), other.is_within(from, until)
-  claim gap.squared_length(best).is_at_most(gap.squared_length(other))
+// From count s, the length doesn't fall in the direction that the slope points.
+proof fn length_rises(gap: Gap, s: Rational, t: Rational) {
+  spec slope = gap.slope(s)
 
-  tops_rise(gap, best, other)
-  bottom_of_length(gap, best)
-  bottom_of_length(gap, other)
+  require slope == 0 or (slope > 0 and s.is_at_most(t)) or (slope < 0 and t.is_at_most(s))
+
+  claim gap.squared_length(s).is_at_most(gap.squared_length(t))
+
+  tops_rise(gap, s, t)
+  bottom_of_length(gap, s)
+  bottom_of_length(gap, t)
 }
 
-proof fn bottom_of_length(gap: Motion, count: Rational) {
-  spec scale = gap.denominator.value()
-  claim gap.squared_length(count).bottom == scale * scale * count.bottom * count.bottom
+proof fn bottom_of_length(gap: Gap, count: Rational) {
+  claim gap.squared_length(count).bottom == gap.scale * gap.scale * count.bottom * count.bottom
 }
 
-proof fn tops_rise(gap: Motion, s: Rational, t: Rational) {
+proof fn tops_rise(gap: Gap, s: Rational, t: Rational) {
   spec slope = gap.slope(s)
 
   require slope == 0 or (slope > 0 and s.is_at_most(t)) or (slope < 0 and t.is_at_most(s))
@@ -112,8 +134,7 @@ proof fn tops_rise(gap: Motion, s: Rational, t: Rational) {
   claim gap.squared_length(s).top * t.bottom * t.bottom
     <= gap.squared_length(t).top * s.bottom * s.bottom
 
-  (origin, velocity) = (gap.origin, gap.velocity)
-  parabola_rises(origin.x.value(), origin.y.value(), velocity.x.value(), velocity.y.value(), s, t)
+  parabola_rises(gap.x, gap.y, gap.dx, gap.dy, s, t)
 }
 
 proof fn parabola_rises(x: Int, y: Int, dx: Int, dy: Int, s: Rational, t: Rational) {
@@ -159,4 +180,57 @@ pub proof fn meet_on_mark(a: Motion, b: Motion, mark: Mark, count: Rational) {
   still_on_mark(b, mark, count)
   equal_is_transitive(a.x_at(count), mark.place.x.value(), b.x_at(count))
   equal_is_transitive(a.y_at(count), mark.place.y.value(), b.y_at(count))
+}
+
+// Two dancers who move steadily can't part and then come close again.
+pub proof fn close_in_between(
+  a: Motion,
+  b: Motion,
+  from: Rational,
+  count: Rational,
+  until: Rational,
+  limit: Rational,
+) {
+  require count.is_within(from, until)
+  require squared_distance(a, b, from).is_below(limit),
+    squared_distance(a, b, until).is_below(limit)
+  claim squared_distance(a, b, count).is_below(limit)
+
+  gap = gap_between(a, b)
+  farther = if gap.slope(count) < 0 { from } else { until }
+  length_rises(gap, count, farther)
+  length_is_distance(a, b, count)
+  length_is_distance(a, b, farther)
+  order_is_transitive(gap.squared_length(farther), squared_distance(a, b, farther), limit)
+  order_is_transitive(gap.squared_length(count), gap.squared_length(farther), limit)
+  order_is_transitive(squared_distance(a, b, count), gap.squared_length(count), limit)
+}
+
+pub proof fn same_distance(a: Motion, b: Motion, same_a: Motion, same_b: Motion, count: Rational) {
+  require a.meets(same_a, count), b.meets(same_b, count)
+  claim squared_distance(a, b, count).equals(squared_distance(same_a, same_b, count))
+
+  (x, y) = (a.x_at(count).minus(b.x_at(count)), a.y_at(count).minus(b.y_at(count)))
+  same_x = same_a.x_at(count).minus(same_b.x_at(count))
+  same_y = same_a.y_at(count).minus(same_b.y_at(count))
+  same_difference(a.x_at(count), b.x_at(count), same_a.x_at(count), same_b.x_at(count))
+  same_difference(a.y_at(count), b.y_at(count), same_a.y_at(count), same_b.y_at(count))
+  same_square(x, same_x)
+  same_square(y, same_y)
+  same_sum(x.squared(), y.squared(), same_x.squared(), same_y.squared())
+}
+
+proof fn same_difference(a: Rational, b: Rational, same_a: Rational, same_b: Rational) {
+  require a.equals(same_a), b.equals(same_b)
+  claim a.minus(b).equals(same_a.minus(same_b))
+}
+
+proof fn same_sum(a: Rational, b: Rational, same_a: Rational, same_b: Rational) {
+  require a.equals(same_a), b.equals(same_b)
+  claim a.plus(b).equals(same_a.plus(same_b))
+}
+
+proof fn same_square(a: Rational, same: Rational) {
+  require a.equals(same)
+  claim a.squared().equals(same.squared())
 }
