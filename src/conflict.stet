@@ -1,7 +1,7 @@
 // Finds the pairs in a piece that come too close.
 part proofs/conflict
 
-import ./encounter { closest_of_each_encounter }
+import ./encounter { Pair, closest_of_each_encounter }
 import ./piece { Piece }
 import ./rational { Rational }
 import ./route { Leg, Route }
@@ -38,10 +38,13 @@ spec fn is_worst(violation: Violation, a: Route, b: Route, spacing: Rational) ->
   }
 }
 
+// Each line really happens, and no encounter is left out.
 spec fn Conflict.is_true_of(self, a: Route, b: Route, spacing: Rational) -> Bool {
   opaque
+  pair = Pair { a, b, spacing }
   is_worst(@closest, a, b, spacing)
-    and every other in @others { really_happens(other, a, b, spacing) }
+    and (every other in @others { really_happens(other, a, b, spacing) })
+    and pair.has_every_encounter_in([@closest] + @others)
 }
 
 // Returns the pairs in the order of their closest approach, with ties in the dancers' order.
@@ -93,6 +96,7 @@ fn check_pair(piece: Piece, first: Size, second: Size) -> Conflict? {
   require first < second < piece.dancers.size
   spec a = piece.dancers[first].route
   spec b = piece.dancers[second].route
+  spec pair = Pair { a, b, spacing: piece.spacing.value() }
   claim match result {
     some(conflict) => conflict.first == first
       and conflict.second == second
@@ -103,11 +107,12 @@ fn check_pair(piece: Piece, first: Size, second: Size) -> Conflict? {
   violations =
     find_violations(piece.dancers[first].route, piece.dancers[second].route, piece.spacing)
   if violations.is_empty() { return none }
-  var lines = closest_of_each_encounter(violations)
+  var lines = closest_of_each_encounter(violations, proof_only(pair))
   spec all_lines = lines
   closest = lines.remove(find_closest(lines))
   prove every violation in violations { closest.is_as_close_as(violation) }
   proof closest_is_worst(closest, violations, a, b, piece.spacing.value())
+  prove every line in all_lines { ([closest] + lines).has(line) }
   Conflict { first, second, closest, others: lines }
 }
 

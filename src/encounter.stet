@@ -1,26 +1,109 @@
 // An encounter lasts for as long as a pair stays too close, which may be for many legs.
-import ./violation { Violation }
+part proofs/encounter
+
+import ./motion { close_in_between, same_distance, squared_distance }
+import ./rational { Rational, equals_compare_alike, order_is_transitive }
+import ./route { Leg, Route }
+import ./violation { Violation, are_in_time_order, is_accounted_for, is_too_close, keep_apart }
+
+// Two dancers, and the spacing that they have to keep.
+pub spec data Pair { a: Route, b: Route, spacing: Rational }
+
+pub spec fn Pair.is_too_close(self, count: Rational) -> Bool {
+  opaque
+  any leg in @a.legs {
+    any other in @b.legs { is_too_close(leg, other, count, @spacing) }
+  }
+}
+
+// The pair is too close on both counts, and all the way from one to the other.
+pub spec fn Pair.is_one_encounter(self, s: Rational, t: Rational) -> Bool {
+  opaque
+  every count: Rational {
+    if count.is_within(s, t) or count.is_within(t, s) { @is_too_close(count) }
+  }
+}
+
+// On this count, the pair is no closer than the violation is.
+pub spec fn Pair.is_no_closer(self, count: Rational, violation: Violation) -> Bool {
+  opaque
+  every leg in @a.legs {
+    every other in @b.legs {
+      if leg.covers(count) and other.covers(count) {
+        violation.squared_distance.value()
+          .is_at_most(squared_distance(leg.motion, other.motion, count))
+      }
+    }
+  }
+}
+
+// Whenever the pair is too close, that encounter has a line, for a moment that's at least as close.
+pub spec fn Pair.has_every_encounter_in(self, lines: [Violation]) -> Bool {
+  opaque
+  every count: Rational {
+    if @is_too_close(count) {
+      any line in lines {
+        @is_one_encounter(line.count.value(), count) and @is_no_closer(count, line)
+      }
+    }
+  }
+}
+
+// What `find_violations` claims of its result.
+pub spec fn Pair.has_violations(self, violations: [Violation]) -> Bool {
+  are_in_time_order(violations)
+    and (every violation in violations { @has_violation(violation) })
+    and every leg in @a.legs {
+      every other in @b.legs { is_accounted_for(violations, leg, other, @spacing) }
+    }
+}
+
+pub spec fn Pair.has_violation(self, violation: Violation) -> Bool {
+  opaque
+  any leg in @a.legs {
+    any other in @b.legs { violation.is_found_on(leg, other, @spacing) }
+  }
+}
 
 // Returns the closest violation of each encounter, or the first if several tie.
-pub fn closest_of_each_encounter(violations: [Violation]) -> List<Violation> {
+pub fn closest_of_each_encounter(
+  violations: [Violation],
+  pair: ProofOnly<Pair>,
+) -> List<Violation> {
+  proved require pair.has_violations(violations)
   claim every line in result { violations.has(line) }
   claim every violation in violations {
     any line in result { line.is_as_close_as(violation) }
   }
 
+  claim pair.has_every_encounter_in(result)
+
   var lines = List<Violation>()
   for i, violation in violations {
-    invariant i == 0 or lines.size > 0
-    invariant every k in 0..i {
-      any line in lines { line.is_as_close_as(violations[k]) }
+    invariant every line in lines { violations.has(line) }
+    invariant if i > 0 {
+      lines.size > 0 and pair.is_joined(lines[lines.size - 1], violations[i - 1])
     }
 
+    invariant pair.stand_for(lines, violations[..i])
+
+    proof joined_to_itself(pair, violation)
     if i == 0 or not violation.continues(violations[i - 1]) {
+      proof line_added(pair, lines, violations[..i], violation)
       lines.push(violation)
-    } else if violation.squared_distance.is_below(lines[lines.size - 1].squared_distance) {
-      lines[lines.size - 1] = violation
+    } else {
+      last = lines.size - 1
+      proof continuing_is_joined(pair, violations[i - 1], violation)
+      proof joined_is_transitive(pair, lines[last], violations[i - 1], violation)
+      if violation.squared_distance.is_below(lines[last].squared_distance) {
+        proof line_replaced(pair, lines, violations[..i], violation)
+        lines[last] = violation
+      } else {
+        proof line_kept(pair, lines, violations[..i], violation)
+      }
     }
   }
 
+  proof no_encounter_is_left_out(pair, lines, violations)
   lines
 }
