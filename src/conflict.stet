@@ -38,13 +38,17 @@ spec fn is_worst(violation: Violation, a: Route, b: Route, spacing: Rational) ->
   }
 }
 
-// Each line really happens, and no encounter is left out.
+// Each line really happens, and each encounter has just one line.
 spec fn Conflict.is_true_of(self, a: Route, b: Route, spacing: Rational) -> Bool {
   opaque
   pair = Pair { a, b, spacing }
   is_worst(@closest, a, b, spacing)
     and (every other in @others { really_happens(other, a, b, spacing) })
     and pair.has_every_encounter_in([@closest] + @others)
+    and pair.has_no_encounter_twice_in(@others)
+    and every other in @others {
+      pair.parts_between(other, @closest) or pair.parts_between(@closest, other)
+    }
 }
 
 // Returns the pairs in the order of their closest approach, with ties in the dancers' order.

@@ -49,6 +49,20 @@ pub spec fn Pair.has_every_encounter_in(self, lines: [Violation]) -> Bool {
   }
 }
 
+// The pair has the spacing again, or one of them is off the floor, before the later line's moment.
+pub spec fn Pair.parts_between(self, line: Violation, later: Violation) -> Bool {
+  opaque
+  line.count.value().is_at_most(later.count.value())
+    and not @is_one_encounter(line.count.value(), later.count.value())
+}
+
+// The lines are in order of time, and no two are for the same encounter.
+pub spec fn Pair.has_no_encounter_twice_in(self, lines: [Violation]) -> Bool {
+  every j in 0..lines.size {
+    every i in 0..j { @parts_between(lines[i], lines[j]) }
+  }
+}
+
 // What `find_violations` claims of its result.
 pub spec fn Pair.has_violations(self, violations: [Violation]) -> Bool {
   are_in_time_order(violations)
@@ -76,7 +90,7 @@ pub fn closest_of_each_encounter(
     any line in result { line.is_as_close_as(violation) }
   }
 
-  claim pair.has_every_encounter_in(result)
+  claim pair.has_every_encounter_in(result) and pair.has_no_encounter_twice_in(result)
 
   var lines = List<Violation>()
   for i, violation in violations {
@@ -86,10 +100,14 @@ pub fn closest_of_each_encounter(
     }
 
     invariant pair.stand_for(lines, violations[..i])
+    invariant pair.has_no_encounter_twice_in(lines)
+    invariant if i > 0 { are_over_by(lines, violations[i - 1]) } else { lines.is_empty() }
 
+    proof stays_over(pair, lines, violations, i)
     proof joined_to_itself(pair, violation)
     if i == 0 or not violation.continues(violations[i - 1]) {
       proof line_added(pair, lines, violations[..i], violation)
+      proof if i > 0 { new_encounter_is_apart(pair, lines, violations, i) }
       lines.push(violation)
     } else {
       last = lines.size - 1
@@ -97,6 +115,7 @@ pub fn closest_of_each_encounter(
       proof joined_is_transitive(pair, lines[last], violations[i - 1], violation)
       if violation.squared_distance.is_below(lines[last].squared_distance) {
         proof line_replaced(pair, lines, violations[..i], violation)
+        proof replacement_is_apart(pair, lines, violation)
         lines[last] = violation
       } else {
         proof line_kept(pair, lines, violations[..i], violation)

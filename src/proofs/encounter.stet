@@ -284,3 +284,114 @@ proof fn no_encounter_is_left_out(pair: Pair, lines: [Violation], violations: [V
     }
   }
 }
+
+spec fn are_over_by(lines: [Violation], violation: Violation) -> Bool {
+  every line in lines {
+    line.count.value().is_at_most(violation.window.until.value())
+  }
+}
+
+proof fn stays_over(pair: Pair, lines: [Violation], violations: [Violation], i: Int) {
+  require pair.has_violations(violations), 0 <= i < violations.size
+  require if i > 0 { are_over_by(lines, violations[i - 1]) } else { lines.is_empty() }
+  claim every line in lines { line.count.value().is_at_most(violations[i].count.value()) }
+  claim are_over_by(lines, violations[i]) and are_over_by([violations[i]], violations[i])
+
+  next = violations[i]
+  sums_up(pair, next, next.count.value())
+  if i > 0 {
+    end = violations[i - 1].window.until.value()
+    prove violations[i - 1].is_over_by(next)
+    order_is_transitive(end, next.window.from.value(), next.count.value())
+    prove every line in lines {
+      line.count.value().is_at_most(next.count.value())
+        and line.count.value().is_at_most(next.window.until.value())
+    } by {
+      order_is_transitive(line.count.value(), end, next.count.value())
+      order_is_transitive(line.count.value(), next.count.value(), next.window.until.value())
+    }
+  }
+}
+
+// No window has a count that's strictly between two neighboring ones.
+proof fn outside_window(pair: Pair, violations: [Violation], i: Int, k: Int, count: Rational) {
+  require pair.has_violations(violations), 0 < i < violations.size, 0 <= k < violations.size
+  require violations[i - 1].window.until.value().is_below(count),
+    count.is_below(violations[i].window.from.value())
+  claim not spans(violations[k], count)
+
+  near = if k < i { violations[i - 1] } else { violations[i] }
+  (from, until) = (near.window.from.value(), near.window.until.value())
+  sums_up(pair, near, count)
+  order_is_transitive(from, near.count.value(), until)
+  if k < i - 1 {
+    prove violations[k].is_over_by(near)
+    order_is_transitive(violations[k].window.until.value(), from, until)
+    order_is_transitive(violations[k].window.until.value(), until, count)
+  } else if k > i {
+    prove near.is_over_by(violations[k])
+    order_is_transitive(count, from, until)
+    order_is_transitive(count, until, violations[k].window.from.value())
+  }
+}
+
+// A count on which the pair isn't too close, where one violation doesn't carry on from the last.
+spec fn parting(previous: Violation, next: Violation) -> Rational {
+  (end, start) = (previous.window.until.value(), next.window.from.value())
+  if end.is_below(start) { end.plus(start).times(Rational { top: 1, bottom: 2 }) } else { start }
+}
+
+proof fn pair_parts(pair: Pair, violations: [Violation], i: Int) {
+  require pair.has_violations(violations), 0 < i < violations.size
+  require not carries_on(violations[i], violations[i - 1])
+
+  spec (previous, next) = (violations[i - 1], violations[i])
+  spec count = parting(previous, next)
+  claim count.is_within(previous.window.until.value(), next.count.value())
+    and not pair.is_too_close(count)
+
+  (end, start) = (previous.window.until.value(), next.window.from.value())
+  prove previous.is_over_by(next)
+  sums_up(pair, next, count)
+  if end.is_below(start) {
+    prove end.is_below(count) and count.is_below(start)
+    order_is_transitive(count, start, next.count.value())
+    prove every k in 0..violations.size { not spans(violations[k], count) } by {
+      outside_window(pair, violations, i, k, count)
+    }
+
+    if pair.is_too_close(count) { is_in_a_window(pair, violations, count) }
+  }
+}
+
+proof fn new_encounter_is_apart(pair: Pair, lines: [Violation], violations: [Violation], i: Int) {
+  require pair.has_violations(violations), 0 < i < violations.size
+  require not carries_on(violations[i], violations[i - 1])
+  require pair.has_no_encounter_twice_in(lines), are_over_by(lines, violations[i - 1])
+  claim pair.has_no_encounter_twice_in(lines + [violations[i]])
+
+  (previous, next) = (violations[i - 1], violations[i])
+  count = parting(previous, next)
+  pair_parts(pair, violations, i)
+  prove every line in lines { pair.parts_between(line, next) } by {
+    order_is_transitive(line.count.value(), previous.window.until.value(), count)
+    order_is_transitive(line.count.value(), count, next.count.value())
+    prove count.is_within(line.count.value(), next.count.value())
+  }
+}
+
+proof fn replacement_is_apart(pair: Pair, lines: [Violation], next: Violation) {
+  require pair.has_no_encounter_twice_in(lines),
+    lines.size > 0,
+    pair.is_joined(lines[lines.size - 1], next)
+  require every line in lines { line.count.value().is_at_most(next.count.value()) }
+  claim pair.has_no_encounter_twice_in(lines.with_item_at(lines.size - 1, next))
+
+  last = lines[lines.size - 1]
+  prove every i in 0..lines.size - 1 { pair.parts_between(lines[i], next) } by {
+    prove pair.parts_between(lines[i], last)
+    if pair.is_joined(lines[i], next) {
+      encounters_join(pair, lines[i].count.value(), next.count.value(), last.count.value())
+    }
+  }
+}
