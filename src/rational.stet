@@ -48,3 +48,8 @@ pub proof fn equals_compare_alike(a: Rational, same: Rational, other: Rational) 
   require a.equals(same)
   claim a.is_below(other) == same.is_below(other) and other.is_below(a) == other.is_below(same)
 }
+
+pub proof fn roots_keep_order(a: Rational, b: Rational) {
+  require b.top >= 0, a.squared().is_below(b.squared())
+  claim a.is_below(b)
+}
