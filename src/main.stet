@@ -29,13 +29,36 @@ fn main() -> u8 {
     return stop(bad_input, "{e}")
   }
 
+  check_file(file, if options.exact { :exact } else { :rounded })
+}
+
+// Prints the report or the mistake, and returns the exit code.
+fn check_file(file: [u8], style: Style) -> u8 {
+  // What's checked is the piece that was read, and what's printed is what was found in it.
+  claim before find_conflicts(checked) {
+    any piece_file.parse(bytes) returned read { bytes == file and identical(read, checked) }
+  }
+
+  claim before print_report(shown, listed, _) {
+    any find_conflicts(checked) returned found { identical(checked, shown) and found == listed }
+  }
+
+  // A verdict is only given for a whole report, so a file that's refused never passes as clear.
+  claim if result == all_clear {
+    any print_report(_, listed, _) returned _ { listed.is_empty() }
+  }
+
+  claim if result == too_close {
+    any print_report(_, listed, _) returned _ { listed.size > 0 }
+  }
+
   piece = piece_file.parse(file) catch invalid {
     place = if invalid.line is some(line) { "line {line}: " } else { "" }
     return stop(bad_input, "{place}{invalid.problem.message()}")
   }
 
   conflicts = find_conflicts(piece)
-  print_report(piece, conflicts, if options.exact { :exact } else { :rounded }) catch e {
+  print_report(piece, conflicts, style) catch e {
     return stop(output_lost, "the report is incomplete: {e}")
   }
 
@@ -43,9 +66,23 @@ fn main() -> u8 {
 }
 
 fn print_report(piece: Piece, conflicts: [Conflict], style: Style) {
+  spec pairs = conflicts.flat_map(conflict => report.conflict_text(piece, conflict, style).bytes)
+  claim if succeeds {
+    io.printed() == pairs + report.summary_text(piece, conflicts.size).bytes
+  }
+
+  print_conflicts(piece, conflicts, style)
+  io.with_stdout(print => print(report.summary_text(piece, conflicts.size)))
+}
+
+fn print_conflicts(piece: Piece, conflicts: [Conflict], style: Style) {
+  claim if succeeds {
+    io.printed()
+      == conflicts.flat_map(conflict => report.conflict_text(piece, conflict, style).bytes)
+  }
+
   io.with_stdout(print => {
     for conflict in conflicts { print(report.conflict_text(piece, conflict, style)) }
-    print(report.summary_text(piece, conflicts.size))
   })
 }
 
