@@ -37,3 +37,24 @@ test "an exact number reads back the same" (top: Int, bottom: Bottom) {
   original = number("{top}/{bottom}")
   expect number(exact(original)).equals(original)
 }
+
+type Hair = Int where 0 <= it <= 60
+
+// The squared distance is 0.9, 0.99 or 0.999… of the squared spacing.
+test "a distance that's too close never reads as far enough" (
+  top: Bottom,
+  bottom: Bottom,
+  hair: Hair,
+) {
+  spacing = number("{top}/{each(Int(bottom), 1, 1000)}")
+  share = number("0.9{"9".repeat(hair)}")
+  limit = spacing.squared()
+  square = Fraction {
+    numerator: limit.numerator.mul(share.numerator),
+    denominator: limit.denominator.mul(share.denominator),
+  }
+
+  shown = number(Style.rounded.square_root(square).trim_prefix("~"))
+  expect shown.is_below(number(exact(spacing)))
+  expect not square.is_below(shown.squared())
+}

@@ -1,6 +1,7 @@
 // These tests run the real main on a simulated machine.
+import big { Integer }
 import server/scenarios { CommandResult, run_command, start_command }
-import ./model { Line, Number, Spot }
+import ./model { Dancer, Line, Number, Spot }
 
 const swap_places = """
   spacing 1
@@ -125,37 +126,94 @@ type Step { wait: Small, x: Small, y: Small, bottom: Bottom, toggles: Small }
 type Steps = List<Step> where 1 <= it.size <= 5
 type Cast = List<Steps> where 2 <= it.size <= 4
 
-fn lines_of(steps: [Step]) -> List<Line> {
+// Takes a small number n to n * factor + offset.
+data Stretch { factor: Number = Number(1), offset: Number = Number(0) }
+
+fn Stretch.of(self, number: Number) -> Number { number.mul(@factor).add(@offset) }
+
+fn lines_of(steps: [Step], time: Stretch, floor: Stretch) -> List<Line> {
   var lines = List<Line>(), thirds = -3, is_off = steps[0].toggles == 4
   for step in steps {
     thirds += step.wait + 1
     keyword = if is_off { "enter" } else if step.toggles == 3 { "exit" } else { "at" }
     is_off = keyword == "exit"
-    spot = Spot { x: Number(step.x - 1, step.bottom), y: Number(step.y - 1) }
-    lines.push(Line { keyword, count: Number(thirds, 3), spot })
+    spot = Spot { x: floor.of(Number(step.x - 1, step.bottom)), y: floor.of(Number(step.y - 1)) }
+    lines.push(Line { keyword, count: time.of(Number(thirds, 3)), spot })
   }
 
   lines
 }
 
-fn written(number: Number) -> Text { "{number.top}/{number.bottom}" }
+fn piece_of(cast: Cast, spacing: Number, time: Stretch, floor: Stretch) -> model.Piece {
+  var dancers = List<Dancer>()
+  for i, steps in cast {
+    dancers.push(Dancer { name: "D{i}", lines: lines_of(steps, time, floor) })
+  }
 
-test "the report matches a plain model's" (cast: Cast, halves: Small) with scenarios {
-  dancers = cast.map(steps => lines_of(steps))
-  var file = "spacing {halves + 1}/2\n"
-  for i, lines in dancers {
-    file.add("dancer D{i}\n")
-    for line in lines {
-      file.add(
-        "{line.keyword} {written(line.count)} {written(line.spot.x)} {written(line.spot.y)}\n"
-      )
+  model.Piece { spacing, dancers }
+}
+
+fn file_of(piece: model.Piece) -> Text {
+  var file = "spacing {piece.spacing.fraction_text()}\n"
+  for dancer in piece.dancers {
+    file.add("dancer {dancer.name}\n")
+    for line in dancer.lines {
+      numbers = [line.count, line.spot.x, line.spot.y].map(number => number.fraction_text())
+      file.add("{line.keyword} {numbers.join(" ")}\n")
     }
   }
 
-  expected = model.pair_reports(dancers, Number(halves + 1, 2))
+  file
+}
+
+fn expected_of(piece: model.Piece, is_exact: Bool) -> CommandResult {
+  (exit_code, stdout) = model.check(piece, is_exact)
+  CommandResult { exit_code, stdout }
+}
+
+fn expect_reports_of_model(piece: model.Piece) {
   with_tool(() => {
-    outcome = run_command("--exact -", input: file)
-    expect outcome.stdout.cut_text("Checked ").0 == expected.join("")
-    expect outcome.exit_code == if expected.is_empty() { 0 } else { 1 }
+    expect run_command("-", input: file_of(piece)) == expected_of(piece, is_exact: false)
+    expect run_command("--exact -", input: file_of(piece)) == expected_of(piece, is_exact: true)
   })
+}
+
+test "the report matches a plain model's" (cast: Cast, halves: Small) with scenarios {
+  expect_reports_of_model(piece_of(cast, Number(halves + 1, 2), Stretch {}, Stretch {}))
+}
+
+// Multiples of 1/2000 are often halfway between two thousandths.
+table Magnitude         | top: Str                                  | bottom: Str {
+  halves_of_thousandths | "1"                                       | "2000"
+  sevenths              | "1000"                                    | "7"
+  tiny                  | "1"                                       | "100000000000000000000000000000000000000003"
+  near_64_bits          | "9223372036854775807"                     | "1"
+  huge                  | "340282366920938463463374607431768211507" | "13"
+}
+
+fn Magnitude.number(self) -> Number {
+  Number.of(
+    Integer.parse_decimal(@top) else panic("not a number"),
+    Integer.parse_decimal(@bottom) else panic("not a number"),
+  )
+}
+
+type Sign = Int where -1 <= it <= 1
+type Scale { factor: Magnitude, offset: Magnitude, sign: Sign }
+
+fn Scale.stretch(self) -> Stretch {
+  Stretch { factor: @factor.number(), offset: @offset.number().mul(Number(@sign)) }
+}
+
+// Many pairs are at precisely the unnudged spacing, so a nudge puts them just inside or outside.
+test "the report matches a plain model's on huge and tiny numbers" (
+  cast: Cast,
+  halves: Small,
+  time: Scale,
+  floor: Scale,
+  nudge: Sign,
+) with scenarios {
+  spacing =
+    Number(halves + 1, 2).add(Magnitude.tiny.number().mul(Number(nudge))).mul(floor.factor.number())
+  expect_reports_of_model(piece_of(cast, spacing, time.stretch(), floor.stretch()))
 }

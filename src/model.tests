@@ -1,43 +1,85 @@
 // A slow, plain checker that's written from SPEC.md and README.md, and shares no code with the
-// program. It has its own fractions, and finds a closest approach by a different method.
+// program but the library of big integers. It has its own fractions, and finds a closest approach
+// and a square root by different methods.
+import big { Integer }
 
-// A fraction in lowest terms. The tests' numbers are small enough for an Int.
-pub data Number { top: Int, bottom: Int }
+// A fraction in lowest terms.
+pub data Number { top: Integer, bottom: Integer }
 
 pub fn Number.new(top: Int, bottom: Int = 1) -> Number {
-  common = top.gcd(bottom) * bottom.sign()
-  Number { top: top / common, bottom: bottom / common }
+  Number.of(Integer.from_int(top), Integer.from_int(bottom))
 }
 
-fn Number.add(self, other: Number) -> Number {
-  Number(@top * other.bottom + other.top * @bottom, @bottom * other.bottom)
+pub fn Number.of(top: Integer, bottom: Integer) -> Number {
+  common = top.magnitude.gcd(bottom.magnitude).to_integer().mul_int(bottom.sign())
+  Number { top: divided(top, common), bottom: divided(bottom, common) }
 }
 
-fn Number.sub(self, other: Number) -> Number { @add(Number(-other.top, other.bottom)) }
-fn Number.mul(self, other: Number) -> Number { Number(@top * other.top, @bottom * other.bottom) }
-fn Number.div(self, other: Number) -> Number { Number(@top * other.bottom, @bottom * other.top) }
-
-fn Number.is_below(self, other: Number) -> Bool {
-  i128(@top) * other.bottom < i128(other.top) * @bottom
+fn divided(top: Integer, bottom: Integer) -> Integer {
+  (top.div_rem_floor(bottom) else panic("divided by 0")).quotient
 }
 
-fn Number.text(self) -> Text {
-  if 1000 % @bottom != 0 { return "{@top}/{@bottom}" }
-  "{F64(@top) / F64(@bottom)}"
+pub fn Number.add(self, other: Number) -> Number {
+  Number.of(@top.mul(other.bottom).add(other.top.mul(@bottom)), @bottom.mul(other.bottom))
 }
 
-fn Number.root_text(self) -> Text {
-  root = Number(@top.isqrt(), @bottom.isqrt())
-  if root.mul(root) == self and 1000 % root.bottom == 0 { root.text() } else { "sqrt({@text()})" }
+pub fn Number.mul(self, other: Number) -> Number {
+  Number.of(@top.mul(other.top), @bottom.mul(other.bottom))
+}
+
+fn Number.sub(self, other: Number) -> Number { @add(Number { ..other, top: other.top.neg() }) }
+fn Number.div(self, other: Number) -> Number { @mul(Number.of(other.bottom, other.top)) }
+
+pub fn Number.is_below(self, other: Number) -> Bool {
+  @top.mul(other.bottom).compare(other.top.mul(@bottom)) < 0
+}
+
+pub fn Number.fraction_text(self) -> Text { "{@top}/{@bottom}" }
+
+fn thousandths(count: Integer) -> Number { Number.of(count, Integer.from_int(1000)) }
+
+fn decimal_text(count: Integer) -> Text {
+  parts = count.abs().div_rem_floor(Integer.from_int(1000)) else panic("divided by 0")
+  var places = parts.remainder.to_int() else panic("too large"), text = "{parts.quotient}"
+  if places > 0 { text.add(".") }
+  while places > 0 {
+    text.add("{places / 100}")
+    places = places % 100 * 10
+  }
+
+  if count.negative { "-{text}" } else { text }
+}
+
+// A half is rounded away from 0.
+fn Number.text(self, is_exact: Bool) -> Text {
+  raised = Number { ..self, top: @top.abs() }.mul(Number(1000)).add(Number(1, 2))
+  nearest = divided(raised.top, raised.bottom).mul_int(@top.sign())
+  if thousandths(nearest) == self { return decimal_text(nearest) }
+  if is_exact { @fraction_text() } else { "~{decimal_text(nearest)}" }
+}
+
+// Finds the thousandths of the root a bit at a time, from the highest.
+fn Number.root_text(self, is_exact: Bool) -> Text {
+  var count = Integer.from_int(0)
+  for bit in reverse 0
+      ..max(@top.magnitude.bit_length() - @bottom.magnitude.bit_length(), 0) / 2 + 12 {
+    more = count.add(Integer.from_int(2).pow(bit))
+    if more.mul(more).mul(@bottom).compare(@top.mul_int(1_000_000)) <= 0 { count = more }
+  }
+
+  if thousandths(count).mul(thousandths(count)) == self { return decimal_text(count) }
+  if is_exact { "sqrt({@text(true)})" } else { "~{decimal_text(count)}" }
 }
 
 pub data Spot { x: Number, y: Number }
 
 fn Spot.sub(self, other: Spot) -> Spot { Spot { x: @x.sub(other.x), y: @y.sub(other.y) } }
 fn Spot.dot(self, other: Spot) -> Number { @x.mul(other.x).add(@y.mul(other.y)) }
-fn Spot.text(self) -> Text { "({@x.text()}, {@y.text()})" }
+fn Spot.text(self, is_exact: Bool) -> Text { "({@x.text(is_exact)}, {@y.text(is_exact)})" }
 
 pub data Line { keyword: Text, count: Number, spot: Spot }
+pub data Dancer { name: Text, lines: List<Line> }
+pub data Piece { spacing: Number, dancers: List<Dancer> }
 
 fn mix(from: Number, to: Number, share: Number) -> Number { from.add(to.sub(from).mul(share)) }
 
@@ -67,15 +109,18 @@ fn count_between(a: [Line], b: [Line], from: Number, to: Number) -> Number {
   if gap_on(a, b, middle) is none or first == last { return middle }
   way = first.sub(last)
   share = first.dot(way).div(way.dot(way))
-  if 0 < share.top < share.bottom { mix(from, to, share) } else { middle }
+  if Number(0).is_below(share) and share.is_below(Number(1)) {
+    mix(from, to, share)
+  } else {
+    middle
+  }
 }
 
-data Sighting { count: Number, squared_distance: Number, text: Text }
+data Sighting { count: Number, squared_distance: Number, a: Spot, b: Spot }
 
 // Returns the closest moment of each unbroken run of moments at which the pair is too close.
-fn encounters(dancers: [List<Line>], i: Int, j: Int, spacing: Number) -> List<Sighting> {
-  (a, b) = (dancers[i], dancers[j])
-  var counts = dancers.flat_map(lines => lines.map(line => line.count))
+fn encounters(piece: Piece, a: [Line], b: [Line]) -> List<Sighting> {
+  var counts = piece.dancers.flat_map(dancer => dancer.lines.map(line => line.count))
   counts.sort_with((x, y) => x.is_below(y))
   counts.dedup()
   var moments: List<Number> = [counts[0]]
@@ -85,8 +130,8 @@ fn encounters(dancers: [List<Line>], i: Int, j: Int, spacing: Number) -> List<Si
 
   var found = List<Sighting>(), was_close = false
   for count in moments {
-    sighting = sight(dancers, i, j, count)
-    if sighting is some(now) and now.squared_distance.is_below(spacing.mul(spacing)) {
+    sighting = sight(a, b, count)
+    if sighting is some(now) and now.squared_distance.is_below(piece.spacing.mul(piece.spacing)) {
       if not was_close { found.push(now) }
       edit best = found[found.size - 1]
       if now.squared_distance.is_below(best.squared_distance) { best = now }
@@ -99,30 +144,47 @@ fn encounters(dancers: [List<Line>], i: Int, j: Int, spacing: Number) -> List<Si
   found
 }
 
-fn sight(dancers: [List<Line>], i: Int, j: Int, count: Number) -> Sighting? {
-  (a, b) = (try spot_on(dancers[i], count), try spot_on(dancers[j], count))
-  squared_distance = a.sub(b).dot(a.sub(b))
-  places = "D{i} at {a.text()}, D{j} at {b.text()}"
-  text = "on count {count.text()}, {squared_distance.root_text()} apart: {places}"
-  Sighting { count, squared_distance, text }
+fn sight(first: [Line], second: [Line], count: Number) -> Sighting? {
+  (a, b) = (try spot_on(first, count), try spot_on(second, count))
+  Sighting { count, squared_distance: a.sub(b).dot(a.sub(b)), a, b }
 }
 
-// Returns the part of the report for each pair, as --exact words it. Dancer i is named Di.
-pub fn pair_reports(dancers: [List<Line>], spacing: Number) -> List<Text> {
+fn Sighting.text(self, first: Str, second: Str, is_exact: Bool) -> Text {
+  places = "{first} at {@a.text(is_exact)}, {second} at {@b.text(is_exact)}"
+  "on count {@count.text(is_exact)}, {@squared_distance.root_text(is_exact)} apart: {places}"
+}
+
+// Returns the part of the report for each pair.
+fn pair_reports(piece: Piece, is_exact: Bool) -> List<Text> {
   var pairs = List<(Number, Text)>()
-  for i in 0..dancers.size {
-    for j in i + 1..dancers.size {
-      var found = encounters(dancers, i, j, spacing)
+  for i, a in piece.dancers {
+    for b in piece.dancers[i + 1..] {
+      var found = encounters(piece, a.lines, b.lines)
       closest_at = found.find_where(one => {
         found.all(other => not other.squared_distance.is_below(one.squared_distance))
       }) else continue
 
       closest = found.remove(closest_at)
-      others = found.map(other => "  also {other.text}\n").join("")
-      pairs.push((closest.count, "D{i} and D{j}\n  closest {closest.text}\n{others}\n"))
+      var text = "{a.name} and {b.name}\n  closest {closest.text(a.name, b.name, is_exact)}\n"
+      for other in found { text.add("  also {other.text(a.name, b.name, is_exact)}\n") }
+      pairs.push((closest.count, "{text}\n"))
     }
   }
 
   pairs.sort_with((x, y) => x.0.is_below(y.0))
   pairs.map(pair => pair.1)
+}
+
+// Returns the exit code and the whole report, for fewer than a thousand pairs.
+pub fn check(piece: Piece, is_exact: Bool) -> (u8, Text) {
+  pairs = pair_reports(piece, is_exact)
+  dancers = if piece.dancers.size == 1 { "1 dancer" } else { "{piece.dancers.size} dancers" }
+  verdict = match pairs.size {
+    0 => "No pair comes"
+    1 => "1 pair comes"
+    else => "{pairs.size} pairs come"
+  }
+
+  summary = "Checked {dancers}. {verdict} closer than {piece.spacing.text(true)}.\n"
+  (if pairs.is_empty() { 0 } else { 1 }, pairs.join("") + summary)
 }
