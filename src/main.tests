@@ -1,7 +1,8 @@
 // These tests run the real main on a simulated machine.
 import big { Integer }
-import server/scenarios { CommandResult, run_command, start_command }
+import server/scenarios { CommandResult, run_command, start_command, write_file }
 import ./model { Dancer, Line, Number, Spot }
+import ./model_file
 
 const swap_places = """
   spacing 1
@@ -216,4 +217,119 @@ test "the report matches a plain model's on huge and tiny numbers" (
   spacing =
     Number(halves + 1, 2).add(Magnitude.tiny.number().mul(Number(nudge))).mul(floor.factor.number())
   expect_reports_of_model(piece_of(cast, spacing, time.stretch(), floor.stretch()))
+}
+
+// This has every kind of line and of number. Two pairs come too close, each by a single move.
+const trio = """
+  dancer Zoë # red
+  at 4 0 0
+  at 5 6 +.5
+  spacing 1.5
+  dancer Zo
+  exit -1 9 9
+  enter 9/2 3 1
+  exit 5 3 4.
+  dancer Al B
+  at 6 9 0
+  at 8 -3 0
+  """
+
+// The file is refused just when the model can't understand it, and otherwise has the model's
+// report.
+fn expect_verdict_of_model(file: [u8]) {
+  write_file("damaged", file)
+  outcome = run_command("damaged")
+  if model_file.read(file) is some(piece) {
+    expect outcome == expected_of(piece, is_exact: false)
+  } else {
+    expect outcome.exit_code == 2 and outcome.stdout == ""
+    expect outcome.stderr.starts_with("formations: ") and outcome.stderr.lines().size == 1
+  }
+}
+
+const slips: List<Text> = [
+  "",
+  " ",
+  "\n",
+  "\r",
+  "#",
+  "0",
+  "7",
+  "-",
+  "+",
+  ".",
+  "/",
+  ",",
+  "x",
+  "\u{0}",
+  "\u{a0}",
+  "\u{2028}",
+]
+
+test "no one slip makes a file pass that can't be understood" with scenarios {
+  slip = each(slips)
+  replaced = each(0, 1)
+  with_tool(() => {
+    expect run_command("-", input: trio).stdout.ends_with("2 pairs come closer than 1.5.\n")
+    for at in 0..=trio.size - replaced {
+      expect_verdict_of_model(concat([trio.bytes[..at], slip, trio.bytes[at + replaced..]]))
+    }
+  })
+}
+
+const stray_words: List<Text> = [
+  "at",
+  "enter",
+  "exit",
+  "dancer",
+  "spacing",
+  "ZOË",
+  "5",
+  "-0",
+  "1/0",
+  "\u{feff}",
+]
+
+type Damage =
+  | set_byte(at: u8, byte: u8)
+  | add_slip(at: u8, slip: u8)
+  | cut_off(at: u8)
+  | set_word(line: u8, word: u8, stray: u8)
+  | drop_line(line: u8)
+  | copy_line(line: u8, to: u8)
+  | move_line(line: u8, to: u8)
+
+type Damages = List<Damage> where 1 <= it.size <= 3
+
+// Positions wrap around, so that any number names one.
+fn damaged(file: [u8], damage: Damage) -> List<u8> {
+  var lines = file.split('\n').map(line => copy line)
+  (size, count) = (file.size + 1, lines.size)
+  match damage {
+    :set_byte(at, byte) =>
+      return concat([file[..at % size], [byte], file[min(at % size + 1, file.size)..]])
+    :add_slip(at, slip) =>
+      return concat([file[..at % size], slips[slip % slips.size], file[at % size..]])
+    :cut_off(at) => return copy file[..at % size]
+    :set_word(line, word, stray) => {
+      var words = lines[line % count].split(' ').map(each_word => copy each_word)
+      words[word % words.size] = copy stray_words[stray % stray_words.size].bytes
+      lines[line % count] = words.join(" ")
+    }
+    :drop_line(line) => _ = lines.remove(line % count)
+    :copy_line(line, to) => lines.insert(to % (count + 1), lines[line % count])
+    :move_line(line, to) => {
+      moved = lines.remove(line % count)
+      lines.insert(to % count, moved)
+    }
+  }
+
+  lines.join("\n")
+}
+
+test "a damaged file is refused, or checked for just what it now says" (damages: Damages)
+    with scenarios {
+  var file = copy trio.bytes
+  for damage in damages { file = damaged(file, damage) }
+  with_tool(() => expect_verdict_of_model(file))
 }

@@ -1,0 +1,87 @@
+// A plain reader for the model, written from README.md and NOTES.md. It takes the whole file apart
+// first and judges it afterward, and only says whether it can be understood.
+import big { Integer }
+import unicode
+import ./model { Dancer, Line, Number, Piece, Spot }
+
+fn whole(digits: Str) -> Integer? {
+  if digits.is_empty() { return none }
+  var value = Integer.from_int(0)
+  for byte in digits.bytes {
+    value = value.mul_int(10).add_int(try "0123456789".bytes.find(byte))
+  }
+
+  value
+}
+
+fn unsigned(word: Str) -> Number? {
+  if word.split('/').list() is [top, bottom] {
+    divisor = try whole(bottom)
+    return if divisor.is_zero() { none } else { Number.of(try whole(top), divisor) }
+  }
+
+  if word.split('.').list() is [left, right] {
+    return Number.of(try whole("{left}{right}"), try whole("1{"0".repeat(right.size)}"))
+  }
+
+  Number.of(try whole(word), Integer.from_int(1))
+}
+
+fn number(word: Str) -> Number? {
+  if word.starts_with("-") { return (try unsigned(word[1..])).mul(Number(-1)) }
+  unsigned(if word.starts_with("+") { word[1..] } else { word })
+}
+
+// Returns the lines without their comments, or none if a comment could hide a line.
+fn statements(text: Str) -> List<Text>? {
+  var lines: List<Text> = [""], is_in_comment = false
+  for char in text.chars {
+    if char == '\n' or char == '\r' {
+      lines.push("")
+      is_in_comment = false
+    } else if is_in_comment or char == '#' {
+      if [0xb, 0xc, 0x85, 0x2028, 0x2029].has(Int(char)) { return none }
+      is_in_comment = true
+    } else {
+      lines[lines.size - 1].push_char(char)
+    }
+  }
+
+  lines
+}
+
+fn is_sound(dancer: Dancer) -> Bool {
+  lines = dancer.lines
+  not dancer.name.is_empty()
+    and not dancer.name.chars.any(char => char.is_unsafe_to_print())
+    and lines.size > 0
+    and every i in 1..lines.size {
+      lines[i - 1].count.is_below(lines[i].count)
+        and (lines[i - 1].keyword == "exit") == (lines[i].keyword == "enter")
+    }
+}
+
+// Returns none if the file has to be refused.
+pub fn read(file: [u8]) -> Piece? {
+  var spacings = List<Number>(), dancers = List<Dancer>()
+  for statement in try statements((try file.utf8()).trim_prefix("\u{feff}")) {
+    match statement.words().list() {
+      [] => {}
+      ["spacing", distance] => spacings.push(try number(distance))
+      ["dancer", ..] => {
+        name = unicode.trim(statement.cut_text("dancer").1 else "")
+        dancers.push(Dancer { name, lines: [] })
+      }
+      [keyword, count, x, y] if ["at", "enter", "exit"].has(keyword) and dancers.size > 0 => {
+        spot = Spot { x: try number(x), y: try number(y) }
+        dancers[dancers.size - 1].lines.push(Line { keyword, count: try number(count), spot })
+      }
+      else => return none
+    }
+  }
+
+  [spacing] = spacings else return none
+  names = Set.of(dancers.map(dancer => unicode.name_key(dancer.name)))
+  if spacing.is_below(Number(0)) or names.size < dancers.size { return none }
+  if dancers.all(dancer => is_sound(dancer)) { Piece { spacing, dancers } } else { none }
+}
