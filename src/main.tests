@@ -103,6 +103,27 @@ test "bad input gets a message and no report" with scenarios {
   })
 }
 
+test "each mistake is explained, with its line" with scenarios {
+  (line, message) = each(
+    ("go 1 0 0", "expected spacing, dancer, at, enter or exit, but found 'go'"),
+    ("spacing", "expected 'spacing DISTANCE'"),
+    ("spacing -1", "the spacing can't be negative"),
+    ("spacing 2", "the spacing has already been given"),
+    ("dancer", "expected 'dancer NAME'"),
+    ("dancer \u{a0}", "expected 'dancer NAME'"),
+    ("dancer A\tB", "a name can't hold a tab or another control character"),
+    ("dancer ANA", "the dancer on line 2 already has this name"),
+    ("dancer Chloe", "this dancer has no positions"),
+    ("exit 6 0", "expected 'exit COUNT X Y'"),
+    ("at 5 0 0", "this count has to be later than the dancer's previous one"),
+    ("enter 6 0 0", "this dancer is already on the floor, so can't enter"),
+  )
+  with_tool(() => {
+    expect run_command("-", input: "{swap_places.replace("\n", each("\n", "\r\n", "\r"))}\n{line}")
+      == refused("line 8: {message}")
+  })
+}
+
 test "a comment can't hide the line that has a collision" with scenarios {
   line_break = each("\u{b}", "\u{c}", "\u{85}", "\u{2028}", "\u{2029}")
   file = "spacing 1\ndancer A\nat 0 0 0\ndancer B\nat 0 -3 0 # start{line_break}at 1 3 0"
