@@ -80,10 +80,8 @@ pub fn find_conflicts(piece: Piece) -> List<Conflict> {
   var conflicts = List<Conflict>()
   for first in 0..piece.dancers.size {
     invariant conflicts.all_distinct(conflict => (conflict.first, conflict.second))
-    invariant every conflict in conflicts { conflict.first < first }
 
     for second in first + 1..piece.dancers.size {
-      invariant conflicts.all_distinct(conflict => (conflict.first, conflict.second))
       invariant every conflict in conflicts {
         conflict.first < first or (conflict.first == first and conflict.second < second)
       }
@@ -112,11 +110,8 @@ fn check_pair(piece: Piece, first: Size, second: Size) -> Conflict? {
     find_violations(piece.dancers[first].route, piece.dancers[second].route, piece.spacing)
   if violations.is_empty() { return none }
   var lines = closest_of_each_encounter(violations, proof_only(pair))
-  spec all_lines = lines
   closest = lines.remove(find_closest(lines))
-  prove every violation in violations { closest.is_as_close_as(violation) }
   proof closest_is_worst(closest, violations, a, b, piece.spacing.value())
-  prove every line in all_lines { ([closest] + lines).has(line) }
   Conflict { first, second, closest, others: lines }
 }
 

@@ -68,7 +68,6 @@ fn round_root_down(square: Fraction) -> Rounded {
       root.value().is_below(spacing)
     }
   } by {
-    order_is_transitive(root.value().squared(), square.value(), spacing.squared())
     rational.roots_keep_order(root.value(), spacing)
   }
 

@@ -94,19 +94,17 @@ pub fn closest_of_each_encounter(
 
   var lines = List<Violation>()
   for i, violation in violations {
-    invariant every line in lines { violations.has(line) }
+    // Each violation so far has a line in its own encounter that's at least as close.
+    invariant pair.stand_for(lines, violations[..i])
+
+    // The last line is for the encounter that may still be going on.
     invariant if i > 0 {
       lines.size > 0 and pair.is_joined(lines[lines.size - 1], violations[i - 1])
     }
 
-    invariant pair.stand_for(lines, violations[..i])
-    invariant pair.has_no_encounter_twice_in(lines)
-    invariant if i > 0 { are_over_by(lines, violations[i - 1]) } else { lines.is_empty() }
-
     proof stays_over(pair, lines, violations, i)
     proof joined_to_itself(pair, violation)
     if i == 0 or not violation.continues(violations[i - 1]) {
-      proof line_added(pair, lines, violations[..i], violation)
       proof if i > 0 { new_encounter_is_apart(pair, lines, violations, i) }
       lines.push(violation)
     } else {

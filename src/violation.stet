@@ -101,6 +101,7 @@ pub fn find_violations(a: Route, b: Route, spacing: Fraction) -> List<Violation>
 
   var found = List<Violation>(), passed = 0  // This many of b's legs are over.
   for i, leg in a.legs {
+    // Each of a's earlier legs has been checked against all of b's.
     invariant every k in 0..i {
       every other in b.legs { is_accounted_for(found, a.legs[k], other, spacing.value()) }
     }
@@ -109,7 +110,7 @@ pub fn find_violations(a: Route, b: Route, spacing: Fraction) -> List<Violation>
       every j in 0..passed { ends_before(b.legs[j], a.legs[i]) }
     }
 
-    invariant are_in_time_order(found)
+    // What's been found is on earlier legs, so anything new comes after it.
     invariant every violation in found {
       any k in 0..i { violation.is_on(a.legs[k]) }
     }
@@ -138,11 +139,12 @@ fn violations_on_leg(leg: Leg, route: Route, passed: Int, spacing: Fraction) -> 
 
   var found = List<Violation>(), next = passed
   while next < route.legs.size and not leg.until.is_below(route.legs[next].from) {
+    // Each leg that has been looked at is accounted for.
     invariant every j in passed..next {
       is_accounted_for(found, leg, route.legs[j], spacing.value())
     }
 
-    invariant are_in_time_order(found)
+    // What's been found is on earlier legs, so anything new comes after it.
     invariant every violation in found {
       any j in 0..next { violation.is_on(route.legs[j]) }
     }

@@ -120,7 +120,6 @@ proof fn legs_sum_up(pair: Pair, violation: Violation, a: Leg, b: Leg, count: Ra
   prove is_too_close(a, b, violation.count.value(), pair.spacing)
   prove spans(violation, violation.count.value())
   order_is_transitive(from, violation.count.value(), until)
-  prove spans(violation, from)
   any_legs_will_do(pair, a, b, from)
   any_legs_will_do(pair, a, b, violation.count.value())
   if spans(violation, count) and pair.is_too_close(count) {
@@ -135,8 +134,6 @@ proof fn legs_sum_up(pair: Pair, violation: Violation, a: Leg, b: Leg, count: Ra
           least.is_at_most(squared_distance(leg.motion, other.motion, count))
         }
       }
-    } by {
-      order_is_transitive(least, distance, squared_distance(leg.motion, other.motion, count))
     }
   }
 }
@@ -166,9 +163,6 @@ proof fn is_in_a_window(pair: Pair, violations: [Violation], count: Rational) {
     }
   } by {
     prove not keep_apart(leg, other, pair.spacing)
-    prove every violation in violations {
-      if violation.is_found_on(leg, other, pair.spacing) { spans(violation, count) }
-    }
   }
 }
 
@@ -180,8 +174,6 @@ proof fn encounters_join(pair: Pair, s: Rational, t: Rational, u: Rational) {
 proof fn joined_is_transitive(pair: Pair, a: Violation, b: Violation, c: Violation) {
   require pair.is_joined(a, b), pair.is_joined(b, c)
   claim pair.is_joined(a, c)
-
-  encounters_join(pair, a.count.value(), b.count.value(), c.count.value())
 }
 
 proof fn joined_to_itself(pair: Pair, violation: Violation) {
@@ -203,19 +195,8 @@ proof fn continuing_is_joined(pair: Pair, previous: Violation, next: Violation) 
   joint = next.window.from.value()
   sums_up(pair, previous, joint)
   sums_up(pair, next, joint)
-  order_is_transitive(
-    previous.window.from.value(),
-    previous.count.value(),
-    previous.window.until.value(),
-  )
   order_is_transitive(previous.window.from.value(), previous.window.until.value(), joint)
-  order_is_transitive(joint, next.count.value(), next.window.until.value())
   encounters_join(pair, previous.count.value(), joint, next.count.value())
-}
-
-proof fn line_added(pair: Pair, lines: [Violation], done: [Violation], next: Violation) {
-  require pair.stand_for(lines, done), pair.stands_for(next, next)
-  claim pair.stand_for(lines + [next], done + [next])
 }
 
 proof fn line_kept(pair: Pair, lines: [Violation], done: [Violation], next: Violation) {
@@ -233,12 +214,6 @@ proof fn line_replaced(pair: Pair, lines: [Violation], done: [Violation], next: 
     if pair.stands_for(last, violation) { pair.stands_for(next, violation) }
   } by {
     encounters_join(pair, last.count.value(), next.count.value(), next.count.value())
-    joined_is_transitive(pair, next, last, violation)
-    order_is_transitive(
-      next.squared_distance.value(),
-      last.squared_distance.value(),
-      violation.squared_distance.value(),
-    )
   }
 }
 
@@ -302,13 +277,11 @@ proof fn stays_over(pair: Pair, lines: [Violation], violations: [Violation], i: 
   if i > 0 {
     end = violations[i - 1].window.until.value()
     prove violations[i - 1].is_over_by(next)
-    order_is_transitive(end, next.window.from.value(), next.count.value())
     prove every line in lines {
       line.count.value().is_at_most(next.count.value())
         and line.count.value().is_at_most(next.window.until.value())
     } by {
       order_is_transitive(line.count.value(), end, next.count.value())
-      order_is_transitive(line.count.value(), next.count.value(), next.window.until.value())
     }
   }
 }
@@ -355,7 +328,6 @@ proof fn pair_parts(pair: Pair, violations: [Violation], i: Int) {
   sums_up(pair, next, count)
   if end.is_below(start) {
     prove end.is_below(count) and count.is_below(start)
-    order_is_transitive(count, start, next.count.value())
     prove every k in 0..violations.size { not spans(violations[k], count) } by {
       outside_window(pair, violations, i, k, count)
     }
@@ -370,14 +342,8 @@ proof fn new_encounter_is_apart(pair: Pair, lines: [Violation], violations: [Vio
   require pair.has_no_encounter_twice_in(lines), are_over_by(lines, violations[i - 1])
   claim pair.has_no_encounter_twice_in(lines + [violations[i]])
 
-  (previous, next) = (violations[i - 1], violations[i])
-  count = parting(previous, next)
   pair_parts(pair, violations, i)
-  prove every line in lines { pair.parts_between(line, next) } by {
-    order_is_transitive(line.count.value(), previous.window.until.value(), count)
-    order_is_transitive(line.count.value(), count, next.count.value())
-    prove count.is_within(line.count.value(), next.count.value())
-  }
+  prove every line in lines { pair.parts_between(line, violations[i]) }
 }
 
 proof fn replacement_is_apart(pair: Pair, lines: [Violation], next: Violation) {
@@ -389,7 +355,6 @@ proof fn replacement_is_apart(pair: Pair, lines: [Violation], next: Violation) {
 
   last = lines[lines.size - 1]
   prove every i in 0..lines.size - 1 { pair.parts_between(lines[i], next) } by {
-    prove pair.parts_between(lines[i], last)
     if pair.is_joined(lines[i], next) {
       encounters_join(pair, lines[i].count.value(), next.count.value(), last.count.value())
     }

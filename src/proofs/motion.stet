@@ -67,11 +67,6 @@ spec fn Gap.squared_length(self, count: Rational) -> Rational {
 
 spec fn Motion.squared_length(self, count: Rational) -> Rational { @as_gap().squared_length(count) }
 
-proof fn axes_subtract(a: Motion, b: Motion, count: Rational) {
-  claim gap_between(a, b).x_at(count).equals(a.x_at(count).minus(b.x_at(count)))
-  claim gap_between(a, b).y_at(count).equals(a.y_at(count).minus(b.y_at(count)))
-}
-
 proof fn squares_add(x: Rational, y: Rational, same_x: Rational, same_y: Rational) {
   spec length = Rational { top: x.top * x.top + y.top * y.top, bottom: x.bottom * y.bottom }
 
@@ -84,7 +79,6 @@ proof fn length_is_distance(a: Motion, b: Motion, count: Rational) {
   spec gap = gap_between(a, b)
   claim gap.squared_length(count).equals(squared_distance(a, b, count))
 
-  axes_subtract(a, b, count)
   squares_add(
     gap.x_at(count),
     gap.y_at(count),
@@ -167,8 +161,6 @@ proof fn still_on_mark(motion: Motion, mark: Mark, count: Rational) {
   claim motion.is_at(mark.place, count)
 
   same_place(motion, count, mark.count.value())
-  equal_is_transitive(motion.x_at(count), motion.x_at(mark.count.value()), mark.place.x.value())
-  equal_is_transitive(motion.y_at(count), motion.y_at(mark.count.value()), mark.place.y.value())
 }
 
 pub proof fn meet_on_mark(a: Motion, b: Motion, mark: Mark, count: Rational) {
@@ -178,8 +170,6 @@ pub proof fn meet_on_mark(a: Motion, b: Motion, mark: Mark, count: Rational) {
 
   still_on_mark(a, mark, count)
   still_on_mark(b, mark, count)
-  equal_is_transitive(a.x_at(count), mark.place.x.value(), b.x_at(count))
-  equal_is_transitive(a.y_at(count), mark.place.y.value(), b.y_at(count))
 }
 
 // Two dancers who move steadily can't part and then come close again.
@@ -203,7 +193,6 @@ pub proof fn close_in_between(
   length_is_distance(a, b, farther)
   order_is_transitive(gap.squared_length(farther), squared_distance(a, b, farther), limit)
   order_is_transitive(gap.squared_length(count), gap.squared_length(farther), limit)
-  order_is_transitive(squared_distance(a, b, count), gap.squared_length(count), limit)
 }
 
 pub proof fn same_distance(a: Motion, b: Motion, same_a: Motion, same_b: Motion, count: Rational) {
@@ -214,9 +203,7 @@ pub proof fn same_distance(a: Motion, b: Motion, same_a: Motion, same_b: Motion,
   same_x = same_a.x_at(count).minus(same_b.x_at(count))
   same_y = same_a.y_at(count).minus(same_b.y_at(count))
   same_difference(a.x_at(count), b.x_at(count), same_a.x_at(count), same_b.x_at(count))
-  same_difference(a.y_at(count), b.y_at(count), same_a.y_at(count), same_b.y_at(count))
   same_square(x, same_x)
-  same_square(y, same_y)
   same_sum(x.squared(), y.squared(), same_x.squared(), same_y.squared())
 }
 

@@ -16,8 +16,6 @@ spec fn Leg.ends_by(self, mark: Mark) -> Bool {
 proof fn still_over(leg: Leg, mark: Mark, later: Mark) {
   require leg.ends_by(mark), mark.count.value().is_below(later.count.value())
   claim leg.ends_by(later)
-
-  order_is_transitive(leg.until.value(), mark.count.value(), later.count.value())
 }
 
 proof fn legs_join(earlier: Leg, joint: Mark, later: Leg) {
@@ -27,7 +25,6 @@ proof fn legs_join(earlier: Leg, joint: Mark, later: Leg) {
   prove every count: Rational {
     if earlier.covers(count) and later.covers(count) { earlier.motion.meets(later.motion, count) }
   } by {
-    order_is_transitive(joint.count.value(), count, earlier.until.value())
     motion.meet_on_mark(earlier.motion, later.motion, joint, count)
   }
 }

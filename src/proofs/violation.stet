@@ -11,14 +11,6 @@ proof fn never_together(a: Leg, b: Leg, spacing: Rational) {
 proof fn starts_later(route: Route, i: Int, j: Int) {
   require 0 <= i <= j < route.legs.size
   claim route.legs[i].from.value().is_at_most(route.legs[j].from.value())
-
-  if i < j {
-    order_is_transitive(
-      route.legs[i].from.value(),
-      route.legs[i].until.value(),
-      route.legs[j].from.value(),
-    )
-  }
 }
 
 // Two legs share the time from the later of their starts until the earlier of their ends.
@@ -38,18 +30,6 @@ spec fn Violation.is_on(self, leg: Leg) -> Bool {
     and @window.until.value().is_at_most(leg.until.value())
 }
 
-proof fn in_legs_order(violation: Violation, leg: Leg, later: Violation, later_leg: Leg) {
-  require violation.is_on(leg), later.is_on(later_leg), leg.leads_to(later_leg)
-  claim violation.is_over_by(later)
-
-  order_is_transitive(violation.window.until.value(), leg.until.value(), later_leg.from.value())
-  order_is_transitive(
-    violation.window.until.value(),
-    later_leg.from.value(),
-    later.window.from.value(),
-  )
-}
-
 // Violations on a route's next leg come after those on its earlier legs.
 proof fn appended_in_order(found: [Violation], more: [Violation], route: Route, next: Int) {
   require 0 <= next < route.legs.size, are_in_time_order(found), are_in_time_order(more)
@@ -66,7 +46,5 @@ proof fn appended_in_order(found: [Violation], more: [Violation], route: Route, 
         if violation.is_on(route.legs[i]) { violation.is_over_by(later) }
       }
     }
-  } by {
-    in_legs_order(violation, route.legs[i], later, route.legs[next])
   }
 }
