@@ -24,6 +24,8 @@ data Options {
 Options is cli.Cli { file as "FILE" }
 
 fn main() -> u8 {
+  claim every check_file(_, _) returned exit_code { result == exit_code }
+
   options = cli.read<Options>("formations") catch e { return cli.report(e) }
   file = io.reader_or_stdin(options.file.path()).read_all() catch e {
     return stop(bad_input, "{e}")
