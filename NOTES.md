@@ -14,6 +14,8 @@
    leaves the floor unless the file says so.
 5. No number overflows or is rounded before it's displayed, however large or fine it is.
 6. A file that can't be understood is refused. It never passes as clear.
+7. A pair is listed once, and each of its encounters has exactly one line, which is a real violation.
+8. A distance that's too close is never displayed as far enough.
 
 ## Other rules
 - If a pair is equally close at several moments, the earliest is given.

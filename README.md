@@ -16,7 +16,8 @@ spacing passes, and a pair any closer fails.
     Checked 3 dancers. 2 pairs come closer than 1.
 
 Give `-` as the file to read standard input. The exit code is 0 if all is clear, 1 if a pair comes
-too close, 2 for a mistake in the file or the command, and 3 if the report couldn't be written.
+too close, 2 for a mistake in the file or the command, and 3 if the report couldn't be written. If a
+pipe's reader goes away first, as with `| head`, it's 141.
 
 ## The file
 This is examples/trio.txt:
@@ -65,14 +66,39 @@ Every pair is checked on every move. 30 dancers with 200 positions each take abo
 100 each take 5 s, and 1,000 take a minute.
 
 ## What's proved, and what's only tested
-These are proved of the check, from the numbers that were read to the list of pairs that's printed.
-They hold for numbers of any size, and for every moment that's a whole or fractional count.
-- A dancer's route is made of just the moves and holds that their lines call for. Each move is
-  straight and steady, and meets the positions at both its ends on their counts.
-- If two dancers on the floor are ever closer than the spacing, the pair is listed.
-- A pair that's listed really is closer than the spacing at its `closest` moment, in the places and
-  at the distance given, and is never closer than that.
+These are proved, from the bytes of the file to the list of pairs and the exit code. They hold for
+numbers of any size, and for every moment that's a whole or fractional count.
 
-These are only tested: reading the file, finding the piece's first and last counts, the `also`
-lines, the report's order and its choice among ties, and the wording and rounding of what's printed.
-The tests compare the report with that of a separate, plain checker on generated pieces.
+- **The file.** One that's accepted has exactly one spacing, and every other line that isn't blank
+  or a comment is a dancer, or a position of the dancer above it. Each number is read exactly. Each
+  dancer's counts rise, and they come back with `enter` after an `exit`, and never enter again
+  without one. src/layout.stet states the layout.
+- **The piece.** It has each of those dancers, in order, and runs from the earliest count in the
+  file to the latest. A dancer's route is made of just the moves and holds that their own lines call
+  for. Each move is straight and steady, and meets the positions at both its ends on their counts.
+  Nobody is ever in two places at once.
+- **The pairs.** If two dancers on the floor are ever closer than the spacing, the pair is listed,
+  and only once. A pair is never closer than at its `closest` moment.
+- **A pair's lines.** At the moment of each, `closest` or `also`, the two really are too close, in
+  the places and at the distance given. Each unbroken stretch of time in which they're too close has
+  exactly one line, for its closest moment. The `also` lines are in order of time.
+- **Rounding.** The rounding for counts and places gives the nearest thousandth. The one for
+  distances rounds down, so one that's too close is still below the spacing. That relies on the
+  library's square root, which isn't proved, so its answer is checked on every call.
+- **The verdict.** Checking a file gives exit code 0 or 1 only if the file was accepted, and the
+  report was printed with a part for each listed pair and then the summary. It's then 0 if the list
+  is empty, and 1 if it isn't.
+
+The proofs say nothing of a run that crashes or runs out of memory, and these are only tested:
+- That a good file is accepted, and what's said about a bad one.
+- Dancers' names: how they're read from their lines, and which ones are refused.
+- Refusing a file that isn't UTF-8, or that has a line break hidden in a comment.
+- The order of the pairs, and the choice among moments that are equally close.
+- Turning a pair and the summary into text: the words and digits, the `~`, which rounding each
+  number gets, and the fractions of `--exact`.
+- The command line, and getting the file's bytes.
+
+The tests compare the whole report, rounded and exact, with that of a separate, plain checker, on
+generated pieces with small, huge and tiny numbers. They also damage a file in many ways. It has to
+be refused just when a separate reader can't understand it, and otherwise get the plain checker's
+report. Damage that leaves a valid file, such as a lost line or a changed digit, can't be noticed.
