@@ -362,3 +362,30 @@ test "a damaged file is refused, or checked for just what it now says" (damages:
   for damage in damages { file = damaged(file, damage) }
   with_tool(() => expect_verdict_of_model(file))
 }
+
+// What's left where a line break was: nothing, indentation, or something that only looks like one.
+table Gap        | text: Str {
+  nothing        | ""
+  space          | " "
+  indentation    | "   "
+  tab            | "\t"
+  form_feed      | "\u{c}"
+  no_break       | "\u{a0}"
+  line_separator | "\u{2028}"
+}
+
+// This asks no reader what the damaged file says, since two readers can share a mistake.
+test "two lines that run together are refused, or else checked as if they hadn't" (
+  cast: Cast,
+  gap: Gap,
+) with scenarios {
+  file = file_of(piece_of(cast, Number(1), Stretch {}, Stretch {}))
+  with_tool(() => {
+    intended = run_command("-", input: file)
+    for at, byte in file.bytes {
+      if byte != '\n' { continue }
+      outcome = run_command("-", input: "{file[..at]}{gap.text}{file[at + 1..]}")
+      expect outcome == intended or (outcome.exit_code == 2 and outcome.stdout == "")
+    }
+  })
+}
