@@ -50,10 +50,21 @@ fn statements(text: Str) -> List<Text>? {
   lines
 }
 
+fn most_numbers_in_a_row(name: Str) -> Int {
+  var most = 0, run = 0
+  for word in name.words() {
+    run = if number(word) is none { 0 } else { run + 1 }
+    most = max(most, run)
+  }
+
+  most
+}
+
 fn is_sound(dancer: Dancer) -> Bool {
   lines = dancer.lines
   not dancer.name.is_empty()
     and not dancer.name.chars.any(char => char.is_unsafe_to_print())
+    and most_numbers_in_a_row(dancer.name) < 3
     and lines.size > 0
     and every i in 1..lines.size {
       lines[i - 1].count.is_below(lines[i].count)

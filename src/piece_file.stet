@@ -19,6 +19,7 @@ pub type Problem =
   | second_spacing
   | no_name
   | unprintable_name
+  | position_in_name
   | name_taken(line: Int)
   | no_cues
   | no_dancer
@@ -42,6 +43,7 @@ pub fn Problem.message(self) -> Text {
     :second_spacing => "the spacing has already been given"
     :no_name => "expected 'dancer NAME'"
     :unprintable_name => "a name can't hold a tab or another control character"
+    :position_in_name => "a name can't hold three numbers in a row: give a position its own line"
     :name_taken(line) => "the dancer on line {line} already has this name"
     :no_cues => "this dancer has no positions"
     :no_dancer => "a position has to come after a 'dancer' line"
@@ -141,10 +143,20 @@ fn Draft.add_dancer(edit self, name: Str, line: Int) {
     fail Problem.unprintable_name
   }
 
+  if hides_a_position(name) { fail Problem.position_in_name }
   key = unicode.name_key(name)
   if @line_by_name.get(key) is some(earlier) { fail Problem.name_taken(earlier) }
   @line_by_name[key] = line
   @parts.push(Part { name, line })
+}
+
+// A name is the rest of its line, so it would swallow the position in `dancer Ben at 4 -3 0`. The
+// numbers give that away even if the keyword is missing, or has run into the name.
+fn hides_a_position(name: Str) -> Bool {
+  words = name.words().list()
+  any end in 3..=words.size {
+    words[end - 3..end].all(word => Fraction.parse(word) is not none)
+  }
 }
 
 fn parse_cue(keyword: Str, words: [Str]) -> Cue {

@@ -46,6 +46,14 @@ test "each dancer needs a name of their own, and a position" {
   expect is_refused("at 0 0 0", 2, :no_dancer)
 }
 
+test "a name can hold numbers, but not a position" {
+  name = each("7", "Swan 12", "Rank 3 12", "Usher at exit 2", "1 2 and 3 4")
+  expect parse("spacing 1\ndancer {name}\nat 0 0 0").dancers[0].name == name
+
+  position = each("at 4 -3 0", "enter 9/2 .5 +1 # late", "4 -3 0", "exit 4 -3 0 dancer Chloe")
+  expect is_refused("dancer {name} {position}\nat 5 0 0", 2, :position_in_name)
+}
+
 test "a line that can't be understood is refused" {
   expect is_refused("dancer A\n\nAt 0 0 0", 4, :unknown_keyword("At"))
   expect is_refused(each("dancer A\nat 0 0", "dancer A\nat 4 1/2 0 0"), 3, :malformed_cue(:at))
