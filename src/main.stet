@@ -24,7 +24,13 @@ data Options {
 Options is cli.Cli { file as "FILE" }
 
 fn main() -> u8 {
+  // What's checked is what was read, and no verdict is given without a check.
+  claim before check_file(checked, _) {
+    any io.Reader.read_all(_, _) returned bytes { bytes == checked }
+  }
+
   claim every check_file(_, _) returned exit_code { result == exit_code }
+  claim if result == 0 or result == 1 { check_file returned _ or cli.report called }
 
   options = cli.read<Options>("formations") catch e { return cli.report(e) }
   file = io.reader_or_stdin(options.file.path()).read_all() catch e {
@@ -46,12 +52,10 @@ fn check_file(file: [u8], style: Style) -> u8 {
   }
 
   // A verdict is only given for a whole report, so a file that's refused never passes as clear.
-  claim if result == all_clear {
-    any print_report(_, listed, _) returned _ { listed.is_empty() }
-  }
-
-  claim if result == too_close {
-    any print_report(_, listed, _) returned _ { listed.size > 0 }
+  // The codes are README.md's, and not the constants above, which a slip could change.
+  claim if result == 0 or result == 1 { print_report returned _ }
+  claim every print_report(_, listed, _) returned _ {
+    result == if listed.is_empty() { 0 } else { 1 }
   }
 
   piece = piece_file.parse(file) catch invalid {
