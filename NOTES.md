@@ -4,6 +4,15 @@
 - **A pair that comes too close more than once.** The spec asks for pairs, each with its closest
   approach, and also says that no violation may be missed. So a pair is listed once, with its
   closest approach first, and each other time that it comes too close gets a line below that.
+- **Should a file have to finish with an `end` line?** Today it doesn't, so one that was cut short
+  can pass as clear, and the only sign may be the summary's count of dancers. An `end` line would
+  catch that, but every existing file would need one.
+- **Should `#` begin a comment anywhere?** Today it does. So `dancer Swan #1` is named Swan, and a
+  position that has run onto the end of a comment isn't checked. Allowing comments only on lines of
+  their own would narrow that, but would refuse remarks beside a position.
+- **How large can a cast be?** The spec gives no size. Every pair is checked, so twice the dancers
+  take four times as long, and a thousand can take minutes. Skipping pairs who are far apart would
+  suit a stadium show, but takes more code, and a proof that it misses nobody.
 
 ## Rules that must always hold
 1. If two dancers on the floor ever come closer than the spacing, the report names them, however

@@ -63,7 +63,7 @@ close never looks far enough. With `--exact` nothing is rounded, and Ana and Chl
       closest on count 9, sqrt(65/196) apart: Ana at (6, 16/7), Chloe at (6.5, 2)
 
 Every pair is checked on every move. 30 dancers with 200 positions each take about 0.1 s, 300 with
-100 each take 5 s, and 1,000 take a minute.
+100 each take 5 to 10 s, and 1,000 take one to two minutes.
 
 ## What's proved, and what's only tested
 These are proved, from the bytes of the file to the list of pairs and the exit code. They hold for
@@ -85,13 +85,14 @@ numbers of any size, and for every moment that's a whole or fractional count.
 - **Rounding.** The rounding for counts and places gives the nearest thousandth. The one for
   distances rounds down, so one that's too close is still below the spacing. That relies on the
   library's square root, which isn't proved, so its answer is checked on every call.
-- **The verdict.** Checking a file gives exit code 0 or 1 only if the file was accepted, and the
-  report was printed with a part for each listed pair and then the summary. It's then 0 if the list
-  is empty, and 1 if it isn't.
+- **The verdict.** Checking a file gives exit code 0 or 1 only if the file was read and accepted,
+  and the report was printed with a part for each listed pair and then the summary. Once it's
+  printed, the code is 0 if the list is empty, and 1 if it isn't.
 
 The proofs say nothing of a run that crashes or runs out of memory, and these are only tested:
 - That a good file is accepted, and what's said about a bad one.
-- Dancers' names: how they're read from their lines, and which ones are refused.
+- Dancers' names: how they're read from their lines, and which ones are refused, such as one
+  that has a position in it.
 - Refusing a file that isn't UTF-8, or that has a line break hidden in a comment.
 - The order of the pairs, and the choice among moments that are equally close.
 - Turning a pair and the summary into text: the words and digits, the `~`, which rounding each
@@ -101,4 +102,7 @@ The proofs say nothing of a run that crashes or runs out of memory, and these ar
 The tests compare the whole report, rounded and exact, with that of a separate, plain checker, on
 generated pieces with small, huge and tiny numbers. They also damage a file in many ways. It has to
 be refused just when a separate reader can't understand it, and otherwise get the plain checker's
-report. Damage that leaves a valid file, such as a lost line or a changed digit, can't be noticed.
+report. If two lines without comments run together, the file has to be refused or keep its report.
+
+Damage that leaves a valid file can't be noticed, and can hide a collision. That includes a lost
+line, a changed digit, a line that has run into the comment above it, and a file that was cut short.
