@@ -23,6 +23,15 @@ pub fn Fraction.equals(self, other: Fraction) -> Bool {
   not @is_below(other) and not other.is_below(self)
 }
 
+pub fn Fraction.plus(self, other: Fraction) -> Fraction {
+  claim result.value() == @value().plus(other.value())
+
+  Fraction {
+    numerator: @numerator.mul(other.denominator).add(other.numerator.mul(@denominator)),
+    denominator: @denominator.mul(other.denominator),
+  }
+}
+
 pub fn Fraction.squared(self) -> Fraction {
   claim result.value() == @value().squared()
 

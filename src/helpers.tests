@@ -2,6 +2,7 @@
 import big { Integer }
 import ./fraction { Fraction }
 import ./motion { Mark, Point }
+import ./need { Rule }
 import ./route { Action, Cue }
 
 pub fn number(text: Str) -> Fraction { Fraction.parse(text) else panic("not a number") }
@@ -20,4 +21,14 @@ pub fn is_point(point: Point, x: Str, y: Str) -> Bool {
 
 pub fn cue(action: Action, count: Str, x: Str, y: Str) -> Cue {
   Cue { action, mark: mark(count, x, y) }
+}
+
+pub fn rule(from: Str, until: Str, distance: Str) -> Rule {
+  Rule {
+    from: number(from),
+    until: number(until),
+    distance: number(distance),
+    partner: none,
+    line: 1,
+  }
 }
