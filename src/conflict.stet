@@ -2,10 +2,9 @@
 part proofs/conflict
 
 import ./encounter { Pair, closest_of_each_encounter }
-import ./piece { Piece }
+import ./piece { Dancer, Piece }
 import ./rational { Rational }
-import ./route { Leg, Route }
-import ./violation { Violation, find_violations, is_accounted_for, keep_apart }
+import ./violation { Violation, find_violations }
 
 // `first` and `second` are positions in the piece's list of dancers.
 pub data Conflict {
@@ -15,35 +14,37 @@ pub data Conflict {
   others: List<Violation>,  // The closest moment of each other time that the pair is too close.
 }
 
-// The two dancers keep the spacing on every count, whole or not, that both are on the floor.
-spec fn always_apart(a: Route, b: Route, spacing: Rational) -> Bool {
+spec fn pair_in(piece: Piece, first: Dancer, second: Dancer) -> Pair {
   opaque
-  every leg in a.legs {
-    every other in b.legs { keep_apart(leg, other, spacing) }
+  Pair { a: first.route, b: second.route, terms: piece.terms_of(first, second) }
+}
+
+// The two dancers keep what they need on every count, whole or not, that both are on the floor.
+spec fn always_apart(pair: Pair) -> Bool {
+  opaque
+  every count: Rational { not pair.is_too_close(count) }
+}
+
+// The dancers are too close at this moment, in these places, at this distance and with this need.
+spec fn really_happens(violation: Violation, pair: Pair) -> Bool {
+  any leg in pair.a.legs {
+    any other in pair.b.legs { violation.happens(leg, other, pair.terms) }
   }
 }
 
-// The dancers are too close on this count, in these places and at this distance.
-spec fn really_happens(violation: Violation, a: Route, b: Route, spacing: Rational) -> Bool {
-  any leg in a.legs {
-    any other in b.legs { violation.happens(leg, other, spacing) }
-  }
-}
-
-// The violation really happens, and at no moment are the two dancers closer.
-spec fn is_worst(violation: Violation, a: Route, b: Route, spacing: Rational) -> Bool {
+// The violation really happens, and whenever the two dancers are too close, they're no closer.
+spec fn is_worst(violation: Violation, pair: Pair) -> Bool {
   opaque
-  really_happens(violation, a, b, spacing) and every leg in a.legs {
-    every other in b.legs { violation.is_closest(leg, other) }
+  really_happens(violation, pair) and every count: Rational {
+    if pair.is_too_close(count) { pair.is_no_closer(count, violation) }
   }
 }
 
 // Each line really happens, and each encounter has just one line.
-spec fn Conflict.is_true_of(self, a: Route, b: Route, spacing: Rational) -> Bool {
+spec fn Conflict.is_true_of(self, pair: Pair) -> Bool {
   opaque
-  pair = Pair { a, b, spacing }
-  is_worst(@closest, a, b, spacing)
-    and (every other in @others { really_happens(other, a, b, spacing) })
+  is_worst(@closest, pair)
+    and (every other in @others { really_happens(other, pair) })
     and pair.has_every_encounter_in([@closest] + @others)
     and pair.has_no_encounter_twice_in(@others)
     and every other in @others {
@@ -54,12 +55,11 @@ spec fn Conflict.is_true_of(self, a: Route, b: Route, spacing: Rational) -> Bool
 // Returns the pairs in the order of their closest approach, with ties in the dancers' order.
 pub fn find_conflicts(piece: Piece) -> List<Conflict> {
   spec dancers = piece.dancers
-  spec spacing = piece.spacing.value()
 
   // No pair is missed.
   claim every first in 0..dancers.size {
     every second in first + 1..dancers.size {
-      always_apart(dancers[first].route, dancers[second].route, spacing)
+      always_apart(pair_in(piece, dancers[first], dancers[second]))
         or any conflict in result { conflict.first == first and conflict.second == second }
     }
   }
@@ -67,11 +67,7 @@ pub fn find_conflicts(piece: Piece) -> List<Conflict> {
   // Each pair that's listed does come too close, and is when and where each of its lines says.
   claim every conflict in result {
     conflict.first < conflict.second < dancers.size
-      and conflict.is_true_of(
-        dancers[conflict.first].route,
-        dancers[conflict.second].route,
-        spacing,
-      )
+      and conflict.is_true_of(pair_in(piece, dancers[conflict.first], dancers[conflict.second]))
   }
 
   // No pair is listed twice, so the size of the list is the number of pairs.
@@ -96,22 +92,19 @@ pub fn find_conflicts(piece: Piece) -> List<Conflict> {
 
 fn check_pair(piece: Piece, first: Size, second: Size) -> Conflict? {
   require first < second < piece.dancers.size
-  spec a = piece.dancers[first].route
-  spec b = piece.dancers[second].route
-  spec pair = Pair { a, b, spacing: piece.spacing.value() }
+  spec pair = pair_in(piece, piece.dancers[first], piece.dancers[second])
   claim match result {
-    some(conflict) => conflict.first == first
-      and conflict.second == second
-      and conflict.is_true_of(a, b, piece.spacing.value())
-    none => always_apart(a, b, piece.spacing.value())
+    some(conflict) =>
+      conflict.first == first and conflict.second == second and conflict.is_true_of(pair)
+    none => always_apart(pair)
   }
 
-  violations =
-    find_violations(piece.dancers[first].route, piece.dancers[second].route, piece.spacing)
+  (a, b) = (piece.dancers[first], piece.dancers[second])
+  violations = find_violations(a.route, b.route, piece.needs_of(a, b))
   if violations.is_empty() { return none }
   var lines = closest_of_each_encounter(violations, proof_only(pair))
   closest = lines.remove(find_closest(lines))
-  proof closest_is_worst(closest, violations, a, b, piece.spacing.value())
+  proof closest_is_worst(closest, lines, pair)
   Conflict { first, second, closest, others: lines }
 }
 

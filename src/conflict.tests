@@ -1,14 +1,19 @@
-import ./helpers { cue, is_point, number }
-import ./piece { Dancer }
-import ./route { Cue }
+import ./display
+import ./helpers { cue, is_point, number, rule }
+import ./need { Rule }
+import ./route { Cue, Route }
+import ./violation { Side }
 
-// The piece runs from count 0 to count 10, with a spacing of 1.
-fn conflicts_of(dancers: [List<Cue>]) -> List<Conflict> {
-  routes = dancers.map(cues => Route.of(cues, number("0"), number("10")))
-  find_conflicts(Piece {
-    spacing: number("1"),
-    dancers: routes.map(route => Dancer { name: "", route }),
-  })
+// The piece runs from count 0 to count 10, with a spacing of 1. The rules are the first dancer's,
+// and each dancer's key is their position.
+fn conflicts_of(cast: [List<Cue>], rules: [Rule] = []) -> List<Conflict> {
+  var dancers = List<Dancer>()
+  for i, cues in cast {
+    route = Route.of(cues, number("0"), number("10"))
+    dancers.push(Dancer { name: "", key: "{i}", route, rules: if i == 0 { rules } else { [] } })
+  }
+
+  find_conflicts(Piece { spacing: number("1"), dancers })
 }
 
 fn standing(x: Str, y: Str) -> List<Cue> { [cue(:at, "0", x, y)] }
@@ -58,4 +63,55 @@ test "an exit ends an encounter" {
   visitor: List<Cue> = [cue(:exit, "2", "0.5", "0"), cue(:enter, "3", "0.25", "0")]
   [conflict] = conflicts_of([standing("0", "0"), visitor]) else panic("expected one pair")
   expect conflict.closest.count.equals(number("3")) and are_on(conflict.others, ["0"])
+}
+
+fn partnered(from: Str, until: Str, distance: Str) -> Rule {
+  Rule { ..rule(from, until, distance), partner: "1" }
+}
+
+// Returns the side, the count and the need of each line for a dancer and one who stands at (0, 0).
+fn lines_for(cues: List<Cue>, rules: [Rule]) -> List<(Side, Text, Text)> {
+  conflicts_of([standing("0", "0"), cues], rules)
+    .flat_map(conflict => [conflict.closest] + conflict.others)
+    .map(line => (line.side, display.exact(line.count), display.exact(line.need)))
+}
+
+// Walks along y = 0, and is at (0, 0) on count 5.
+fn passing() -> List<Cue> { [cue(:at, "0", "-5", "0"), cue(:at, "10", "5", "0")] }
+
+test "a with line excuses only its own pair" {
+  cast = [standing("0", "0"), standing("0.5", "0"), standing("0", "0.5")]
+  found = conflicts_of(cast, [partnered("0", "10", "0.5")])
+  expect found.map(conflict => (conflict.first, conflict.second)) == [(0, 2), (1, 2)]
+}
+
+test "a with line excuses only its own counts" {
+  expect lines_for(passing(), [partnered("4", "6", "0")]).is_empty()
+  expect lines_for(passing(), [partnered("4.001", "5.5", "0")])
+    == [(:just_after, "5.5", "1"), (:just_before, "4.001", "1")]
+}
+
+test "a pair that's too close on a with line's edge too is closest on that count" {
+  stopping: List<Cue> = [cue(:at, "0", "5", "0"), cue(:at, "5", "0.25", "0")]
+  expect lines_for(stopping, [partnered("5", "10", "0.5")]) == [(:on, "5", "0.5")]
+  expect lines_for(stopping, [partnered("5", "10", "0.25")]) == [(:just_before, "5", "1")]
+}
+
+test "an encounter goes on through a change of need, even at precisely the smaller one" {
+  // They're 1 apart on counts 4 and 6, where the reach still applies.
+  expect lines_for(passing(), [rule("0", "4", "1"), rule("6", "9", "1")]) == [(:on, "5", "1")]
+
+  // Here they have the spacing for an instant, or a little longer.
+  expect lines_for(passing(), [rule("0", "3.999", "1")]) == [(:on, "5", "1"), (:on, "3.999", "2")]
+  expect lines_for(passing(), [partnered("0", "3.999", "2"), rule("3", "4", "0")]).size == 2
+}
+
+test "two rules that share only an instant both apply then" {
+  rules = [partnered("0", "5", "0"), partnered("5", "10", "0.1")]
+  expect lines_for(passing(), rules) == [(:on, "5", "0.1")]
+}
+
+test "nobody is too close just before they enter, or just after they exit" {
+  visitor: List<Cue> = [cue(:enter, "2", "0", "0"), cue(:exit, "3", "0", "0")]
+  expect lines_for(visitor, [partnered("2", "3", "0")]).is_empty()
 }

@@ -2,17 +2,18 @@
 part proofs/encounter
 
 import ./motion { close_in_between, same_distance, squared_distance }
+import ./need { Terms }
 import ./rational { Rational, equals_compare_alike, order_is_transitive }
 import ./route { Leg, Route }
 import ./violation { Violation, are_in_time_order, is_accounted_for, is_too_close, keep_apart }
 
-// Two dancers, and the spacing that they have to keep.
-pub spec data Pair { a: Route, b: Route, spacing: Rational }
+// Two dancers, and the terms that they have to keep.
+pub spec data Pair { a: Route, b: Route, terms: Terms }
 
 pub spec fn Pair.is_too_close(self, count: Rational) -> Bool {
   opaque
   any leg in @a.legs {
-    any other in @b.legs { is_too_close(leg, other, count, @spacing) }
+    any other in @b.legs { is_too_close(leg, other, count, @terms) }
   }
 }
 
@@ -43,17 +44,18 @@ pub spec fn Pair.has_every_encounter_in(self, lines: [Violation]) -> Bool {
   every count: Rational {
     if @is_too_close(count) {
       any line in lines {
-        @is_one_encounter(line.count.value(), count) and @is_no_closer(count, line)
+        @is_one_encounter(line.witness, count) and @is_no_closer(count, line)
       }
     }
   }
 }
 
-// The pair has the spacing again, or one of them is off the floor, before the later line's moment.
+// The pair has what it needs again, or one of them is off the floor, before the later line's
+// moment.
 pub spec fn Pair.parts_between(self, line: Violation, later: Violation) -> Bool {
   opaque
   line.count.value().is_at_most(later.count.value())
-    and not @is_one_encounter(line.count.value(), later.count.value())
+    and not @is_one_encounter(line.witness, later.witness)
 }
 
 // The lines are in order of time, and no two are for the same encounter.
@@ -68,14 +70,14 @@ pub spec fn Pair.has_violations(self, violations: [Violation]) -> Bool {
   are_in_time_order(violations)
     and (every violation in violations { @has_violation(violation) })
     and every leg in @a.legs {
-      every other in @b.legs { is_accounted_for(violations, leg, other, @spacing) }
+      every other in @b.legs { is_accounted_for(violations, leg, other, @terms) }
     }
 }
 
 pub spec fn Pair.has_violation(self, violation: Violation) -> Bool {
   opaque
   any leg in @a.legs {
-    any other in @b.legs { violation.is_found_on(leg, other, @spacing) }
+    any other in @b.legs { violation.is_found_on(leg, other, @terms) }
   }
 }
 

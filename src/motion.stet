@@ -152,17 +152,11 @@ pub fn closest_approach(a: Motion, b: Motion, from: Fraction, until: Fraction) -
   approach
 }
 
-pub fn are_closer_than(a: Motion, b: Motion, count: Fraction, distance: Fraction) -> Bool {
-  claim result == squared_distance(a, b, count.value()).is_below(distance.value().squared())
+pub fn squared_distance_on(a: Motion, b: Motion, count: Fraction) -> Fraction {
+  claim result.value().equals(squared_distance(a, b, count.value()))
 
-  gap = a.seen_from(b)
   proof length_is_distance(a, b, count.value())
-  proof rational.equals_compare_alike(
-    gap.squared_length(count.value()),
-    squared_distance(a, b, count.value()),
-    distance.value().squared(),
-  )
-  gap.squared_length_at(count).is_below(distance.squared())
+  a.seen_from(b).squared_length_at(count)
 }
 
 // Returns how this dancer moves as `other` sees it, which is a steady motion too.

@@ -1,13 +1,43 @@
 // The choreography that's checked.
 import ./fraction { Fraction }
+import ./need { Needs, Rule, Terms }
 import ./rational { order_is_transitive }
 import ./route { Cue, Route, are_in_order }
 
 // A dancer's lines. They can't become a route until the piece's first and last counts are known.
-pub data Part { name: Text, line: Int, cues: List<Cue> = [] }
+pub data Part { name: Text, key: Text, line: Int, cues: List<Cue> = [], rules: List<Rule> = [] }
 
-pub data Dancer { name: Text, route: Route }
+// Two spellings of a name have the same `key`.
+pub data Dancer { name: Text, key: Text, route: Route, rules: List<Rule> }
 pub data Piece { spacing: Fraction, dancers: List<Dancer> }
+
+// Only the `with` lines that name the other dancer count, under either of the two.
+pub spec fn Piece.terms_of(self, first: Dancer, second: Dancer) -> Terms {
+  Terms {
+    spacing: @spacing.value(),
+    withs: first.rules.filter(rule => rule.partner == second.key)
+      + second.rules.filter(rule => rule.partner == first.key),
+    first_reaches: first.rules.filter(rule => rule.partner is none),
+    second_reaches: second.rules.filter(rule => rule.partner is none),
+  }
+}
+
+pub fn Piece.needs_of(self, first: Dancer, second: Dancer) -> Needs {
+  claim result.terms == @terms_of(first, second)
+
+  withs = first.rules_with(second) + second.rules_with(first)
+  Needs.of(@spacing, withs, first.reaches(), second.reaches())
+}
+
+fn Dancer.rules_with(self, other: Dancer) -> List<Rule> {
+  @rules.filter(rule => rule.partner == other.key)
+}
+
+fn Dancer.reaches(self) -> List<Rule> { @rules.filter(rule => rule.partner is none) }
+
+spec fn Dancer.plays(self, part: Part) -> Bool {
+  @name == part.name and @key == part.key and @rules == part.rules
+}
 
 spec fn has_count(parts: [Part], count: Fraction) -> Bool {
   any part in parts {
@@ -22,15 +52,15 @@ spec fn is_span(parts: [Part], start: Fraction, end: Fraction) -> Bool {
   }
 }
 
-// Each part is one dancer, in the same order, with their own name and the route of their own cues,
-// which follow on from each other.
+// Each part is one dancer, in the same order, with their own name and rules, and the route of their
+// own cues, which follow on from each other.
 pub spec fn Piece.is_made_of(self, parts: [Part]) -> Bool {
   opaque
   @dancers.size == parts.size
     and (parts.is_empty() or any span: (Fraction, Fraction) {
       is_span(parts, span.0, span.1) and every i, part in parts {
         are_in_order(part.cues)
-          and @dancers[i].name == part.name
+          and @dancers[i].plays(part)
           and @dancers[i].route.follows(part.cues, span.0, span.1)
       }
     })
@@ -45,10 +75,11 @@ pub fn Piece.of(spacing: Fraction, parts: [Part]) -> Piece {
   var dancers = List<Dancer>()
   for i, part in parts {
     invariant dancers.size == i and every k in 0..i {
-      dancers[k].name == parts[k].name and dancers[k].route.follows(parts[k].cues, span.0, span.1)
+      dancers[k].plays(parts[k]) and dancers[k].route.follows(parts[k].cues, span.0, span.1)
     }
 
-    dancers.push(Dancer { name: part.name, route: Route.of(part.cues, span.0, span.1) })
+    route = Route.of(part.cues, span.0, span.1)
+    dancers.push(Dancer { name: part.name, key: part.key, route, rules: part.rules })
   }
 
   Piece { spacing, dancers }

@@ -147,7 +147,7 @@ fn Draft.add_dancer(edit self, name: Str, line: Int) {
   key = unicode.name_key(name)
   if @line_by_name.get(key) is some(earlier) { fail Problem.name_taken(earlier) }
   @line_by_name[key] = line
-  @parts.push(Part { name, line })
+  @parts.push(Part { name, key, line })
 }
 
 // A name is the rest of its line, so it would swallow the position in `dancer Ben at 4 -3 0`. The

@@ -33,6 +33,10 @@ pub spec fn Rational.is_within(self, from: Rational, until: Rational) -> Bool {
   from.is_at_most(self) and @is_at_most(until)
 }
 
+pub spec fn Rational.is_between(self, from: Rational, until: Rational) -> Bool {
+  from.is_below(self) and @is_below(until)
+}
+
 pub proof fn order_is_transitive(a: Rational, b: Rational, c: Rational) {
   require a.is_at_most(b), b.is_at_most(c)
   claim a.is_at_most(c)

@@ -3,49 +3,87 @@ part proofs/violation
 
 import ./fraction { Fraction }
 import ./motion { Point, closest_approach, squared_distance }
+import ./need { Needs, Terms }
 import ./rational { Rational, order_is_transitive }
 import ./route { Leg, Route }
 
+// A pair that's too close right up to the edge of a `with` line may be allowed on its count.
+pub type Side = on | just_before | just_after
+
 // A moment at which two dancers are too close, and where each of them is.
 pub data Violation {
+  side: Side,
   count: Fraction,
   squared_distance: Fraction,
+  need: Fraction,
   first_place: Point,
   second_place: Point,
   window: Window,
+  witness: ProofOnly<Rational>,  // The count itself, or else a count on the given side of it.
 }
 
-// The time that two legs share. Within it, a pair can't part and then come too close again.
-pub data Window { from: Fraction, until: Fraction, starts_too_close: Bool }
+// A time that two legs share, in which the need stays the same, though it may differ on the two end
+// counts. Between those, a pair can't part and then come too close again. The flags say whether the
+// pair is too close all the way from the window's violation to that end, including its count.
+pub data Window { from: Fraction, until: Fraction, starts_too_close: Bool, ends_too_close: Bool }
 
 // Returns true if the pair stays too close all the way from `previous` to this violation.
 pub fn Violation.continues(self, previous: Violation) -> Bool {
-  @window.starts_too_close and @window.from.equals(previous.window.until)
+  previous.window.ends_too_close
+    and @window.starts_too_close
+    and @window.from.equals(previous.window.until)
 }
 
-// The rule. Precisely the spacing isn't too close.
-pub spec fn is_too_close(a: Leg, b: Leg, count: Rational, spacing: Rational) -> Bool {
+// The rule. Precisely what the pair needs isn't too close.
+pub spec fn is_too_close(a: Leg, b: Leg, count: Rational, terms: Terms) -> Bool {
   a.covers(count)
     and b.covers(count)
-    and squared_distance(a.motion, b.motion, count).is_below(spacing.squared())
+    and squared_distance(a.motion, b.motion, count).is_below(terms.need_on(count).squared())
 }
 
-// The dancers on these legs are too close on this count, in these places and at this distance.
-pub spec fn Violation.happens(self, a: Leg, b: Leg, spacing: Rational) -> Bool {
-  opaque
-  is_too_close(a, b, @count.value(), spacing)
-    and a.motion.is_at(@first_place, @count.value())
-    and b.motion.is_at(@second_place, @count.value())
-    and @squared_distance.value().equals(squared_distance(a.motion, b.motion, @count.value()))
-}
-
-// The dancers are never closer than this while they're on these legs.
-pub spec fn Violation.is_closest(self, a: Leg, b: Leg) -> Bool {
+// The dancers are too close on both counts, and all the way from one to the other.
+pub spec fn stay_too_close(a: Leg, b: Leg, s: Rational, t: Rational, terms: Terms) -> Bool {
   opaque
   every count: Rational {
-    if a.covers(count) and b.covers(count) {
-      @squared_distance.value().is_at_most(squared_distance(a.motion, b.motion, count))
+    if count.is_within(s, t) or count.is_within(t, s) { is_too_close(a, b, count, terms) }
+  }
+}
+
+// The dancers on these legs are in these places on this count, at this distance, which is less than
+// this need. They break that need on the count, or else right up to it on the given side.
+pub spec fn Violation.happens(self, a: Leg, b: Leg, terms: Terms) -> Bool {
+  opaque
+  count = @count.value()
+  a.covers(count)
+    and b.covers(count)
+    and a.motion.is_at(@first_place, count)
+    and b.motion.is_at(@second_place, count)
+    and @squared_distance.value().equals(squared_distance(a.motion, b.motion, count))
+    and @squared_distance.value().is_below(@need.value().squared())
+    and is_too_close(a, b, count, terms) == (@side == :on)
+    and @is_broken_on(@witness, a, b, terms)
+    and match @side {
+      :on => @witness == count
+      :just_before => @witness.is_below(count) and @is_broken_between(@witness, count, a, b, terms)
+      :just_after => count.is_below(@witness) and @is_broken_between(count, @witness, a, b, terms)
     }
+}
+
+pub spec fn Violation.is_broken_on(self, count: Rational, a: Leg, b: Leg, terms: Terms) -> Bool {
+  is_too_close(a, b, count, terms) and terms.need_on(count).equals(@need.value())
+}
+
+pub spec fn Violation.is_broken_between(
+  self,
+  s: Rational,
+  t: Rational,
+  a: Leg,
+  b: Leg,
+  terms: Terms,
+) -> Bool {
+  opaque
+  every count: Rational {
+    if count.is_between(s, t) { @is_broken_on(count, a, b, terms) }
   }
 }
 
@@ -53,25 +91,44 @@ pub spec fn Violation.is_as_close_as(self, other: Violation) -> Bool {
   @squared_distance.value().is_at_most(other.squared_distance.value())
 }
 
-pub spec fn keep_apart(a: Leg, b: Leg, spacing: Rational) -> Bool {
-  opaque
-  every count: Rational { not is_too_close(a, b, count, spacing) }
+pub spec fn Violation.spans(self, count: Rational) -> Bool {
+  count.is_within(@window.from.value(), @window.until.value())
 }
 
-// This is the closest moment of the time that these legs share, and has that time as its window.
-pub spec fn Violation.is_found_on(self, a: Leg, b: Leg, spacing: Rational) -> Bool {
+// This happens on these legs, and what its window says of them is true.
+pub spec fn Violation.is_found_on(self, a: Leg, b: Leg, terms: Terms) -> Bool {
   opaque
   (from, until) = (@window.from.value(), @window.until.value())
-  @happens(a, b, spacing)
-    and @is_closest(a, b)
-    and @window.starts_too_close == is_too_close(a, b, from, spacing)
-    and every count: Rational {
-      (a.covers(count) and b.covers(count)) == count.is_within(from, until)
-    }
+  @happens(a, b, terms)
+    and @spans(@count.value())
+    and @spans(@witness)
+    and (every count: Rational {
+      if @spans(count) { a.covers(count) and b.covers(count) }
+    })
+    and @window.starts_too_close == stay_too_close(a, b, @witness, from, terms)
+    and @window.ends_too_close == stay_too_close(a, b, @witness, until, terms)
 }
 
-pub spec fn is_accounted_for(found: [Violation], a: Leg, b: Leg, spacing: Rational) -> Bool {
-  keep_apart(a, b, spacing) or any violation in found { violation.is_found_on(a, b, spacing) }
+// This count is in the violation's window and in its encounter, and the dancers are no closer then.
+pub spec fn Violation.takes_in(self, count: Rational, a: Leg, b: Leg, terms: Terms) -> Bool {
+  opaque
+  @spans(count)
+    and stay_too_close(a, b, @witness, count, terms)
+    and @squared_distance.value().is_at_most(squared_distance(a.motion, b.motion, count))
+}
+
+pub spec fn is_accounted_for(found: [Violation], a: Leg, b: Leg, terms: Terms) -> Bool {
+  opaque
+  every count: Rational {
+    if is_too_close(a, b, count, terms) {
+      any violation in found { violation.takes_in(count, a, b, terms) }
+    }
+  }
+}
+
+pub spec fn keep_apart(a: Leg, b: Leg, terms: Terms) -> Bool {
+  opaque
+  every count: Rational { not is_too_close(a, b, count, terms) }
 }
 
 pub spec fn Violation.is_over_by(self, later: Violation) -> Bool {
@@ -85,15 +142,15 @@ pub spec fn are_in_time_order(found: [Violation]) -> Bool {
   }
 }
 
-// Returns the closest approach on each pair of legs that comes too close.
-pub fn find_violations(a: Route, b: Route, spacing: Fraction) -> List<Violation> {
+// Returns the closest approach in each window in which the pair comes too close.
+pub fn find_violations(a: Route, b: Route, needs: Needs) -> List<Violation> {
   claim every leg in a.legs {
-    every other in b.legs { is_accounted_for(result, leg, other, spacing.value()) }
+    every other in b.legs { is_accounted_for(result, leg, other, needs.terms) }
   }
 
   claim every violation in result {
     any leg in a.legs {
-      any other in b.legs { violation.is_found_on(leg, other, spacing.value()) }
+      any other in b.legs { violation.is_found_on(leg, other, needs.terms) }
     }
   }
 
@@ -103,7 +160,7 @@ pub fn find_violations(a: Route, b: Route, spacing: Fraction) -> List<Violation>
   for i, leg in a.legs {
     // Each of a's earlier legs has been checked against all of b's.
     invariant every k in 0..i {
-      every other in b.legs { is_accounted_for(found, a.legs[k], other, spacing.value()) }
+      every other in b.legs { is_accounted_for(found, a.legs[k], other, needs.terms) }
     }
 
     invariant if i < a.legs.size {
@@ -117,7 +174,7 @@ pub fn find_violations(a: Route, b: Route, spacing: Fraction) -> List<Violation>
 
     while passed < b.legs.size and b.legs[passed].until.is_below(leg.from) { passed += 1 }
 
-    on_leg = violations_on_leg(leg, b, passed, spacing)
+    on_leg = violations_on_leg(leg, b, passed, needs)
     proof appended_in_order(found, on_leg, a, i)
     proof if i + 1 < a.legs.size { starts_later(a, i, i + 1) }
     found.append(on_leg)
@@ -127,12 +184,12 @@ pub fn find_violations(a: Route, b: Route, spacing: Fraction) -> List<Violation>
 }
 
 // Checks one leg against a route, of which the first `passed` legs end before it.
-fn violations_on_leg(leg: Leg, route: Route, passed: Int, spacing: Fraction) -> List<Violation> {
+fn violations_on_leg(leg: Leg, route: Route, passed: Int, needs: Needs) -> List<Violation> {
   proved require 0 <= passed <= route.legs.size
   proved require every j in 0..passed { ends_before(route.legs[j], leg) }
-  claim every other in route.legs { is_accounted_for(result, leg, other, spacing.value()) }
+  claim every other in route.legs { is_accounted_for(result, leg, other, needs.terms) }
   claim every violation in result {
-    any other in route.legs { violation.is_found_on(leg, other, spacing.value()) }
+    any other in route.legs { violation.is_found_on(leg, other, needs.terms) }
   }
 
   claim are_in_time_order(result) and every violation in result { violation.is_on(leg) }
@@ -140,43 +197,38 @@ fn violations_on_leg(leg: Leg, route: Route, passed: Int, spacing: Fraction) -> 
   var found = List<Violation>(), next = passed
   while next < route.legs.size and not leg.until.is_below(route.legs[next].from) {
     // Each leg that has been looked at is accounted for.
-    invariant every j in passed..next {
-      is_accounted_for(found, leg, route.legs[j], spacing.value())
-    }
+    invariant every j in passed..next { is_accounted_for(found, leg, route.legs[j], needs.terms) }
 
     // What's been found is on earlier legs, so anything new comes after it.
     invariant every violation in found {
       any j in 0..next { violation.is_on(route.legs[j]) }
     }
 
-    if check_legs(leg, route.legs[next], spacing) is some(violation) {
-      proof appended_in_order(found, [violation], route, next)
-      found.push(violation)
-    }
-
+    on_legs = check_legs(leg, route.legs[next], needs)
+    proof appended_in_order(found, on_legs, route, next)
+    found.append(on_legs)
     next += 1
   }
 
   // The legs that were skipped end before this one starts.
-  prove every j in 0..passed { keep_apart(leg, route.legs[j], spacing.value()) } by {
-    never_together(leg, route.legs[j], spacing.value())
+  prove every j in 0..passed { keep_apart(leg, route.legs[j], needs.terms) } by {
+    never_together(leg, route.legs[j], needs.terms)
   }
 
   // Those that are left start after it ends.
-  prove every j in next..route.legs.size { keep_apart(leg, route.legs[j], spacing.value()) } by {
+  prove every j in next..route.legs.size { keep_apart(leg, route.legs[j], needs.terms) } by {
     starts_later(route, next, j)
-    never_together(leg, route.legs[j], spacing.value())
+    never_together(leg, route.legs[j], needs.terms)
   }
 
   found
 }
 
-// Returns the closest approach in the time that two legs share, if it's too close.
-fn check_legs(a: Leg, b: Leg, spacing: Fraction) -> Violation? {
-  claim match result {
-    some(violation) =>
-      violation.is_found_on(a, b, spacing.value()) and violation.is_on(a) and violation.is_on(b)
-    none => keep_apart(a, b, spacing.value())
+// Checks the time that two legs share, with a window for each period of the pair's needs.
+fn check_legs(a: Leg, b: Leg, needs: Needs) -> List<Violation> {
+  claim is_accounted_for(result, a, b, needs.terms) and are_in_time_order(result)
+  claim every violation in result {
+    violation.is_found_on(a, b, needs.terms) and violation.is_on(a) and violation.is_on(b)
   }
 
   from = if a.from.is_below(b.from) { b.from } else { a.from }
@@ -187,30 +239,63 @@ fn check_legs(a: Leg, b: Leg, spacing: Fraction) -> Violation? {
     shared_time(a, b, from.value(), until.value(), count)
   }
 
-  if until.is_below(from) {
-    prove every count: Rational { not count.is_within(from.value(), until.value()) }
-
-    return none
+  if until.is_below(from) { return [] }
+  (first, last) = (needs.period_of(from), needs.period_of(until))
+  var found = List<Violation>()
+  for period in first..last + 1 {
+    start = if period == first { from } else { needs.end_of(period - 1) }
+    end = if period == last { until } else { needs.end_of(period) }
+    if check_window(a, b, start, end, needs.during(period), needs) is some(violation) {
+      found.push(violation)
+    }
   }
 
+  found
+}
+
+// Returns the closest approach in a window, if it's nearer than the window's need.
+fn check_window(
+  a: Leg,
+  b: Leg,
+  from: Fraction,
+  until: Fraction,
+  need: Fraction,
+  needs: Needs,
+) -> Violation? {
   closest = closest_approach(a.motion, b.motion, from, until)
-  if not closest.squared_distance.is_below(spacing.squared()) {
-    prove every count: Rational { not is_too_close(a, b, count, spacing.value()) }
+  if not closest.squared_distance.is_below(need.squared()) { return none }
 
-    return none
+  // At an end of the window, the count itself may have another need.
+  need_on_count = needs.on(closest.count)
+  side: Side = if closest.squared_distance.is_below(need_on_count.squared()) {
+    :on
+  } else if from.is_below(closest.count) {
+    :just_before
+  } else {
+    :just_after
   }
 
-  proof order_is_transitive(
-    squared_distance(a.motion, b.motion, closest.count.value()),
-    closest.squared_distance.value(),
-    spacing.value().squared(),
-  )
-  starts_too_close = motion.are_closer_than(a.motion, b.motion, from, spacing)
   Violation {
+    side,
     count: closest.count,
     squared_distance: closest.squared_distance,
+    need: if side == :on { need_on_count } else { need },
     first_place: a.motion.place_at(closest.count),
     second_place: b.motion.place_at(closest.count),
-    window: Window { from, until, starts_too_close },
+    window: Window {
+      from,
+      until,
+      starts_too_close: is_too_close_up_to(from, a, b, need, needs),
+      ends_too_close: is_too_close_up_to(until, a, b, need, needs),
+    },
+    witness: proof_only(closest.count.value()),
   }
+}
+
+// In a window that has a violation, returns true if the pair is too close from then until one of
+// its ends. They may reach precisely the window's need there, if the count itself needs more.
+fn is_too_close_up_to(end: Fraction, a: Leg, b: Leg, need: Fraction, needs: Needs) -> Bool {
+  squared_distance = motion.squared_distance_on(a.motion, b.motion, end)
+  squared_distance.is_below(needs.on(end).squared())
+    and not need.squared().is_below(squared_distance)
 }

@@ -35,7 +35,7 @@ proof fn any_legs_will_do(pair: Pair, a: Leg, b: Leg, count: Rational) {
 
   require pair.a.legs.has(a), pair.b.legs.has(b), a.covers(count), b.covers(count)
 
-  claim pair.is_too_close(count) == is_too_close(a, b, count, pair.spacing)
+  claim pair.is_too_close(count) == is_too_close(a, b, count, pair.terms)
   claim every leg in pair.a.legs {
     every other in pair.b.legs {
       if leg.covers(count) and other.covers(count) {
@@ -48,8 +48,7 @@ proof fn any_legs_will_do(pair: Pair, a: Leg, b: Leg, count: Rational) {
     every other in pair.b.legs {
       if leg.covers(count) and other.covers(count) {
         distance.equals(squared_distance(leg.motion, other.motion, count))
-          and is_too_close(leg, other, count, pair.spacing)
-            == is_too_close(a, b, count, pair.spacing)
+          and is_too_close(leg, other, count, pair.terms) == is_too_close(a, b, count, pair.terms)
       }
     }
   } by {
@@ -59,44 +58,37 @@ proof fn any_legs_will_do(pair: Pair, a: Leg, b: Leg, count: Rational) {
     equals_compare_alike(
       distance,
       squared_distance(leg.motion, other.motion, count),
-      pair.spacing.squared(),
+      pair.terms.need_on(count).squared(),
     )
   }
 }
 
-proof fn close_along_legs(
-  a: Leg,
-  b: Leg,
-  s: Rational,
-  count: Rational,
-  t: Rational,
-  spacing: Rational,
-) {
-  require is_too_close(a, b, s, spacing), is_too_close(a, b, t, spacing), count.is_within(s, t)
-  claim is_too_close(a, b, count, spacing)
+proof fn close_along_legs(a: Leg, b: Leg, s: Rational, count: Rational, t: Rational, terms: Terms) {
+  require is_too_close(a, b, s, terms), is_too_close(a, b, t, terms), count.is_within(s, t)
+  claim is_too_close(a, b, count, terms)
 
   order_is_transitive(a.from.value(), s, count)
   order_is_transitive(b.from.value(), s, count)
   order_is_transitive(count, t, a.until.value())
   order_is_transitive(count, t, b.until.value())
-  close_in_between(a.motion, b.motion, s, count, t, spacing.squared())
+  close_in_between(a.motion, b.motion, s, count, t, terms.need_on(count).squared())
 }
 
 proof fn one_encounter_on_legs(pair: Pair, a: Leg, b: Leg, s: Rational, t: Rational) {
   require pair.a.legs.has(a), pair.b.legs.has(b)
-  require is_too_close(a, b, s, pair.spacing), is_too_close(a, b, t, pair.spacing)
+  require is_too_close(a, b, s, pair.terms), is_too_close(a, b, t, pair.terms)
   claim pair.is_one_encounter(s, t)
 
   prove every count: Rational {
     if count.is_within(s, t) { pair.is_too_close(count) }
   } by {
-    close_along_legs(a, b, s, count, t, pair.spacing)
+    close_along_legs(a, b, s, count, t, pair.terms)
   }
 
   prove every count: Rational {
     if count.is_within(t, s) { pair.is_too_close(count) }
   } by {
-    close_along_legs(a, b, t, count, s, pair.spacing)
+    close_along_legs(a, b, t, count, s, pair.terms)
   }
 }
 
@@ -113,11 +105,11 @@ spec fn Pair.is_summed_up_by(self, violation: Violation, count: Rational) -> Boo
 proof fn legs_sum_up(pair: Pair, violation: Violation, a: Leg, b: Leg, count: Rational) {
   spec (from, until) = (violation.window.from.value(), violation.window.until.value())
 
-  require pair.a.legs.has(a), pair.b.legs.has(b), violation.is_found_on(a, b, pair.spacing)
+  require pair.a.legs.has(a), pair.b.legs.has(b), violation.is_found_on(a, b, pair.terms)
 
   claim pair.is_summed_up_by(violation, count)
 
-  prove is_too_close(a, b, violation.count.value(), pair.spacing)
+  prove is_too_close(a, b, violation.count.value(), pair.terms)
   prove spans(violation, violation.count.value())
   order_is_transitive(from, violation.count.value(), until)
   any_legs_will_do(pair, a, b, from)
@@ -144,7 +136,7 @@ proof fn sums_up(pair: Pair, violation: Violation, count: Rational) {
 
   prove every leg in pair.a.legs {
     every other in pair.b.legs {
-      if violation.is_found_on(leg, other, pair.spacing) { pair.is_summed_up_by(violation, count) }
+      if violation.is_found_on(leg, other, pair.terms) { pair.is_summed_up_by(violation, count) }
     }
   } by {
     legs_sum_up(pair, violation, leg, other, count)
@@ -157,12 +149,12 @@ proof fn is_in_a_window(pair: Pair, violations: [Violation], count: Rational) {
 
   prove every leg in pair.a.legs {
     every other in pair.b.legs {
-      if is_too_close(leg, other, count, pair.spacing) {
+      if is_too_close(leg, other, count, pair.terms) {
         any violation in violations { spans(violation, count) }
       }
     }
   } by {
-    prove not keep_apart(leg, other, pair.spacing)
+    prove not keep_apart(leg, other, pair.terms)
   }
 }
 

@@ -3,9 +3,9 @@ part of violation
 
 spec fn ends_before(a: Leg, b: Leg) -> Bool { a.until.value().is_below(b.from.value()) }
 
-proof fn never_together(a: Leg, b: Leg, spacing: Rational) {
+proof fn never_together(a: Leg, b: Leg, terms: Terms) {
   require ends_before(a, b) or ends_before(b, a)
-  claim keep_apart(a, b, spacing)
+  claim keep_apart(a, b, terms)
 }
 
 proof fn starts_later(route: Route, i: Int, j: Int) {
