@@ -1,5 +1,6 @@
 // The layout of a file as README.md gives it, for claims. None of this is built into the program.
 import big
+import ./need { Rule }
 import ./piece { Part }
 import ./rational { Rational }
 import ./route { Action, Cue }
@@ -10,6 +11,7 @@ pub spec type Statement =
   | spacing(Rational)
   | dancer
   | cue(action: Action, count: Rational, x: Rational, y: Rational)
+  | reach(from: Rational, until: Rational, distance: Rational)
   | nonsense
 
 pub spec fn lines_in(file: [u8]) -> [[u8]] {
@@ -26,6 +28,7 @@ pub spec fn statement_in(line: [u8]) -> Statement {
   }
 
   if keyword == "spacing" { return spacing_in(words[1..]) else :nonsense }
+  if keyword == "reach" { return reach_in(words[1..]) else :nonsense }
   action = action_in(keyword) else return :nonsense
   cue_in(action, words[1..]) else :nonsense
 }
@@ -47,16 +50,36 @@ pub spec fn cue_in(action: Action, words: [[u8]]) -> Statement? {
   :cue(action, try number_in(count), try number_in(x), try number_in(y))
 }
 
+pub spec fn reach_in(words: [[u8]]) -> Statement? {
+  (from, until, distance) = try rule_numbers_in(words)
+  :reach(from, until, distance)
+}
+
+pub spec fn rule_numbers_in(words: [[u8]]) -> (Rational, Rational, Rational)? {
+  [first, second, third] = words else return none
+  (from, until, distance) = (try number_in(first), try number_in(second), try number_in(third))
+  if from.is_below(until) and distance.top >= 0 { (from, until, distance) } else { none }
+}
+
 // The lines that give the spacing.
 pub spec fn spacings_in(lines: [[u8]]) -> [Statement] {
   opaque
   lines.map(line => statement_in(line)).filter(statement => statement is :spacing(_))
 }
 
-// All the other lines that aren't blank, whether or not they make sense.
+// The lines that give a rule, with the `dancer` lines that say whose each is.
+pub spec fn rules_in(lines: [[u8]]) -> [Statement] {
+  opaque
+  lines.map(line => statement_in(line)).filter(statement => statement is :dancer | :reach(_, _, _))
+}
+
+// The `dancer` lines again, and all the other lines that aren't blank, whether or not they make
+// sense.
 pub spec fn choreography_in(lines: [[u8]]) -> [Statement] {
   opaque
-  lines.map(line => statement_in(line)).filter(statement => statement is not :blank | :spacing(_))
+  lines
+    .map(line => statement_in(line))
+    .filter(statement => statement is not :blank | :spacing(_) | :reach(_, _, _))
 }
 
 // The lines that these parts would be written as.
@@ -66,6 +89,14 @@ pub spec fn written(parts: [Part]) -> [Statement] {
 
 pub spec fn written_cue(cue: Cue) -> Statement {
   :cue(cue.action, cue.mark.count.value(), cue.mark.place.x.value(), cue.mark.place.y.value())
+}
+
+pub spec fn written_rules(parts: [Part]) -> [Statement] {
+  parts.flat_map(part => [Statement.dancer] + part.rules.map(rule => written_rule(rule)))
+}
+
+pub spec fn written_rule(rule: Rule) -> Statement {
+  :reach(rule.from.value(), rule.until.value(), rule.distance.value())
 }
 
 // The value of a whole number, a decimal or a fraction, or none if the word is anything else.
@@ -96,6 +127,7 @@ pub spec fn whole_in(digits: [u8]) -> Int? {
 pub proof fn one_more_line(lines: [[u8]], done: Int) {
   require 0 <= done < lines.size
   claim spacings_in(lines[..done + 1]) == spacings_in(lines[..done]) + spacings_in([lines[done]])
+  claim rules_in(lines[..done + 1]) == rules_in(lines[..done]) + rules_in([lines[done]])
   claim choreography_in(lines[..done + 1])
     == choreography_in(lines[..done]) + choreography_in([lines[done]])
 }

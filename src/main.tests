@@ -89,6 +89,94 @@ test "fewer than two dancers are clear" with scenarios {
   })
 }
 
+test "two reaches add up, and a dancer's largest applies" with scenarios {
+  file = """
+    spacing 1
+    dancer Flag 1
+      reach 2 6 0.5
+      reach 0 8 1.5
+      at 0 0 0
+    dancer Flag 2
+      at 0 -4 3
+      at 8 4 3
+      reach -4 20 1
+    dancer Chloe
+      at 0 4 -2.5
+      at 8 -4 -2.5
+    """
+  expected = """
+    Flag 1 and Flag 2
+      closest on count 4, 3 apart (needs 3.5): Flag 1 at (0, 0), Flag 2 at (0, 3)
+
+    Checked 3 dancers. 1 pair comes too close.
+
+    """
+  with_tool(() => {
+    expect run_command("-", input: file) == CommandResult { exit_code: 1, stdout: expected }
+  })
+}
+
+test "a reach still applies on its last count" with scenarios {
+  file = """
+    spacing 1
+    dancer Ana
+      at 0 0 0
+      reach 0 10/3 2/3
+    dancer Ben
+      at 0 -4 1
+      at 8 4 1
+    """
+  expected = """
+    Ana and Ben
+      closest on count 10/3, sqrt(13/9) apart (needs 5/3): Ana at (0, 0), Ben at (-2/3, 1)
+
+    Checked 2 dancers. 1 pair comes too close.
+
+    """
+  with_tool(() => {
+    expect run_command("--exact -", input: file) == CommandResult { exit_code: 1, stdout: expected }
+  })
+}
+
+test "an encounter has one line, even if the need changes during it" with scenarios {
+  file = """
+    spacing 1
+    dancer Ana
+      at 0 0 0
+      reach 0 3 1
+      reach 9 16 5
+    dancer Ben
+      at 0 -4 0
+      at 8 4 0
+    """
+  expected = """
+    Ana and Ben
+      closest on count 4, 0 apart: Ana at (0, 0), Ben at (0, 0)
+
+    Checked 2 dancers. 1 pair comes too close.
+
+    """
+  with_tool(() => {
+    expect run_command("-", input: file) == CommandResult { exit_code: 1, stdout: expected }
+  })
+}
+
+test "a need is always given exactly, and a reach doesn't lengthen the piece" with scenarios {
+  file = "spacing 1\ndancer A\nat 0 0 0\nreach 1 9 5\nreach -1 0 1/3\ndancer B\nat 0 1 0"
+  expected = """
+    A and B
+      closest on count 0, 1 apart (needs 4/3): A at (0, 0), B at (1, 0)
+
+    Checked 2 dancers. 1 pair comes too close.
+
+    """
+  with_tool(() => {
+    expect run_command("-", input: file) == CommandResult { exit_code: 1, stdout: expected }
+    expect run_command("-", input: file.replace("1/3", "0"))
+      == CommandResult { stdout: "Checked 2 dancers. No pair comes too close.\n" }
+  })
+}
+
 fn refused(message: Str) -> CommandResult {
   CommandResult { exit_code: 2, stderr: "formations: {message}\n" }
 }
@@ -105,7 +193,7 @@ test "bad input gets a message and no report" with scenarios {
 
 test "each mistake is explained, with its line" with scenarios {
   (line, message) = each(
-    ("go 1 0 0", "expected spacing, dancer, at, enter or exit, but found 'go'"),
+    ("go 1 0 0", "expected spacing, dancer, at, enter, exit or reach, but found 'go'"),
     ("spacing", "expected 'spacing DISTANCE'"),
     ("spacing -1", "the spacing can't be negative"),
     ("spacing 2", "the spacing has already been given"),
@@ -117,6 +205,12 @@ test "each mistake is explained, with its line" with scenarios {
     ("exit 6 0", "expected 'exit COUNT X Y'"),
     ("at 5 0 0", "this count has to be later than the dancer's previous one"),
     ("enter 6 0 0", "this dancer is already on the floor, so can't enter"),
+    ("reach 0 8", "expected 'reach FROM TO DISTANCE'"),
+    ("reach 0 8 1 Ana", "expected 'reach FROM TO DISTANCE'"),
+    ("reach 0 8 far", "'far' isn't a number such as 3, -2.5 or 13/3"),
+    ("reach 8 16/2 1", "the first count has to be earlier than the second"),
+    ("reach 9 8 1", "the first count has to be earlier than the second"),
+    ("reach 0 8 -0.5", "the distance can't be negative"),
   )
   with_tool(() => {
     expect run_command("-", input: "{swap_places.replace("\n", each("\n", "\r\n", "\r"))}\n{line}")

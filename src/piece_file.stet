@@ -2,9 +2,11 @@
 import unicode
 import ./fraction { Fraction }
 import ./layout {
-  Statement, choreography_in, lines_in, spacings_in, statement_in, written, written_cue,
+  Statement, choreography_in, lines_in, rules_in, spacings_in, statement_in, written, written_cue,
+  written_rule, written_rules,
 }
 import ./motion { Mark, Point }
+import ./need { Rule }
 import ./piece { Part, Piece }
 import ./route { Action, Cue, are_in_order }
 
@@ -27,6 +29,10 @@ pub type Problem =
   | count_not_later
   | already_on_floor
   | off_floor
+  | malformed_reach
+  | rule_without_dancer
+  | from_not_below_to
+  | negative_distance
 
 // `line` is none if the problem is with the file as a whole.
 pub data Invalid { line: Int?, problem: Problem }
@@ -35,7 +41,8 @@ pub fn Problem.message(self) -> Text {
   match self {
     :not_utf8 => "this line isn't UTF-8 text"
     :line_break_in_comment => "this comment holds an unusual line break, which could hide a line"
-    :unknown_keyword(word) => "expected spacing, dancer, at, enter or exit, but found '{word}'"
+    :unknown_keyword(word) =>
+      "expected spacing, dancer, at, enter, exit or reach, but found '{word}'"
     :not_a_number(word) => "'{word}' isn't a number such as 3, -2.5 or 13/3"
     :no_spacing => "the file needs a line such as 'spacing 1.5'"
     :malformed_spacing => "expected 'spacing DISTANCE'"
@@ -51,6 +58,10 @@ pub fn Problem.message(self) -> Text {
     :count_not_later => "this count has to be later than the dancer's previous one"
     :already_on_floor => "this dancer is already on the floor, so can't enter"
     :off_floor => "this dancer has left the floor, so has to come back with 'enter'"
+    :malformed_reach => "expected 'reach FROM TO DISTANCE'"
+    :rule_without_dancer => "this line has to come after a 'dancer' line"
+    :from_not_below_to => "the first count has to be earlier than the second"
+    :negative_distance => "the distance can't be negative"
   }
 }
 
@@ -73,7 +84,9 @@ pub fn parse(file: [u8]) -> Piece {
   claim if succeeds { spacings_in(all_lines) == [:spacing(result.spacing.value())] }
   claim if succeeds {
     any parts: List<Part> {
-      written(parts) == choreography_in(all_lines) and result.is_made_of(parts)
+      written(parts) == choreography_in(all_lines)
+        and written_rules(parts) == rules_in(all_lines)
+        and result.is_made_of(parts)
     }
   }
 
@@ -85,6 +98,7 @@ pub fn parse(file: [u8]) -> Piece {
     invariant 0 <= number <= all_lines.size and _rest.remaining() == all_lines[number..]
     invariant draft.spacings() == spacings_in(all_lines[..number])
     invariant written(draft.parts) == choreography_in(all_lines[..number])
+    invariant written_rules(draft.parts) == rules_in(all_lines[..number])
 
     proof layout.one_more_line(all_lines, number)
     number += 1
@@ -100,6 +114,10 @@ fn Draft.add_line(edit self, line: [u8], number: Int) {
     written(@parts) == written(old @parts) + choreography_in([line])
   }
 
+  claim if succeeds {
+    written_rules(@parts) == written_rules(old @parts) + rules_in([line])
+  }
+
   text = line.utf8() else fail Problem.not_utf8
   (statement, comment) = text.cut('#')
   if hides_a_line(comment else "") { fail Problem.line_break_in_comment }
@@ -110,6 +128,8 @@ fn Draft.add_line(edit self, line: [u8], number: Int) {
   } else if keyword == "dancer" {
     if words.size == 1 { fail Problem.no_name }
     @add_dancer(unicode.trim(statement.trim()[keyword.size..]), number)
+  } else if keyword == "reach" {
+    @add_rule(parse_reach(words[1..], number))
   } else {
     @add_cue(parse_cue(keyword, words[1..]))
   }
@@ -137,6 +157,9 @@ fn Draft.set_spacing(edit self, words: [Str]) {
 
 fn Draft.add_dancer(edit self, name: Str, line: Int) {
   claim if succeeds { written(@parts) == written(old @parts) + [:dancer] }
+  claim if succeeds {
+    written_rules(@parts) == written_rules(old @parts) + [:dancer]
+  }
 
   if name.is_empty() { fail Problem.no_name }
   if name.chars.any(char => char.is_unsafe_to_print() or char == '\t') {
@@ -180,6 +203,8 @@ fn Draft.add_cue(edit self, take cue: Cue) {
     written(@parts) == written(old @parts) + [written_cue(old cue)]
   }
 
+  claim written_rules(@parts) == written_rules(old @parts)
+
   if @parts.is_empty() { fail Problem.no_dancer }
   edit cues = @parts[@parts.size - 1].cues
   if cues.last() is some(previous) {
@@ -189,6 +214,38 @@ fn Draft.add_cue(edit self, take cue: Cue) {
   }
 
   cues.push(cue)
+}
+
+fn parse_reach(words: [Str], line: Int) -> Rule {
+  claim if succeeds { layout.reach_in(words) == written_rule(result) }
+
+  if words.size != 3 { fail Problem.malformed_reach }
+  parse_rule(words, none, line)
+}
+
+fn parse_rule(numbers: [Str], take partner: Text?, line: Int) -> Rule {
+  require numbers.size == 3
+  claim if succeeds {
+    result.partner == old partner
+      and layout.rule_numbers_in(numbers)
+        == (result.from.value(), result.until.value(), result.distance.value())
+  }
+
+  (from, until) = (parse_number(numbers[0]), parse_number(numbers[1]))
+  distance = parse_number(numbers[2])
+  if not from.is_below(until) { fail Problem.from_not_below_to }
+  if distance.numerator.sign() < 0 { fail Problem.negative_distance }
+  Rule { from, until, distance, partner, line }
+}
+
+fn Draft.add_rule(edit self, take rule: Rule) {
+  claim written(@parts) == written(old @parts)
+  claim if succeeds {
+    written_rules(@parts) == written_rules(old @parts) + [written_rule(old rule)]
+  }
+
+  if @parts.is_empty() { fail Problem.rule_without_dancer }
+  @parts[@parts.size - 1].rules.push(rule)
 }
 
 fn Draft.finish(self) -> Piece {

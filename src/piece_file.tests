@@ -67,6 +67,13 @@ test "a dancer's cues have to follow on from each other" {
   expect is_refused("dancer A\nexit 0 0 0\n{each("at", "exit")} 1 0 0", 4, :off_floor)
 }
 
+test "a reach belongs to the dancer above it, who still needs a position" {
+  piece = parse("spacing 1\ndancer A\nat 0 0 0\ndancer B\nreach 4 8 1\nexit 0 0 0\nreach -1 1/2 0")
+  expect piece.dancers.map(dancer => dancer.rules.size) == [0, 2]
+  expect is_refused("reach 0 8 1\ndancer A\nat 0 0 0", 2, :rule_without_dancer)
+  expect is_refused("dancer A\nreach 0 8 1", 2, :no_cues)
+}
+
 test "a damaged file is read or refused, and never crashes" (position: u16, new_byte: u8?) {
   var file = copy sample.bytes
   index = Int(position) % file.size

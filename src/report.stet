@@ -1,6 +1,7 @@
 // Words the report.
 import ./conflict { Conflict }
 import ./display { Style }
+import ./fraction { Fraction }
 import ./motion { Point }
 import ./piece { Piece }
 import ./violation { Violation }
@@ -8,9 +9,9 @@ import ./violation { Violation }
 pub fn conflict_text(piece: Piece, conflict: Conflict, style: Style) -> Text {
   (first, second) = (piece.dancers[conflict.first].name, piece.dancers[conflict.second].name)
   var text = "{first} and {second}\n"
-  text.add("  closest {violation_text(conflict.closest, first, second, style)}\n")
+  text.add("  closest {violation_text(conflict.closest, first, second, piece.spacing, style)}\n")
   for other in conflict.others {
-    text.add("  also {violation_text(other, first, second, style)}\n")
+    text.add("  also {violation_text(other, first, second, piece.spacing, style)}\n")
   }
 
   text + "\n"
@@ -24,15 +25,29 @@ pub fn summary_text(piece: Piece, conflict_count: Int) -> Text {
   }
 
   dancers = piece.dancers.size.with_noun("dancer", "dancers")
-  "Checked {dancers}. {verdict} closer than {display.exact(piece.spacing)}.\n"
+  has_rules = piece.dancers.any(dancer => not dancer.rules.is_empty())
+  limit = if has_rules { "too close" } else { "closer than {display.exact(piece.spacing)}" }
+  "Checked {dancers}. {verdict} {limit}.\n"
 }
 
-fn violation_text(violation: Violation, first: Str, second: Str, style: Style) -> Text {
+fn violation_text(
+  violation: Violation,
+  first: Str,
+  second: Str,
+  spacing: Fraction,
+  style: Style,
+) -> Text {
   count = style.number(violation.count)
   distance = style.square_root(violation.squared_distance)
+  need = if violation.need.equals(spacing) {
+    ""
+  } else {
+    " (needs {display.exact(violation.need)})"
+  }
+
   first_place = point_text(violation.first_place, style)
   second_place = point_text(violation.second_place, style)
-  "on count {count}, {distance} apart: {first} at {first_place}, {second} at {second_place}"
+  "on count {count}, {distance} apart{need}: {first} at {first_place}, {second} at {second_place}"
 }
 
 fn point_text(point: Point, style: Style) -> Text {
