@@ -12,6 +12,7 @@ pub spec type Statement =
   | dancer
   | cue(action: Action, count: Rational, x: Rational, y: Rational)
   | reach(from: Rational, until: Rational, distance: Rational)
+  | partnering(from: Rational, until: Rational, distance: Rational)  // A `with` line.
   | nonsense
 
 pub spec fn lines_in(file: [u8]) -> [[u8]] {
@@ -29,6 +30,7 @@ pub spec fn statement_in(line: [u8]) -> Statement {
 
   if keyword == "spacing" { return spacing_in(words[1..]) else :nonsense }
   if keyword == "reach" { return reach_in(words[1..]) else :nonsense }
+  if keyword == "with" { return partnering_in(words[1..]) else :nonsense }
   action = action_in(keyword) else return :nonsense
   cue_in(action, words[1..]) else :nonsense
 }
@@ -55,6 +57,13 @@ pub spec fn reach_in(words: [[u8]]) -> Statement? {
   :reach(from, until, distance)
 }
 
+// The words after the numbers are a name.
+pub spec fn partnering_in(words: [[u8]]) -> Statement? {
+  if words.size < 4 { return none }
+  (from, until, distance) = try rule_numbers_in(words[..3])
+  :partnering(from, until, distance)
+}
+
 pub spec fn rule_numbers_in(words: [[u8]]) -> (Rational, Rational, Rational)? {
   [first, second, third] = words else return none
   (from, until, distance) = (try number_in(first), try number_in(second), try number_in(third))
@@ -70,7 +79,9 @@ pub spec fn spacings_in(lines: [[u8]]) -> [Statement] {
 // The lines that give a rule, with the `dancer` lines that say whose each is.
 pub spec fn rules_in(lines: [[u8]]) -> [Statement] {
   opaque
-  lines.map(line => statement_in(line)).filter(statement => statement is :dancer | :reach(_, _, _))
+  lines
+    .map(line => statement_in(line))
+    .filter(statement => statement is :dancer | :reach(_, _, _) | :partnering(_, _, _))
 }
 
 // The `dancer` lines again, and all the other lines that aren't blank, whether or not they make
@@ -79,7 +90,9 @@ pub spec fn choreography_in(lines: [[u8]]) -> [Statement] {
   opaque
   lines
     .map(line => statement_in(line))
-    .filter(statement => statement is not :blank | :spacing(_) | :reach(_, _, _))
+    .filter(
+      statement => statement is not :blank | :spacing(_) | :reach(_, _, _) | :partnering(_, _, _)
+    )
 }
 
 // The lines that these parts would be written as.
@@ -96,7 +109,12 @@ pub spec fn written_rules(parts: [Part]) -> [Statement] {
 }
 
 pub spec fn written_rule(rule: Rule) -> Statement {
-  :reach(rule.from.value(), rule.until.value(), rule.distance.value())
+  (from, until, distance) = (rule.from.value(), rule.until.value(), rule.distance.value())
+  if rule.partner is none {
+    :reach(from, until, distance)
+  } else {
+    :partnering(from, until, distance)
+  }
 }
 
 // The value of a whole number, a decimal or a fraction, or none if the word is anything else.

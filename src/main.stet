@@ -15,7 +15,8 @@ const output_lost: u8 = 3
 // Lists the pairs of dancers who come too close, on a count or between counts. FILE, or - for
 // standard input, has a line `spacing DISTANCE`. Each dancer has a line `dancer NAME`, and then a
 // line `at COUNT X Y` for each position, with `enter` or `exit` in place of `at` where they come on
-// or go off.
+// or go off. From one count to another, `with FROM TO DISTANCE NAME` lets them and NAME keep just
+// DISTANCE, and `reach FROM TO DISTANCE` gives them DISTANCE more room from everyone.
 data Options {
   file: cli.FileOrDash,
   exact: Bool,  // print exact fractions in place of rounded decimals

@@ -177,6 +177,111 @@ test "a need is always given exactly, and a reach doesn't lengthen the piece" wi
   })
 }
 
+test "a lift is never reported" with scenarios {
+  file = """
+    spacing 1
+    dancer Ana
+      at 0 0 0
+      with 3 13 0 Ben
+      at 16 0 0
+    dancer Ben
+      at 0 4 0
+      at 4 0 0
+      at 12 0 0
+      at 16 4 0
+    """
+  expected = """
+    Checked 2 dancers. No pair comes too close.
+
+    """
+  with_tool(() => {
+    expect run_command("-", input: file) == CommandResult { exit_code: 0, stdout: expected }
+  })
+}
+
+test "an encounter can be closest just outside a with line" with scenarios {
+  file = """
+    spacing 1
+    dancer Ana
+      at 0 0 0
+      with 3.5 12 0 Ben
+      at 16 0 0
+    dancer Ben
+      at 0 4 0
+      at 4 0 0
+      at 12 0 0
+      at 16 4 0
+    """
+  expected = """
+    Ana and Ben
+      closest just after count 12, 0 apart: Ana at (0, 0), Ben at (0, 0)
+      also just before count 3.5, 0.5 apart: Ana at (0, 0), Ben at (0.5, 0)
+
+    Checked 2 dancers. 1 pair comes too close.
+
+    """
+  with_tool(() => {
+    expect run_command("-", input: file) == CommandResult { exit_code: 1, stdout: expected }
+  })
+}
+
+test "a with line excuses nobody else, and no later count" with scenarios {
+  file = """
+    spacing 1
+    dancer Ana Maria
+      at 0 0 0
+    dancer Ben
+      with 0 6 0 ana maria   # the piece opens in a lift
+      at 0 0 0
+      at 4 0 0
+      at 8 4 0.5
+      at 12 -4 0.5
+    dancer Chloe
+      at 0 -2 0.75
+      exit 4 2 0.75
+    """
+  expected = """
+    Ana Maria and Chloe
+      closest on count 2, 0.75 apart: Ana Maria at (0, 0), Chloe at (0, 0.75)
+
+    Ben and Chloe
+      closest on count 2, 0.75 apart: Ben at (0, 0), Chloe at (0, 0.75)
+
+    Ana Maria and Ben
+      closest on count 10, 0.5 apart: Ana Maria at (0, 0), Ben at (0, 0.5)
+
+    Checked 3 dancers. 3 pairs come too close.
+
+    """
+  with_tool(() => {
+    expect run_command("-", input: file) == CommandResult { exit_code: 1, stdout: expected }
+  })
+}
+
+test "the largest with line under either dancer applies, whatever the reach" with scenarios {
+  file = """
+    spacing 1
+    dancer Ana
+      at 0 0 0
+      at 12 0 0
+      reach 0 12 2
+      with 0 8 0.25 Ben
+    dancer Ben
+      at 0 0.4 0
+      with 6 12 0.5 Ana
+    """
+  expected = """
+    Ana and Ben
+      closest on count 6, 0.4 apart (needs 0.5): Ana at (0, 0), Ben at (0.4, 0)
+
+    Checked 2 dancers. 1 pair comes too close.
+
+    """
+  with_tool(() => {
+    expect run_command("-", input: file) == CommandResult { exit_code: 1, stdout: expected }
+  })
+}
+
 fn refused(message: Str) -> CommandResult {
   CommandResult { exit_code: 2, stderr: "formations: {message}\n" }
 }
@@ -193,7 +298,7 @@ test "bad input gets a message and no report" with scenarios {
 
 test "each mistake is explained, with its line" with scenarios {
   (line, message) = each(
-    ("go 1 0 0", "expected spacing, dancer, at, enter, exit or reach, but found 'go'"),
+    ("go 1 0 0", "expected spacing, dancer, at, enter, exit, with or reach, but found 'go'"),
     ("spacing", "expected 'spacing DISTANCE'"),
     ("spacing -1", "the spacing can't be negative"),
     ("spacing 2", "the spacing has already been given"),
@@ -205,6 +310,14 @@ test "each mistake is explained, with its line" with scenarios {
     ("exit 6 0", "expected 'exit COUNT X Y'"),
     ("at 5 0 0", "this count has to be later than the dancer's previous one"),
     ("enter 6 0 0", "this dancer is already on the floor, so can't enter"),
+    ("with 0 8 0", "expected 'with FROM TO DISTANCE NAME'"),
+    ("with 0 8 Ana", "expected 'with FROM TO DISTANCE NAME'"),
+    ("with Ana 0 8 0", "'Ana' isn't a number such as 3, -2.5 or 13/3"),
+    ("with 8 8 0 Ana", "the first count has to be earlier than the second"),
+    ("with 0 8 -1 Ana", "the distance can't be negative"),
+    ("with 0 8 0 BEN", "a 'with' line has to name another dancer"),
+    ("with 0 8 0 Anna", "no dancer has the name at the end of this line"),
+    ("with 0 8 0 Ana at 6 0 0", "no dancer has the name at the end of this line"),
     ("reach 0 8", "expected 'reach FROM TO DISTANCE'"),
     ("reach 0 8 1 Ana", "expected 'reach FROM TO DISTANCE'"),
     ("reach 0 8 far", "'far' isn't a number such as 3, -2.5 or 13/3"),
@@ -215,6 +328,25 @@ test "each mistake is explained, with its line" with scenarios {
   with_tool(() => {
     expect run_command("-", input: "{swap_places.replace("\n", each("\n", "\r\n", "\r"))}\n{line}")
       == refused("line 8: {message}")
+  })
+}
+
+test "a misspelled partner is refused, with the with line's number" with scenarios {
+  file = """
+    spacing 1
+    dancer Ana
+      at 0 0 0
+      with 3 13 0 Benn
+      at 16 0 0
+    dancer Ben
+      at 0 4 0
+      at 4 0 0
+      at 12 0 0
+      at 16 4 0
+    """
+  with_tool(() => {
+    expect run_command("-", input: file)
+      == refused("line 4: no dancer has the name at the end of this line")
   })
 }
 

@@ -29,10 +29,13 @@ pub type Problem =
   | count_not_later
   | already_on_floor
   | off_floor
+  | malformed_with
   | malformed_reach
   | rule_without_dancer
   | from_not_below_to
   | negative_distance
+  | own_partner
+  | unknown_partner
 
 // `line` is none if the problem is with the file as a whole.
 pub data Invalid { line: Int?, problem: Problem }
@@ -42,7 +45,7 @@ pub fn Problem.message(self) -> Text {
     :not_utf8 => "this line isn't UTF-8 text"
     :line_break_in_comment => "this comment holds an unusual line break, which could hide a line"
     :unknown_keyword(word) =>
-      "expected spacing, dancer, at, enter, exit or reach, but found '{word}'"
+      "expected spacing, dancer, at, enter, exit, with or reach, but found '{word}'"
     :not_a_number(word) => "'{word}' isn't a number such as 3, -2.5 or 13/3"
     :no_spacing => "the file needs a line such as 'spacing 1.5'"
     :malformed_spacing => "expected 'spacing DISTANCE'"
@@ -58,10 +61,13 @@ pub fn Problem.message(self) -> Text {
     :count_not_later => "this count has to be later than the dancer's previous one"
     :already_on_floor => "this dancer is already on the floor, so can't enter"
     :off_floor => "this dancer has left the floor, so has to come back with 'enter'"
+    :malformed_with => "expected 'with FROM TO DISTANCE NAME'"
     :malformed_reach => "expected 'reach FROM TO DISTANCE'"
     :rule_without_dancer => "this line has to come after a 'dancer' line"
     :from_not_below_to => "the first count has to be earlier than the second"
     :negative_distance => "the distance can't be negative"
+    :own_partner => "a 'with' line has to name another dancer"
+    :unknown_partner => "no dancer has the name at the end of this line"
   }
 }
 
@@ -127,12 +133,22 @@ fn Draft.add_line(edit self, line: [u8], number: Int) {
     @set_spacing(words[1..])
   } else if keyword == "dancer" {
     if words.size == 1 { fail Problem.no_name }
-    @add_dancer(unicode.trim(statement.trim()[keyword.size..]), number)
+    @add_dancer(name_after(words[..1], statement), number)
+  } else if keyword == "with" {
+    if words.size < 5 { fail Problem.malformed_with }
+    @add_rule(parse_with(words[1..], name_after(words[..4], statement), number))
   } else if keyword == "reach" {
     @add_rule(parse_reach(words[1..], number))
   } else {
     @add_cue(parse_cue(keyword, words[1..]))
   }
+}
+
+// Returns the rest of a statement that begins with these words.
+fn name_after(words: [Str], statement: Str) -> Text {
+  var rest = statement
+  for word in words { rest = rest.trim_start()[word.size..] }
+  unicode.trim(rest)
 }
 
 // Some editors end a line at each of these characters. What follows one would look like a line of
@@ -216,6 +232,13 @@ fn Draft.add_cue(edit self, take cue: Cue) {
   cues.push(cue)
 }
 
+fn parse_with(words: [Str], name: Str, line: Int) -> Rule {
+  require words.size > 3
+  claim if succeeds { layout.partnering_in(words) == written_rule(result) }
+
+  parse_rule(words[..3], unicode.name_key(name), line)
+}
+
 fn parse_reach(words: [Str], line: Int) -> Rule {
   claim if succeeds { layout.reach_in(words) == written_rule(result) }
 
@@ -245,7 +268,9 @@ fn Draft.add_rule(edit self, take rule: Rule) {
   }
 
   if @parts.is_empty() { fail Problem.rule_without_dancer }
-  @parts[@parts.size - 1].rules.push(rule)
+  edit part = @parts[@parts.size - 1]
+  if rule.partner == part.key { fail Problem.own_partner }
+  part.rules.push(rule)
 }
 
 fn Draft.finish(self) -> Piece {
@@ -254,6 +279,15 @@ fn Draft.finish(self) -> Piece {
   spacing = @spacing else fail Invalid { line: none, problem: :no_spacing }
   if @parts.first_where(part => part.cues.is_empty()) is some(part) {
     fail Invalid { line: part.line, problem: :no_cues }
+  }
+
+  // A partner may be further down, so names can't be looked up until now.
+  for part in @parts {
+    for rule in part.rules {
+      if rule.partner is some(key) and not @line_by_name.has(key) {
+        fail Invalid { line: rule.line, problem: :unknown_partner }
+      }
+    }
   }
 
   Piece.of(spacing, @parts)

@@ -74,6 +74,25 @@ test "a reach belongs to the dancer above it, who still needs a position" {
   expect is_refused("dancer A\nreach 0 8 1", 2, :no_cues)
 }
 
+test "a partner's name is the rest of the line, and is matched as repeated names are" {
+  (name, typed) = each(
+    ("Zoë", "ZOE\u{308}"),
+    ("Mary  Ann", "\tmary  ann\u{a0} # lift"),
+    ("0", "0"),
+    ("Rank 3 12", "rank 3 12"),
+    ("with", "with"),
+  )
+  piece = parse("spacing 1\ndancer A\n with  0\t8 0 {typed}\nat 0 0 0\ndancer {name}\nat 0 0 0")
+  expect piece.dancers[0].rules[0].partner == piece.dancers[1].key
+}
+
+test "a with line needs a dancer above it, and another for a partner" {
+  expect is_refused("with 0 8 0 A\ndancer A\nat 0 0 0", 2, :rule_without_dancer)
+  expect is_refused("dancer A\nwith 0 8 0 a\nat 0 0 0", 3, :own_partner)
+  expect is_refused("dancer A\nat 0 0 0\nwith 0 8 0 {each("B", "\u{a0}")}", 4, :unknown_partner)
+  expect is_refused("dancer A\nat 0 0 0\ndancer B\nwith 0 8 0 A", 4, :no_cues)
+}
+
 test "a damaged file is read or refused, and never crashes" (position: u16, new_byte: u8?) {
   var file = copy sample.bytes
   index = Int(position) % file.size

@@ -4,7 +4,7 @@ import ./display { Style }
 import ./fraction { Fraction }
 import ./motion { Point }
 import ./piece { Piece }
-import ./violation { Violation }
+import ./violation { Side, Violation }
 
 pub fn conflict_text(piece: Piece, conflict: Conflict, style: Style) -> Text {
   (first, second) = (piece.dancers[conflict.first].name, piece.dancers[conflict.second].name)
@@ -37,7 +37,7 @@ fn violation_text(
   spacing: Fraction,
   style: Style,
 ) -> Text {
-  count = style.number(violation.count)
+  moment = "{side_text(violation.side)} count {style.number(violation.count)}"
   distance = style.square_root(violation.squared_distance)
   need = if violation.need.equals(spacing) {
     ""
@@ -47,7 +47,13 @@ fn violation_text(
 
   first_place = point_text(violation.first_place, style)
   second_place = point_text(violation.second_place, style)
-  "on count {count}, {distance} apart{need}: {first} at {first_place}, {second} at {second_place}"
+  "{moment}, {distance} apart{need}: {first} at {first_place}, {second} at {second_place}"
+}
+
+table side_text(side: Side) -> Str {
+  :on          => "on"
+  :just_before => "just before"
+  :just_after  => "just after"
 }
 
 fn point_text(point: Point, style: Style) -> Text {
