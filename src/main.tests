@@ -1,7 +1,7 @@
 // These tests run the real main on a simulated machine.
 import big { Integer }
 import server/scenarios { CommandResult, run_command, start_command, write_file }
-import ./model { Dancer, Line, Number, Spot }
+import ./model { Dancer, Extra, Line, Number, Spot }
 import ./model_file
 
 const swap_places = """
@@ -417,6 +417,15 @@ fn file_of(piece: model.Piece) -> Text {
       numbers = [line.count, line.spot.x, line.spot.y].map(number => number.fraction_text())
       file.add("{line.keyword} {numbers.join(" ")}\n")
     }
+
+    for extra in dancer.extras {
+      numbers =
+        [extra.from, extra.to, extra.distance].map(number => number.fraction_text()).join(" ")
+      file.add(match extra.partner {
+        some(partner) => "with {numbers} {piece.dancers[partner].name.lower_ascii()}\n"
+        none => "reach {numbers}\n"
+      })
+    }
   }
 
   file
@@ -474,7 +483,79 @@ test "the report matches a plain model's on huge and tiny numbers" (
   expect_reports_of_model(piece_of(cast, spacing, time.stretch(), floor.stretch()))
 }
 
-// This has every kind of line and of number. Two pairs come too close, each by a single move.
+// A `with` or `reach` line. Its counts are thirds, as the dancers' are, or halfway between two.
+type Thirds = Int where 0 <= it <= 8
+
+type Clause {
+  dancer: Small,
+  partner: Small,
+  from: Thirds,
+  length: Thirds,
+  halves: Small,
+  bottom: Bottom,
+}
+
+type Clauses = List<Clause> where 1 <= it.size <= 8
+
+fn with_clauses(
+  take piece: model.Piece,
+  clauses: [Clause],
+  time: Stretch,
+  unit: Number,
+) -> model.Piece {
+  size = piece.dancers.size
+  for clause in clauses {
+    (dancer, partner) = (clause.dancer % size, clause.partner % size)
+    from = Number(clause.from - 3, 3)
+    piece.dancers[dancer].extras.push(Extra {
+      from: time.of(from),
+      to: time.of(from.add(Number(clause.length + 1, 3 * clause.bottom))),
+      distance: Number(clause.halves, 2).mul(unit),
+      partner: if partner == dancer { none } else { partner },
+    })
+  }
+
+  piece
+}
+
+test "the report matches a plain model's with partners and props" (
+  cast: Cast,
+  halves: Small,
+  clauses: Clauses,
+) with scenarios {
+  piece = piece_of(cast, Number(halves, 2), Stretch {}, Stretch {})
+  expect_reports_of_model(with_clauses(piece, clauses, Stretch {}, Number(1)))
+}
+
+test "the report matches a plain model's with partners and props, on huge and tiny numbers" (
+  cast: Cast,
+  clauses: Clauses,
+  time: Scale,
+  floor: Scale,
+  nudge: Sign,
+) with scenarios {
+  unit = Number(1).add(Magnitude.tiny.number().mul(Number(nudge))).mul(floor.factor.number())
+  piece = piece_of(cast, unit, time.stretch(), floor.stretch())
+  expect_reports_of_model(with_clauses(piece, clauses, time.stretch(), unit))
+}
+
+// Generated pieces seldom put a pair at precisely a need on the count where it changes. Here B is a
+// whole distance from A on each count, and the rules begin and end on those counts.
+test "the report matches a plain model's for two rules on whole counts" with scenarios {
+  lines = each("at 0 -2 0\nat 4 2 0", "at 0 0 0\nat 2 2 0\nat 4 0 0", "enter 1 1 0\nexit 3 1 0")
+  kinds = ["with COUNTS 0 A", "with COUNTS 1 A", "with COUNTS 2 A", "reach COUNTS 1"]
+  (first, second) = (each(kinds), each(kinds))
+  with_tool(() => {
+    for counts in ["0 1", "0 2", "1 2", "1 3"] {
+      for other_counts in ["0 1", "1 2", "1 4", "2 3", "3 4"] {
+        rules = "{first.replace("COUNTS", counts)}\n{second.replace("COUNTS", other_counts)}"
+        expect_verdict_of_model("spacing 1\ndancer A\nat 0 0 0\ndancer B\n{lines}\n{rules}")
+      }
+    }
+  })
+}
+
+// This has every kind of position and of number. Two pairs come too close, each by a single move.
 const trio = """
   dancer Zoë # red
   at 4 0 0
@@ -487,6 +568,18 @@ const trio = """
   dancer Al B
   at 6 9 0
   at 8 -3 0
+  """
+
+// This has both kinds of rule, and each changes the report.
+const duet = """
+  spacing 1
+  dancer Al B
+  with -1 9/2 .5 zoë # lift
+  at 0 0 0
+  dancer Zoë
+  at 4 0 .5
+  reach 4 5 1.5
+  at 6 4 0
   """
 
 // The file is refused just when the model can't understand it, and otherwise has the model's
@@ -524,10 +617,12 @@ const slips: List<Text> = [
 test "no one slip makes a file pass that can't be understood" with scenarios {
   slip = each(slips)
   replaced = each(0, 1)
+  (file, summary) =
+    each((trio, "2 pairs come closer than 1.5.\n"), (duet, "1 pair comes too close.\n"))
   with_tool(() => {
-    expect run_command("-", input: trio).stdout.ends_with("2 pairs come closer than 1.5.\n")
-    for at in 0..=trio.size - replaced {
-      expect_verdict_of_model(concat([trio.bytes[..at], slip, trio.bytes[at + replaced..]]))
+    expect run_command("-", input: file).stdout.ends_with(summary)
+    for at in 0..=file.size - replaced {
+      expect_verdict_of_model(concat([file.bytes[..at], slip, file.bytes[at + replaced..]]))
     }
   })
 }
@@ -538,6 +633,8 @@ const stray_words: List<Text> = [
   "exit",
   "dancer",
   "spacing",
+  "with",
+  "reach",
   "ZOË",
   "5",
   "-0",
@@ -584,7 +681,7 @@ fn damaged(file: [u8], damage: Damage) -> List<u8> {
 
 test "a damaged file is refused, or checked for just what it now says" (damages: Damages)
     with scenarios {
-  var file = copy trio.bytes
+  var file = copy each(trio, duet).bytes
   for damage in damages { file = damaged(file, damage) }
   with_tool(() => expect_verdict_of_model(file))
 }
@@ -603,9 +700,11 @@ table Gap        | text: Str {
 // This asks no reader what the damaged file says, since two readers can share a mistake.
 test "two lines that run together are refused, or else checked as if they hadn't" (
   cast: Cast,
+  clauses: Clauses?,
   gap: Gap,
 ) with scenarios {
-  file = file_of(piece_of(cast, Number(1), Stretch {}, Stretch {}))
+  piece = piece_of(cast, Number(1), Stretch {}, Stretch {})
+  file = file_of(with_clauses(piece, clauses else [], Stretch {}, Number(1)))
   with_tool(() => {
     intended = run_command("-", input: file)
     for at, byte in file.bytes {

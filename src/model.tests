@@ -78,7 +78,10 @@ fn Spot.dot(self, other: Spot) -> Number { @x.mul(other.x).add(@y.mul(other.y)) 
 fn Spot.text(self, is_exact: Bool) -> Text { "({@x.text(is_exact)}, {@y.text(is_exact)})" }
 
 pub data Line { keyword: Text, count: Number, spot: Spot }
-pub data Dancer { name: Text, lines: List<Line> }
+
+// A `with` line has its partner's position in the cast, and a `reach` line has none.
+pub data Extra { from: Number, to: Number, distance: Number, partner: Int? }
+pub data Dancer { name: Text, lines: List<Line>, extras: List<Extra> = [] }
 pub data Piece { spacing: Number, dancers: List<Dancer> }
 
 fn mix(from: Number, to: Number, share: Number) -> Number { from.add(to.sub(from).mul(share)) }
@@ -116,25 +119,87 @@ fn count_between(a: [Line], b: [Line], from: Number, to: Number) -> Number {
   }
 }
 
-data Sighting { count: Number, squared_distance: Number, a: Spot, b: Spot }
+// The distances of a dancer's lines that name this partner, or nobody, and cover this count.
+fn distances_on(dancer: Dancer, partner: Int?, count: Number) -> List<Number> {
+  dancer.extras
+    .filter(extra => extra.partner == partner)
+    .filter(extra => not count.is_below(extra.from) and not extra.to.is_below(count))
+    .map(extra => extra.distance)
+}
 
-// Returns the closest moment of each unbroken run of moments at which the pair is too close.
-fn encounters(piece: Piece, a: [Line], b: [Line]) -> List<Sighting> {
+fn greatest(distances: [Number]) -> Number {
+  distances.first_where(one => distances.all(other => not one.is_below(other))) else Number(0)
+}
+
+fn need_on(piece: Piece, i: Int, j: Int, count: Number) -> Number {
+  (a, b) = (piece.dancers[i], piece.dancers[j])
+  agreed = distances_on(a, j, count) + distances_on(b, i, count)
+  if agreed.size > 0 { return greatest(agreed) }
+  piece.spacing
+    .add(greatest(distances_on(a, none, count)))
+    .add(greatest(distances_on(b, none, count)))
+}
+
+// A count, or the instant beside it on the way to `toward`. Nothing starts or ends on that way.
+data Instant { words: Text, count: Number, toward: Number }
+
+fn instant_on(count: Number) -> Instant { Instant { words: "on", count, toward: count } }
+
+fn instants_of(piece: Piece, a: Dancer, b: Dancer) -> List<Instant> {
   var counts = piece.dancers.flat_map(dancer => dancer.lines.map(line => line.count))
   counts.sort_with((x, y) => x.is_below(y))
-  counts.dedup()
-  var moments: List<Number> = [counts[0]]
-  for k in 1..counts.size {
-    moments += [count_between(a, b, counts[k - 1], counts[k]), counts[k]]
+  (start, end) = (counts[0], counts[counts.size - 1])
+  for extra in a.extras + b.extras {
+    counts += [extra.from, extra.to].filter(edge => start.is_below(edge) and edge.is_below(end))
   }
 
+  counts.sort_with((x, y) => x.is_below(y))
+  counts.dedup()
+  var instants: List<Instant> = [instant_on(start)]
+  for k in 1..counts.size {
+    (from, to) = (counts[k - 1], counts[k])
+    between = count_between(a.lines, b.lines, from, to)
+    instants.push(Instant { words: "just after", count: from, toward: between })
+    instants.push(instant_on(between))
+    instants.push(Instant { words: "just before", count: to, toward: between })
+    instants.push(instant_on(to))
+  }
+
+  instants
+}
+
+data Sighting { instant: Instant, squared_distance: Number, need: Number, a: Spot, b: Spot }
+
+// Returns none unless the pair is too close at this instant.
+fn sight(piece: Piece, i: Int, j: Int, instant: Instant) -> Sighting? {
+  (first, second) = (piece.dancers[i].lines, piece.dancers[j].lines)
+  (a, b) = (try spot_on(first, instant.count), try spot_on(second, instant.count))
+  gap = a.sub(b)
+  is_shrinking = gap.dot((try gap_on(first, second, instant.toward)).sub(gap)).is_below(Number(0))
+  need = need_on(piece, i, j, instant.toward)
+  is_close =
+    gap.dot(gap).is_below(need.mul(need)) or (gap.dot(gap) == need.mul(need) and is_shrinking)
+  if is_close {
+    Sighting { instant, squared_distance: gap.dot(gap), need, a, b }
+  } else {
+    none
+  }
+}
+
+// Returns the closest moment of each unbroken run of moments at which the pair is too close.
+fn encounters(piece: Piece, i: Int, j: Int) -> List<Sighting> {
   var found = List<Sighting>(), was_close = false
-  for count in moments {
-    sighting = sight(a, b, count)
-    if sighting is some(now) and now.squared_distance.is_below(piece.spacing.mul(piece.spacing)) {
+  for instant in instants_of(piece, piece.dancers[i], piece.dancers[j]) {
+    if sight(piece, i, j, instant) is some(now) {
       if not was_close { found.push(now) }
       edit best = found[found.size - 1]
-      if now.squared_distance.is_below(best.squared_distance) { best = now }
+
+      // "Just before" is only for a count on which the pair is allowed.
+      if now.squared_distance.is_below(best.squared_distance)
+          or best.instant.words == "just before" {
+        best = now
+      }
+
       was_close = true
     } else {
       was_close = false
@@ -144,30 +209,32 @@ fn encounters(piece: Piece, a: [Line], b: [Line]) -> List<Sighting> {
   found
 }
 
-fn sight(first: [Line], second: [Line], count: Number) -> Sighting? {
-  (a, b) = (try spot_on(first, count), try spot_on(second, count))
-  Sighting { count, squared_distance: a.sub(b).dot(a.sub(b)), a, b }
-}
-
-fn Sighting.text(self, first: Str, second: Str, is_exact: Bool) -> Text {
-  places = "{first} at {@a.text(is_exact)}, {second} at {@b.text(is_exact)}"
-  "on count {@count.text(is_exact)}, {@squared_distance.root_text(is_exact)} apart: {places}"
+fn Sighting.text(self, first: Str, second: Str, spacing: Number, is_exact: Bool) -> Text {
+  var text = "{@instant.words} count {@instant.count.text(is_exact)}, "
+  text.add("{@squared_distance.root_text(is_exact)} apart")
+  if @need != spacing { text.add(" (needs {@need.text(true)})") }
+  "{text}: {first} at {@a.text(is_exact)}, {second} at {@b.text(is_exact)}"
 }
 
 // Returns the part of the report for each pair.
 fn pair_reports(piece: Piece, is_exact: Bool) -> List<Text> {
   var pairs = List<(Number, Text)>()
   for i, a in piece.dancers {
-    for b in piece.dancers[i + 1..] {
-      var found = encounters(piece, a.lines, b.lines)
+    for j in i + 1..piece.dancers.size {
+      b = piece.dancers[j]
+      var found = encounters(piece, i, j)
       closest_at = found.find_where(one => {
         found.all(other => not other.squared_distance.is_below(one.squared_distance))
       }) else continue
 
       closest = found.remove(closest_at)
-      var text = "{a.name} and {b.name}\n  closest {closest.text(a.name, b.name, is_exact)}\n"
-      for other in found { text.add("  also {other.text(a.name, b.name, is_exact)}\n") }
-      pairs.push((closest.count, "{text}\n"))
+      var text = "{a.name} and {b.name}\n"
+      text.add("  closest {closest.text(a.name, b.name, piece.spacing, is_exact)}\n")
+      for other in found {
+        text.add("  also {other.text(a.name, b.name, piece.spacing, is_exact)}\n")
+      }
+
+      pairs.push((closest.instant.count, "{text}\n"))
     }
   }
 
@@ -185,6 +252,8 @@ pub fn check(piece: Piece, is_exact: Bool) -> (u8, Text) {
     else => "{pairs.size} pairs come"
   }
 
-  summary = "Checked {dancers}. {verdict} closer than {piece.spacing.text(true)}.\n"
+  is_plain = piece.dancers.all(dancer => dancer.extras.is_empty())
+  ending = if is_plain { "closer than {piece.spacing.text(true)}" } else { "too close" }
+  summary = "Checked {dancers}. {verdict} {ending}.\n"
   (if pairs.is_empty() { 0 } else { 1 }, pairs.join("") + summary)
 }

@@ -2,7 +2,7 @@
 // first and judges it afterward, and only says whether it can be understood.
 import big { Integer }
 import unicode
-import ./model { Dancer, Line, Number, Piece, Spot }
+import ./model { Dancer, Extra, Line, Number, Piece, Spot }
 
 fn whole(digits: Str) -> Integer? {
   if digits.is_empty() { return none }
@@ -72,9 +72,29 @@ fn is_sound(dancer: Dancer) -> Bool {
     }
 }
 
+// Returns none if no dancer has the name that ends this `with` line.
+fn partner_in(statement: Str, dancers: [Dancer]) -> Int? {
+  var name = statement
+  for word in statement.words().list()[..4] { name = try name.cut_text(word).1 }
+  dancers.find_where(dancer => unicode.name_key(dancer.name) == unicode.name_key(name))
+}
+
+fn extra_in(statement: Str, owner: Int, dancers: [Dancer]) -> Extra? {
+  words = statement.words().list()
+  partner: Int? = match words {
+    ["reach", _, _, _] => none
+    ["with", _, _, _, _, ..] => try partner_in(statement, dancers)
+    else => return none
+  }
+
+  (from, to, distance) = (try number(words[1]), try number(words[2]), try number(words[3]))
+  if partner == owner or not from.is_below(to) or distance.is_below(Number(0)) { return none }
+  Extra { from, to, distance, partner }
+}
+
 // Returns none if the file has to be refused.
 pub fn read(file: [u8]) -> Piece? {
-  var spacings = List<Number>(), dancers = List<Dancer>()
+  var spacings = List<Number>(), dancers = List<Dancer>(), extras = List<(Int, Text)>()
   for statement in try statements((try file.utf8()).trim_prefix("\u{feff}")) {
     match statement.words().list() {
       [] => {}
@@ -83,12 +103,18 @@ pub fn read(file: [u8]) -> Piece? {
         name = unicode.trim(statement.cut_text("dancer").1 else "")
         dancers.push(Dancer { name, lines: [] })
       }
+      ["with" | "reach", ..] if dancers.size > 0 => extras.push((dancers.size - 1, statement))
       [keyword, count, x, y] if ["at", "enter", "exit"].has(keyword) and dancers.size > 0 => {
         spot = Spot { x: try number(x), y: try number(y) }
         dancers[dancers.size - 1].lines.push(Line { keyword, count: try number(count), spot })
       }
       else => return none
     }
+  }
+
+  for (owner, statement) in extras {
+    extra = try extra_in(statement, owner, dancers)
+    dancers[owner].extras.push(extra)
   }
 
   [spacing] = spacings else return none
