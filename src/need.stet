@@ -53,11 +53,15 @@ fn Cut.is_below(self, other: Cut) -> Bool {
   if other.is_after { @is_before(other.count) } else { @count.is_below(other.count) }
 }
 
+// Distances are compared by their squares, so each need's is worked out just once.
+pub data Need { distance: Fraction, squared: Fraction }
+
 // All of time, cut into periods in which a pair's need stays the same. Period 0 is before the first
 // cut, and a pair with no rules has only that one.
 pub type Needs {
   cuts: List<Cut>,
-  distances: List<Fraction>,  // The need in each period.
+  by_period: List<Need>,
+  widest: Size,  // The period with the largest need.
   pub readonly terms: ProofOnly<Terms>,
 }
 
@@ -71,17 +75,22 @@ pub fn Needs.of(
   agreed = largest_by_period(withs, cuts)
   first = largest_by_period(first_reaches, cuts)
   second = largest_by_period(second_reaches, cuts)
-  distances = List.filled_by(cuts.size + 1, period => {
-    agreed[period] else with_reach(with_reach(spacing, first[period]), second[period])
-  })
+  var by_period = List<Need>(), widest: Size = 0
+  for period in 0..cuts.size + 1 {
+    distance =
+      agreed[period] else with_reach(with_reach(copy spacing, first[period]), second[period])
+    by_period.push(Need { squared: distance.squared(), distance })
+    if by_period[widest].squared.is_below(by_period[period].squared) { widest = period }
+  }
 
   spec terms = Terms { spacing: spacing.value(), withs, first_reaches, second_reaches }
-  Needs { cuts, distances, terms: proof_only(terms) }
+  Needs { cuts, by_period, widest, terms: proof_only(terms) }
 }
 
 pub fn Needs.period_of(self, count: Fraction) -> Int { period_of(@cuts, count) }
-pub fn Needs.during(self, period: Int) -> read Fraction { @distances[period] }
-pub fn Needs.on(self, count: Fraction) -> read Fraction { @during(@period_of(count)) }
+pub fn Needs.during(self, period: Int) -> read Need { @by_period[period] }
+pub fn Needs.on(self, count: Fraction) -> read Need { @during(@period_of(count)) }
+pub fn Needs.largest(self) -> read Need { @during(@widest) }
 
 // The count at which this period gives way to the next. It may be in either of them.
 pub fn Needs.end_of(self, period: Int) -> read Fraction { @cuts[period].count }

@@ -1,6 +1,8 @@
 import ./helpers { number, rule }
 
-fn Needs.is_on(self, count: Str, need: Str) -> Bool { @on(number(count)).equals(number(need)) }
+fn Needs.is_on(self, count: Str, need: Str) -> Bool {
+  @on(number(count)).distance.equals(number(need))
+}
 
 test "a pair with no rules always needs the spacing" {
   expect Needs.of(number("1.5"), [], [], []).is_on(each("-9", "0", "22/7"), "1.5")
@@ -28,4 +30,5 @@ test "the largest with line applies, whatever the spacing or the reach" {
   needs = Needs.of(number("1"), withs, [rule("0", "20", "2")], [])
   expect needs.is_on("5", "0") and needs.is_on(each("6", "7.999", "9.001", "12"), "0.5")
   expect needs.is_on(each("8", "9"), "5") and needs.is_on("12.001", "3")
+  expect needs.largest().distance.equals(number("5"))
 }

@@ -2,8 +2,8 @@
 part proofs/violation
 
 import ./fraction { Fraction }
-import ./motion { Point, closest_approach, squared_distance }
-import ./need { Needs, Terms }
+import ./motion { Approach, Point, closest_approach, squared_distance }
+import ./need { Need, Needs, Terms }
 import ./rational { Rational, order_is_transitive }
 import ./route { Leg, Route }
 
@@ -240,34 +240,44 @@ fn check_legs(a: Leg, b: Leg, needs: Needs) -> List<Violation> {
   }
 
   if until.is_below(from) { return [] }
+
+  // Most legs are too far apart for any of the pair's needs, and don't have to be cut up.
+  overall = closest_approach(a.motion, b.motion, from, until)
+  if not overall.squared_distance.is_below(needs.largest().squared) { return [] }
+
   (first, last) = (needs.period_of(from), needs.period_of(until))
   var found = List<Violation>()
   for period in first..last + 1 {
     start = if period == first { from } else { needs.end_of(period - 1) }
     end = if period == last { until } else { needs.end_of(period) }
-    if check_window(a, b, start, end, needs.during(period), needs) is some(violation) {
-      found.push(violation)
+    closest = if first == last {
+      copy overall
+    } else {
+      closest_approach(a.motion, b.motion, start, end)
+    }
+
+    need = needs.during(period)
+    if closest.squared_distance.is_below(need.squared) {
+      found.push(violation_at(closest, a, b, start, end, need, needs))
     }
   }
 
   found
 }
 
-// Returns the closest approach in a window, if it's nearer than the window's need.
-fn check_window(
+// Describes the closest approach in a window, which is nearer than the window's need.
+fn violation_at(
+  closest: Approach,
   a: Leg,
   b: Leg,
   from: Fraction,
   until: Fraction,
-  need: Fraction,
+  need: Need,
   needs: Needs,
-) -> Violation? {
-  closest = closest_approach(a.motion, b.motion, from, until)
-  if not closest.squared_distance.is_below(need.squared()) { return none }
-
+) -> Violation {
   // At an end of the window, the count itself may have another need.
   need_on_count = needs.on(closest.count)
-  side: Side = if closest.squared_distance.is_below(need_on_count.squared()) {
+  side: Side = if closest.squared_distance.is_below(need_on_count.squared) {
     :on
   } else if from.is_below(closest.count) {
     :just_before
@@ -279,23 +289,33 @@ fn check_window(
     side,
     count: closest.count,
     squared_distance: closest.squared_distance,
-    need: if side == :on { need_on_count } else { need },
+    need: if side == :on { need_on_count.distance } else { need.distance },
     first_place: a.motion.place_at(closest.count),
     second_place: b.motion.place_at(closest.count),
     window: Window {
       from,
       until,
-      starts_too_close: is_too_close_up_to(from, a, b, need, needs),
-      ends_too_close: is_too_close_up_to(until, a, b, need, needs),
+      starts_too_close: is_too_close_up_to(from, closest, a, b, need, needs),
+      ends_too_close: is_too_close_up_to(until, closest, a, b, need, needs),
     },
     witness: proof_only(closest.count.value()),
   }
 }
 
-// In a window that has a violation, returns true if the pair is too close from then until one of
-// its ends. They may reach precisely the window's need there, if the count itself needs more.
-fn is_too_close_up_to(end: Fraction, a: Leg, b: Leg, need: Fraction, needs: Needs) -> Bool {
+// Returns true if the pair is too close from a window's closest approach until one of its ends.
+// They may reach precisely the window's need there, if the count itself needs more.
+fn is_too_close_up_to(
+  end: Fraction,
+  closest: Approach,
+  a: Leg,
+  b: Leg,
+  need: Need,
+  needs: Needs,
+) -> Bool {
+  if end == closest.count {
+    return closest.squared_distance.is_below(needs.on(end).squared)
+  }
+
   squared_distance = motion.squared_distance_on(a.motion, b.motion, end)
-  squared_distance.is_below(needs.on(end).squared())
-    and not need.squared().is_below(squared_distance)
+  squared_distance.is_below(needs.on(end).squared) and not need.squared.is_below(squared_distance)
 }
