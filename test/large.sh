@@ -27,6 +27,38 @@ D19 and Major
 Checked 201 dancers. 1 pair comes closer than 1.
 END
 
+# The same block dances in couples, and everyone has a small prop. Only the Major's flag is in the
+# way, on the last count that it's out.
+awk 'BEGIN {
+  print "spacing 0.5"
+  for (d = 0; d < 200; d++) {
+    print "dancer D" d
+    for (k = 0; k < 100; k++) print "at", 8 * k, d % 20 + 30 * k, int(d / 20) + 30 * (k % 2)
+    for (k = 0; k < 3; k++) print "reach", 100 * k + d, 100 * k + d + 50, "1/4"
+    for (k = 0; k < 3; k++) print "with", 200 * k + d, 200 * k + d + 8, 1, "d" (d + 1 - 2 * (d % 2))
+  }
+  print "dancer Major\nat 0 34.5 14.5\nreach 0 4 0.25"
+}' > in
+expect_report <<'END'
+D19 and Major
+  closest on count 4, ~0.707 apart (needs 0.75): D19 at (34, 15), Major at (34.5, 14.5)
+
+Checked 201 dancers. 1 pair comes too close.
+END
+
+# A lift lasts for 50,000 counts, with a line for each count but one.
+awk 'BEGIN {
+  print "spacing 1\ndancer A\nat 0 0 0\ndancer B"
+  for (k = 0; k <= 50000; k++) print "at", k, k % 2 / 2, 0
+  for (k = 49999; k >= 0; k--) if (k != 40001) print "with", k, k + 1, "0 A"
+}' > in
+expect_report <<'END'
+A and B
+  closest just before count 40002, 0 apart: A at (0, 0), B at (0, 0)
+
+Checked 2 dancers. 1 pair comes too close.
+END
+
 # Two dancers with 100,000 positions each, on different timing, are only too close at the very end.
 awk 'BEGIN {
   print "spacing 1\ndancer A"
