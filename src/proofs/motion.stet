@@ -110,6 +110,7 @@ proof fn length_rises(gap: Gap, s: Rational, t: Rational) {
   require slope == 0 or (slope > 0 and s.is_at_most(t)) or (slope < 0 and t.is_at_most(s))
 
   claim gap.squared_length(s).is_at_most(gap.squared_length(t))
+  claim if slope != 0 and not s.equals(t) { gap.squared_length(s).is_below(gap.squared_length(t)) }
 
   tops_rise(gap, s, t)
   bottom_of_length(gap, s)
@@ -127,6 +128,10 @@ proof fn tops_rise(gap: Gap, s: Rational, t: Rational) {
 
   claim gap.squared_length(s).top * t.bottom * t.bottom
     <= gap.squared_length(t).top * s.bottom * s.bottom
+  claim if slope != 0 and not s.equals(t) {
+    gap.squared_length(s).top * t.bottom * t.bottom
+      < gap.squared_length(t).top * s.bottom * s.bottom
+  }
 
   parabola_rises(gap.x, gap.y, gap.dx, gap.dy, s, t)
 }
@@ -140,6 +145,9 @@ proof fn parabola_rises(x: Int, y: Int, dx: Int, dy: Int, s: Rational, t: Ration
   require slope == 0 or (slope > 0 and step >= 0) or (slope < 0 and step <= 0)
 
   claim (sx * sx + sy * sy) * t.bottom * t.bottom <= (tx * tx + ty * ty) * s.bottom * s.bottom
+  claim if slope != 0 and step != 0 {
+    (sx * sx + sy * sy) * t.bottom * t.bottom < (tx * tx + ty * ty) * s.bottom * s.bottom
+  }
 
   rise_is_nonnegative(dx, dy, step, slope, t.bottom)
 }
@@ -148,6 +156,9 @@ proof fn rise_is_nonnegative(dx: Int, dy: Int, step: Int, slope: Int, bottom: In
   require bottom > 0
   require slope == 0 or (slope > 0 and step >= 0) or (slope < 0 and step <= 0)
   claim (dx * dx + dy * dy) * (step * step) + 2 * bottom * (step * slope) >= 0
+  claim if slope != 0 and step != 0 {
+    (dx * dx + dy * dy) * (step * step) + 2 * bottom * (step * slope) > 0
+  }
 }
 
 // Where a dancer is doesn't depend on how the count is written.
@@ -172,27 +183,147 @@ pub proof fn meet_on_mark(a: Motion, b: Motion, mark: Mark, count: Rational) {
   still_on_mark(b, mark, count)
 }
 
-// Two dancers who move steadily can't part and then come close again.
+// Two dancers who move steadily can't part and then come close again, nor stay at the limit.
 pub proof fn close_in_between(
   a: Motion,
   b: Motion,
-  from: Rational,
+  near: Rational,
   count: Rational,
-  until: Rational,
+  far: Rational,
   limit: Rational,
 ) {
-  require count.is_within(from, until)
-  require squared_distance(a, b, from).is_below(limit),
-    squared_distance(a, b, until).is_below(limit)
+  require count.is_between(near, far) or count.is_between(far, near)
+  require squared_distance(a, b, near).is_below(limit),
+    squared_distance(a, b, far).is_at_most(limit)
   claim squared_distance(a, b, count).is_below(limit)
 
   gap = gap_between(a, b)
-  farther = if gap.slope(count) < 0 { from } else { until }
+  slope = gap.slope(count)
+  is_nearing = slope == 0 or (slope > 0) == count.is_below(near)
+  farther = if is_nearing { near } else { far }
   length_rises(gap, count, farther)
   length_is_distance(a, b, count)
   length_is_distance(a, b, farther)
   order_is_transitive(gap.squared_length(farther), squared_distance(a, b, farther), limit)
   order_is_transitive(gap.squared_length(count), gap.squared_length(farther), limit)
+  order_is_transitive(squared_distance(a, b, count), gap.squared_length(count), limit)
+}
+
+// For s == t, this has the sign of the squared length less the limit.
+spec fn Gap.excess(self, s: Rational, t: Rational, limit: Rational) -> Int {
+  opaque
+  (@x_at(s).top * @x_at(t).top + @y_at(s).top * @y_at(t).top) * limit.bottom
+    - limit.top * @scale * @scale * s.bottom * t.bottom
+}
+
+// A count between two others. The greater the weight, the nearer it is to the first.
+spec fn mediant(s: Rational, t: Rational, weight: Int) -> Rational {
+  if weight < 1 { return s }
+  Rational { top: weight * s.top + t.top, bottom: weight * s.bottom + t.bottom }
+}
+
+spec fn Gap.weight(self, s: Rational, t: Rational, limit: Rational) -> Int {
+  2 * @excess(s, t, limit).abs() + @excess(t, t, limit).abs() + 1
+}
+
+// A count on the way from one to another, so soon that the distance can't have crossed the limit.
+pub spec fn count_beside(
+  a: Motion,
+  b: Motion,
+  count: Rational,
+  toward: Rational,
+  limit: Rational,
+) -> Rational {
+  opaque
+  mediant(count, toward, gap_between(a, b).weight(count, toward, limit))
+}
+
+proof fn mediant_is_between(s: Rational, t: Rational, weight: Int) {
+  require weight >= 1
+  claim if s.is_below(t) { mediant(s, t, weight).is_between(s, t) }
+  claim if t.is_below(s) { mediant(s, t, weight).is_between(t, s) }
+}
+
+proof fn excess_of_mediant(gap: Gap, s: Rational, t: Rational, weight: Int, limit: Rational) {
+  spec count = mediant(s, t, weight)
+
+  require weight >= 1
+
+  claim gap.excess(count, count, limit)
+    == weight * weight * gap.excess(s, s, limit)
+      + 2 * weight * gap.excess(s, t, limit)
+      + gap.excess(t, t, limit)
+}
+
+proof fn first_term_outweighs(first: Int, second: Int, third: Int, weight: Int) {
+  spec total = weight * weight * first + 2 * weight * second + third
+
+  require weight == 2 * second.abs() + third.abs() + 1
+
+  claim (if first < 0 { total < 0 }) and (if first > 0 { total > 0 })
+}
+
+proof fn sign_of_excess(a: Motion, b: Motion, count: Rational, limit: Rational) {
+  spec gap = gap_between(a, b)
+  claim squared_distance(a, b, count).is_below(limit) == (gap.excess(count, count, limit) < 0)
+  claim limit.is_below(squared_distance(a, b, count)) == (gap.excess(count, count, limit) > 0)
+
+  length = gap.squared_length(count)
+  excess_of_length(gap, count, limit)
+  length_is_distance(a, b, count)
+  rational.equals_compare_alike(length, squared_distance(a, b, count), limit)
+}
+
+proof fn excess_of_length(gap: Gap, count: Rational, limit: Rational) {
+  spec length = gap.squared_length(count)
+  claim gap.excess(count, count, limit) == length.top * limit.bottom - limit.top * length.bottom
+}
+
+// The distance changes gradually, so it takes some time to reach a limit from either side.
+pub proof fn beside_is_alike(
+  a: Motion,
+  b: Motion,
+  count: Rational,
+  toward: Rational,
+  limit: Rational,
+) {
+  spec beside = count_beside(a, b, count, toward, limit)
+  claim if count.is_below(toward) { beside.is_between(count, toward) }
+  claim if toward.is_below(count) { beside.is_between(toward, count) }
+  claim if squared_distance(a, b, count).is_below(limit) {
+    squared_distance(a, b, beside).is_below(limit)
+  }
+
+  claim if limit.is_below(squared_distance(a, b, count)) {
+    limit.is_below(squared_distance(a, b, beside))
+  }
+
+  gap = gap_between(a, b)
+  weight = gap.weight(count, toward, limit)
+  prove beside == mediant(count, toward, weight)
+  mediant_is_between(count, toward, weight)
+  excess_of_mediant(gap, count, toward, weight, limit)
+  first_term_outweighs(
+    gap.excess(count, count, limit),
+    gap.excess(count, toward, limit),
+    gap.excess(toward, toward, limit),
+    weight,
+  )
+  sign_of_excess(a, b, count, limit)
+  sign_of_excess(a, b, beside, limit)
+}
+
+pub proof fn same_count(a: Motion, b: Motion, s: Rational, t: Rational) {
+  require s.equals(t)
+  claim squared_distance(a, b, s).equals(squared_distance(a, b, t))
+
+  gap = gap_between(a, b)
+  length_rises(gap, s, t)
+  length_rises(gap, t, s)
+  length_is_distance(a, b, s)
+  length_is_distance(a, b, t)
+  equal_is_transitive(gap.squared_length(s), gap.squared_length(t), squared_distance(a, b, t))
+  equal_is_transitive(squared_distance(a, b, s), gap.squared_length(s), squared_distance(a, b, t))
 }
 
 pub proof fn same_distance(a: Motion, b: Motion, same_a: Motion, same_b: Motion, count: Rational) {
