@@ -1,10 +1,12 @@
 // Finds where two dancers come too close.
-part proofs/violation
+part proofs/violation, proofs/window
 
 import ./fraction { Fraction }
-import ./motion { Approach, Point, closest_approach, squared_distance }
-import ./need { Need, Needs, Terms }
-import ./rational { Rational, order_is_transitive }
+import ./motion { Approach, Point, closest_approach, count_beside, squared_distance }
+import ./need {
+  Need, Needs, Terms, periods_keep_order, same_need, window_is_inside, window_is_period,
+}
+import ./rational { Rational, equals_compare_alike, order_is_transitive }
 import ./route { Leg, Route }
 
 // A pair that's too close right up to the edge of a `with` line may be allowed on its count.
@@ -205,6 +207,12 @@ fn violations_on_leg(leg: Leg, route: Route, passed: Int, needs: Needs) -> List<
     }
 
     on_legs = check_legs(leg, route.legs[next], needs)
+    prove every violation in on_legs {
+      violation.is_on(leg) and violation.is_on(route.legs[next])
+    } by {
+      is_on_both(violation, leg, route.legs[next], needs.terms)
+    }
+
     proof appended_in_order(found, on_legs, route, next)
     found.append(on_legs)
     next += 1
@@ -224,12 +232,10 @@ fn violations_on_leg(leg: Leg, route: Route, passed: Int, needs: Needs) -> List<
   found
 }
 
-// Checks the time that two legs share, with a window for each period of the pair's needs.
+// Checks the time that two legs share.
 fn check_legs(a: Leg, b: Leg, needs: Needs) -> List<Violation> {
   claim is_accounted_for(result, a, b, needs.terms) and are_in_time_order(result)
-  claim every violation in result {
-    violation.is_found_on(a, b, needs.terms) and violation.is_on(a) and violation.is_on(b)
-  }
+  claim every violation in result { violation.is_found_on(a, b, needs.terms) }
 
   from = if a.from.is_below(b.from) { b.from } else { a.from }
   until = if a.until.is_below(b.until) { a.until } else { b.until }
@@ -239,27 +245,70 @@ fn check_legs(a: Leg, b: Leg, needs: Needs) -> List<Violation> {
     shared_time(a, b, from.value(), until.value(), count)
   }
 
-  if until.is_below(from) { return [] }
+  if until.is_below(from) {
+    prove every count: Rational { not count.is_within(from.value(), until.value()) }
+
+    return []
+  }
+
+  spec shared = Scene { a, b, from: from.value(), until: until.value(), needs }
 
   // Most legs are too far apart for any of the pair's needs, and don't have to be cut up.
   overall = closest_approach(a.motion, b.motion, from, until)
-  if not overall.squared_distance.is_below(needs.largest().squared) { return [] }
+  if not overall.squared_distance.is_below(needs.largest().squared) {
+    proof too_far_for_any_need(shared, overall, needs.largest())
+    return []
+  }
+
+  check_periods(a, b, from, until, overall, needs)
+}
+
+// Checks a window for each period of the pair's needs, in the time that two legs share.
+fn check_periods(
+  a: Leg,
+  b: Leg,
+  from: Fraction,
+  until: Fraction,
+  overall: Approach,
+  needs: Needs,
+) -> List<Violation> {
+  spec shared = Scene { a, b, from: from.value(), until: until.value(), needs }
+  proved require shared.is_all_shared_time() and shared.has_closest(overall)
+  claim is_accounted_for(result, a, b, needs.terms) and are_in_time_order(result)
+  claim every violation in result { violation.is_found_on(a, b, needs.terms) }
 
   (first, last) = (needs.period_of(from), needs.period_of(until))
+  proof periods_of_legs(shared)
   var found = List<Violation>()
   for period in first..last + 1 {
+    invariant shared.is_accounted_for_before(period, found) and are_in_time_order(found)
+    invariant every violation in found { violation.is_found_on(a, b, needs.terms) }
+    invariant if period <= last { end_by(found, shared.during(period).from) }
+
     start = if period == first { from } else { needs.end_of(period - 1) }
     end = if period == last { until } else { needs.end_of(period) }
+    need = needs.during(period)
+    spec scene = Scene { ..shared, from: start.value(), until: end.value() }
+    prove scene == shared.during(period)
+    proof period_is_window(shared, period, need)
+    proof still_end_by(found, scene.from, scene.until)
+
     closest = if first == last {
       copy overall
     } else {
       closest_approach(a.motion, b.motion, start, end)
     }
 
-    need = needs.during(period)
+    prove scene.has_closest(closest)
     if closest.squared_distance.is_below(need.squared) {
-      found.push(violation_at(closest, a, b, start, end, need, needs))
+      violation = violation_at(closest, a, b, start, end, need, needs)
+      proof period_has_violation(shared, period, need, found, violation)
+      found.push(violation)
+    } else {
+      proof period_is_clear(shared, period, need, found, closest)
     }
+
+    prove if period < last { shared.during(period + 1).from == scene.until }
   }
 
   found
@@ -275,6 +324,12 @@ fn violation_at(
   need: Need,
   needs: Needs,
 ) -> Violation {
+  spec scene = Scene { a, b, from: from.value(), until: until.value(), needs }
+  proved require scene.is_window(need) and scene.has_closest(closest)
+  proved require closest.squared_distance.value().is_below(need.squared.value())
+  claim result.is_found_on(a, b, needs.terms) and scene.is_taken_in_by(result, need)
+  claim result.window.from == from and result.window.until == until
+
   // At an end of the window, the count itself may have another need.
   need_on_count = needs.on(closest.count)
   side: Side = if closest.squared_distance.is_below(need_on_count.squared) {
@@ -285,7 +340,7 @@ fn violation_at(
     :just_after
   }
 
-  Violation {
+  violation = Violation {
     side,
     count: closest.count,
     squared_distance: closest.squared_distance,
@@ -298,8 +353,11 @@ fn violation_at(
       starts_too_close: is_too_close_up_to(from, closest, a, b, need, needs),
       ends_too_close: is_too_close_up_to(until, closest, a, b, need, needs),
     },
-    witness: proof_only(closest.count.value()),
+    witness: proof_only(scene.witness_for(side, closest.count.value(), need)),
   }
+
+  proof violation_is_found(scene, need, closest, violation)
+  violation
 }
 
 // Returns true if the pair is too close from a window's closest approach until one of its ends.
@@ -312,10 +370,18 @@ fn is_too_close_up_to(
   need: Need,
   needs: Needs,
 ) -> Bool {
-  if end == closest.count {
-    return closest.squared_distance.is_below(needs.on(end).squared)
+  proved require closest.squared_distance.value()
+    .equals(squared_distance(a.motion, b.motion, closest.count.value()))
+  claim result == is_close_at_end(end.value(), a, b, need, needs.terms)
+
+  squared = if end == closest.count {
+    copy closest.squared_distance
+  } else {
+    motion.squared_distance_on(a.motion, b.motion, end)
   }
 
-  squared_distance = motion.squared_distance_on(a.motion, b.motion, end)
-  squared_distance.is_below(needs.on(end).squared) and not need.squared.is_below(squared_distance)
+  spec exact = squared_distance(a.motion, b.motion, end.value())
+  proof equals_compare_alike(squared.value(), exact, need.squared.value())
+  proof equals_compare_alike(squared.value(), exact, needs.terms.need_on(end.value()).squared())
+  squared.is_below(needs.on(end).squared) and not need.squared.is_below(squared)
 }

@@ -30,6 +30,15 @@ spec fn Violation.is_on(self, leg: Leg) -> Bool {
     and @window.until.value().is_at_most(leg.until.value())
 }
 
+proof fn is_on_both(violation: Violation, a: Leg, b: Leg, terms: Terms) {
+  require violation.is_found_on(a, b, terms)
+  claim violation.is_on(a) and violation.is_on(b)
+
+  (from, until) = (violation.window.from.value(), violation.window.until.value())
+  order_is_transitive(from, violation.witness, until)
+  prove violation.spans(from) and violation.spans(until)
+}
+
 // Violations on a route's next leg come after those on its earlier legs.
 proof fn appended_in_order(found: [Violation], more: [Violation], route: Route, next: Int) {
   require 0 <= next < route.legs.size, are_in_time_order(found), are_in_time_order(more)
@@ -45,6 +54,169 @@ proof fn appended_in_order(found: [Violation], more: [Violation], route: Route, 
       every i in 0..next {
         if violation.is_on(route.legs[i]) { violation.is_over_by(later) }
       }
+    }
+  }
+}
+
+spec fn Scene.is_all_shared_time(self) -> Bool {
+  @from.is_at_most(@until)
+    and every count: Rational { (@a.covers(count) and @b.covers(count)) == @spans(count) }
+}
+
+proof fn too_far_for_any_need(shared: Scene, overall: Approach, largest: Need) {
+  spec terms = shared.needs.terms
+
+  require shared.is_all_shared_time(), shared.has_closest(overall)
+  require largest.squared.value().is_at_most(overall.squared_distance.value())
+  require every count: Rational {
+    terms.need_on(count).squared().is_at_most(largest.squared.value())
+  }
+
+  claim is_accounted_for([], shared.a, shared.b, terms)
+
+  prove every count: Rational {
+    if shared.spans(count) { not shared.is_too_close(count) }
+  } by {
+    order_is_transitive(
+      largest.squared.value(),
+      overall.squared_distance.value(),
+      shared.distance(count),
+    )
+    order_is_transitive(
+      terms.need_on(count).squared(),
+      largest.squared.value(),
+      shared.distance(count),
+    )
+  }
+}
+
+spec fn Scene.during(self, period: Int) -> Scene {
+  Scene {
+    ..self,
+    from: @needs.window_start(period, @from),
+    until: @needs.window_end(period, @until),
+  }
+}
+
+spec fn Scene.is_accounted_for_before(self, period: Int, found: [Violation]) -> Bool {
+  opaque
+  every count: Rational {
+    if @is_too_close(count) and @needs.period_at(count) < period {
+      any violation in found { violation.takes_in(count, @a, @b, @needs.terms) }
+    }
+  }
+}
+
+proof fn periods_of_legs(shared: Scene) {
+  spec (first, last) = (shared.needs.period_at(shared.from), shared.needs.period_at(shared.until))
+
+  require shared.is_all_shared_time()
+
+  claim first <= last and shared.is_accounted_for_before(first, [])
+  claim every count: Rational {
+    if shared.is_too_close(count) { shared.needs.period_at(count) <= last }
+  }
+
+  periods_keep_order(shared.needs, shared.from, shared.until)
+  prove every count: Rational {
+    if shared.spans(count) { first <= shared.needs.period_at(count) <= last }
+  } by {
+    periods_keep_order(shared.needs, shared.from, count)
+    periods_keep_order(shared.needs, count, shared.until)
+  }
+}
+
+// Whenever the pair is too close in this period, that's in the period's window and for this need.
+spec fn Scene.has_period(self, period: Int, need: Need) -> Bool {
+  opaque
+  every count: Rational {
+    if @is_too_close(count) and @needs.period_at(count) == period {
+      @during(period).spans(count) and need.is_needed_on(count, @needs.terms)
+    }
+  }
+}
+
+proof fn period_is_window(shared: Scene, period: Int, need: Need) {
+  spec (needs, scene) = (shared.needs, shared.during(period))
+
+  require shared.is_all_shared_time(),
+    needs.period_at(shared.from) <= period <= needs.period_at(shared.until)
+  require every count: Rational {
+    if needs.period_at(count) == period { need.is_needed_on(count, needs.terms) }
+  }
+
+  claim scene.from.is_at_most(scene.until)
+    and scene.is_window(need)
+    and shared.has_period(period, need)
+
+  window_is_inside(needs, period, shared.from, shared.until)
+  prove every count: Rational {
+    if scene.spans(count) { shared.a.covers(count) and shared.b.covers(count) }
+  } by {
+    order_is_transitive(shared.from, scene.from, count)
+    order_is_transitive(count, scene.until, shared.until)
+  }
+
+  prove every count: Rational {
+    if count.is_between(scene.from, scene.until)
+        or (scene.from.equals(scene.until) and scene.spans(count)) {
+      need.is_needed_on(count, needs.terms)
+    }
+  } by {
+    window_is_period(needs, period, shared.from, shared.until, count)
+  }
+
+  prove every count: Rational {
+    if shared.spans(count) and needs.period_at(count) == period { scene.spans(count) }
+  } by {
+    window_is_period(needs, period, shared.from, shared.until, count)
+  }
+}
+
+spec fn end_by(found: [Violation], count: Rational) -> Bool {
+  every violation in found { violation.window.until.value().is_at_most(count) }
+}
+
+proof fn still_end_by(found: [Violation], count: Rational, later: Rational) {
+  require end_by(found, count), count.is_at_most(later)
+  claim end_by(found, later)
+}
+
+proof fn period_has_violation(
+  shared: Scene,
+  period: Int,
+  need: Need,
+  found: [Violation],
+  next: Violation,
+) {
+  require shared.is_accounted_for_before(period, found), shared.has_period(period, need)
+  require shared.during(period).is_taken_in_by(next, need)
+  require are_in_time_order(found), end_by(found, next.window.from.value())
+  claim shared.is_accounted_for_before(period + 1, found + [next])
+    and are_in_time_order(found + [next])
+}
+
+proof fn period_is_clear(
+  shared: Scene,
+  period: Int,
+  need: Need,
+  found: [Violation],
+  closest: Approach,
+) {
+  require shared.is_accounted_for_before(period, found), shared.has_period(period, need)
+  require shared.during(period).has_closest(closest),
+    need.squared.value().is_at_most(closest.squared_distance.value())
+  claim shared.is_accounted_for_before(period + 1, found)
+
+  prove every count: Rational {
+    if shared.is_too_close(count) { shared.needs.period_at(count) != period }
+  } by {
+    if shared.needs.period_at(count) == period {
+      order_is_transitive(
+        need.squared.value(),
+        closest.squared_distance.value(),
+        shared.distance(count),
+      )
     }
   }
 }
