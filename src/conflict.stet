@@ -103,7 +103,10 @@ fn check_pair(piece: Piece, first: Size, second: Size) -> Conflict? {
   violations = find_violations(a.route, b.route, piece.needs_of(a, b))
   if violations.is_empty() { return none }
   var lines = closest_of_each_encounter(violations, proof_only(pair))
-  closest = lines.remove(find_closest(lines))
+  prove every line in lines { really_happens(line, pair) }
+  position = find_closest(lines)
+  proof closest_set_apart(lines, position, pair)
+  closest = lines.remove(position)
   proof closest_is_worst(closest, lines, pair)
   Conflict { first, second, closest, others: lines }
 }

@@ -1,11 +1,11 @@
 // An encounter lasts for as long as a pair stays too close, which may be for many legs.
 part proofs/encounter
 
-import ./motion { close_in_between, same_distance, squared_distance }
+import ./motion { same_distance, squared_distance }
 import ./need { Terms }
 import ./rational { Rational, equals_compare_alike, order_is_transitive }
 import ./route { Leg, Route }
-import ./violation { Violation, are_in_time_order, is_accounted_for, is_too_close, keep_apart }
+import ./violation { Violation, are_in_time_order, is_accounted_for, is_too_close, stay_too_close }
 
 // Two dancers, and the terms that they have to keep.
 pub spec data Pair { a: Route, b: Route, terms: Terms }
@@ -104,7 +104,9 @@ pub fn closest_of_each_encounter(
       lines.size > 0 and pair.is_joined(lines[lines.size - 1], violations[i - 1])
     }
 
-    proof stays_over(pair, lines, violations, i)
+    invariant if i > 0 { are_no_later(lines, violations[i - 1]) }
+
+    proof stays_no_later(pair, lines, violations, i)
     proof joined_to_itself(pair, violation)
     if i == 0 or not violation.continues(violations[i - 1]) {
       proof if i > 0 { new_encounter_is_apart(pair, lines, violations, i) }

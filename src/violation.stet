@@ -104,6 +104,7 @@ pub spec fn Violation.is_found_on(self, a: Leg, b: Leg, terms: Terms) -> Bool {
   @happens(a, b, terms)
     and @spans(@count.value())
     and @spans(@witness)
+    and stay_too_close(a, b, @witness, @witness, terms)
     and (every count: Rational {
       if @spans(count) { a.covers(count) and b.covers(count) }
     })

@@ -1,12 +1,8 @@
 // Why runs of violations whose windows join up are just the pair's encounters.
 part of encounter
 
-spec fn spans(violation: Violation, count: Rational) -> Bool {
-  count.is_within(violation.window.from.value(), violation.window.until.value())
-}
-
 spec fn Pair.is_joined(self, one: Violation, other: Violation) -> Bool {
-  @is_one_encounter(one.count.value(), other.count.value())
+  @is_one_encounter(one.witness, other.witness)
 }
 
 spec fn Pair.stands_for(self, line: Violation, violation: Violation) -> Bool {
@@ -63,98 +59,130 @@ proof fn any_legs_will_do(pair: Pair, a: Leg, b: Leg, count: Rational) {
   }
 }
 
-proof fn close_along_legs(a: Leg, b: Leg, s: Rational, count: Rational, t: Rational, terms: Terms) {
-  require is_too_close(a, b, s, terms), is_too_close(a, b, t, terms), count.is_within(s, t)
-  claim is_too_close(a, b, count, terms)
-
-  order_is_transitive(a.from.value(), s, count)
-  order_is_transitive(b.from.value(), s, count)
-  order_is_transitive(count, t, a.until.value())
-  order_is_transitive(count, t, b.until.value())
-  close_in_between(a.motion, b.motion, s, count, t, terms.need_on(count).squared())
-}
-
 proof fn one_encounter_on_legs(pair: Pair, a: Leg, b: Leg, s: Rational, t: Rational) {
-  require pair.a.legs.has(a), pair.b.legs.has(b)
-  require is_too_close(a, b, s, pair.terms), is_too_close(a, b, t, pair.terms)
+  require pair.a.legs.has(a), pair.b.legs.has(b), stay_too_close(a, b, s, t, pair.terms)
   claim pair.is_one_encounter(s, t)
 
   prove every count: Rational {
-    if count.is_within(s, t) { pair.is_too_close(count) }
+    if count.is_within(s, t) or count.is_within(t, s) { pair.is_too_close(count) }
   } by {
-    close_along_legs(a, b, s, count, t, pair.terms)
+    prove is_too_close(a, b, count, pair.terms)
+  }
+}
+
+// Inside a violation's window, its own legs say all that there is to say of the pair.
+proof fn only_these_legs(pair: Pair, violation: Violation, a: Leg, b: Leg, end: Rational) {
+  spec witness = violation.witness
+
+  require pair.a.legs.has(a), pair.b.legs.has(b), violation.spans(witness), violation.spans(end)
+  require every count: Rational {
+    if violation.spans(count) { a.covers(count) and b.covers(count) }
   }
 
-  prove every count: Rational {
-    if count.is_within(t, s) { pair.is_too_close(count) }
-  } by {
-    close_along_legs(a, b, t, count, s, pair.terms)
+  claim pair.is_one_encounter(witness, end) == stay_too_close(a, b, witness, end, pair.terms)
+
+  if stay_too_close(a, b, witness, end, pair.terms) {
+    one_encounter_on_legs(pair, a, b, witness, end)
+  }
+
+  if pair.is_one_encounter(witness, end) {
+    prove every count: Rational {
+      if count.is_within(witness, end) or count.is_within(end, witness) {
+        is_too_close(a, b, count, pair.terms)
+      }
+    } by {
+      (low, high) = if count.is_within(witness, end) { (witness, end) } else { (end, witness) }
+      order_is_transitive(violation.window.from.value(), low, count)
+      order_is_transitive(count, high, violation.window.until.value())
+      prove violation.spans(count)
+      any_legs_will_do(pair, a, b, count)
+    }
   }
 }
 
 // All that's needed of a violation, with no more talk of legs.
-spec fn Pair.is_summed_up_by(self, violation: Violation, count: Rational) -> Bool {
-  spans(violation, violation.count.value())
-    and @is_too_close(violation.count.value())
-    and violation.window.starts_too_close == @is_too_close(violation.window.from.value())
-    and if spans(violation, count) and @is_too_close(count) {
-      @is_one_encounter(violation.count.value(), count) and @is_no_closer(count, violation)
-    }
+spec fn Pair.is_summed_up_by(self, violation: Violation) -> Bool {
+  (window, witness) = (violation.window, violation.witness)
+  violation.spans(violation.count.value())
+    and violation.spans(witness)
+    and @is_one_encounter(witness, witness)
+    and window.starts_too_close == @is_one_encounter(witness, window.from.value())
+    and window.ends_too_close == @is_one_encounter(witness, window.until.value())
 }
 
-proof fn legs_sum_up(pair: Pair, violation: Violation, a: Leg, b: Leg, count: Rational) {
+proof fn legs_sum_up(pair: Pair, violation: Violation, a: Leg, b: Leg) {
   spec (from, until) = (violation.window.from.value(), violation.window.until.value())
 
   require pair.a.legs.has(a), pair.b.legs.has(b), violation.is_found_on(a, b, pair.terms)
 
-  claim pair.is_summed_up_by(violation, count)
+  claim pair.is_summed_up_by(violation)
 
-  prove is_too_close(a, b, violation.count.value(), pair.terms)
-  prove spans(violation, violation.count.value())
-  order_is_transitive(from, violation.count.value(), until)
-  any_legs_will_do(pair, a, b, from)
-  any_legs_will_do(pair, a, b, violation.count.value())
-  if spans(violation, count) and pair.is_too_close(count) {
-    any_legs_will_do(pair, a, b, count)
-    one_encounter_on_legs(pair, a, b, violation.count.value(), count)
-    least = violation.squared_distance.value()
-    distance = squared_distance(a.motion, b.motion, count)
-    prove least.is_at_most(distance)
-    prove every leg in pair.a.legs {
-      every other in pair.b.legs {
-        if leg.covers(count) and other.covers(count) {
-          least.is_at_most(squared_distance(leg.motion, other.motion, count))
-        }
-      }
-    }
-  }
+  prove violation.spans(violation.witness)
+  order_is_transitive(from, violation.witness, until)
+  only_these_legs(pair, violation, a, b, from)
+  only_these_legs(pair, violation, a, b, until)
+  only_these_legs(pair, violation, a, b, violation.witness)
 }
 
-proof fn sums_up(pair: Pair, violation: Violation, count: Rational) {
+proof fn sums_up(pair: Pair, violation: Violation) {
   require pair.has_violation(violation)
-  claim pair.is_summed_up_by(violation, count)
+  claim pair.is_summed_up_by(violation)
 
   prove every leg in pair.a.legs {
     every other in pair.b.legs {
-      if violation.is_found_on(leg, other, pair.terms) { pair.is_summed_up_by(violation, count) }
+      if violation.is_found_on(leg, other, pair.terms) { pair.is_summed_up_by(violation) }
     }
   } by {
-    legs_sum_up(pair, violation, leg, other, count)
+    legs_sum_up(pair, violation, leg, other)
+  }
+}
+
+spec fn Pair.is_taken_in(self, count: Rational, violation: Violation) -> Bool {
+  opaque
+  violation.spans(count)
+    and @is_one_encounter(violation.witness, count)
+    and @is_no_closer(count, violation)
+}
+
+proof fn legs_take_in(pair: Pair, violation: Violation, a: Leg, b: Leg, count: Rational) {
+  require pair.a.legs.has(a), pair.b.legs.has(b), a.covers(count), b.covers(count)
+  require violation.takes_in(count, a, b, pair.terms)
+  claim pair.is_taken_in(count, violation)
+
+  any_legs_will_do(pair, a, b, count)
+  one_encounter_on_legs(pair, a, b, violation.witness, count)
+  least = violation.squared_distance.value()
+  prove every leg in pair.a.legs {
+    every other in pair.b.legs {
+      if leg.covers(count) and other.covers(count) {
+        least.is_at_most(squared_distance(leg.motion, other.motion, count))
+      }
+    }
+  } by {
+    order_is_transitive(
+      least,
+      squared_distance(a.motion, b.motion, count),
+      squared_distance(leg.motion, other.motion, count),
+    )
   }
 }
 
 proof fn is_in_a_window(pair: Pair, violations: [Violation], count: Rational) {
   require pair.has_violations(violations), pair.is_too_close(count)
-  claim any violation in violations { spans(violation, count) }
+  claim any violation in violations { pair.is_taken_in(count, violation) }
 
   prove every leg in pair.a.legs {
     every other in pair.b.legs {
       if is_too_close(leg, other, count, pair.terms) {
-        any violation in violations { spans(violation, count) }
+        any violation in violations { pair.is_taken_in(count, violation) }
       }
     }
   } by {
-    prove not keep_apart(leg, other, pair.terms)
+    prove any violation in violations { violation.takes_in(count, leg, other, pair.terms) }
+    if violations.first_where(violation => violation.takes_in(count, leg, other, pair.terms))
+        is some(violation) {
+      legs_take_in(pair, violation, leg, other, count)
+    }
   }
 }
 
@@ -172,11 +200,13 @@ proof fn joined_to_itself(pair: Pair, violation: Violation) {
   require pair.has_violation(violation)
   claim pair.stands_for(violation, violation)
 
-  sums_up(pair, violation, violation.count.value())
+  sums_up(pair, violation)
 }
 
 spec fn carries_on(next: Violation, previous: Violation) -> Bool {
-  next.window.starts_too_close and next.window.from.value().equals(previous.window.until.value())
+  previous.window.ends_too_close
+    and next.window.starts_too_close
+    and next.window.from.value().equals(previous.window.until.value())
 }
 
 // The instant that the two windows share is in the same encounter as both violations.
@@ -184,11 +214,17 @@ proof fn continuing_is_joined(pair: Pair, previous: Violation, next: Violation) 
   require pair.has_violation(previous), pair.has_violation(next), carries_on(next, previous)
   claim pair.is_joined(previous, next)
 
-  joint = next.window.from.value()
-  sums_up(pair, previous, joint)
-  sums_up(pair, next, joint)
-  order_is_transitive(previous.window.from.value(), previous.window.until.value(), joint)
-  encounters_join(pair, previous.count.value(), joint, next.count.value())
+  (end, joint) = (previous.window.until.value(), next.window.from.value())
+  sums_up(pair, previous)
+  sums_up(pair, next)
+  order_is_transitive(previous.witness, end, joint)
+  part_of_encounter(pair, previous.witness, end, joint)
+  encounters_join(pair, previous.witness, joint, next.witness)
+}
+
+proof fn part_of_encounter(pair: Pair, s: Rational, t: Rational, inside: Rational) {
+  require pair.is_one_encounter(s, t), inside.is_within(s, t) or inside.is_within(t, s)
+  claim pair.is_one_encounter(s, inside) and pair.is_one_encounter(inside, t)
 }
 
 proof fn line_kept(pair: Pair, lines: [Violation], done: [Violation], next: Violation) {
@@ -205,31 +241,36 @@ proof fn line_replaced(pair: Pair, lines: [Violation], done: [Violation], next: 
   prove every violation in done {
     if pair.stands_for(last, violation) { pair.stands_for(next, violation) }
   } by {
-    encounters_join(pair, last.count.value(), next.count.value(), next.count.value())
+    encounters_join(pair, last.witness, next.witness, next.witness)
   }
 }
 
-proof fn stands_for_window(pair: Pair, line: Violation, violation: Violation, count: Rational) {
-  require pair.has_violation(violation), pair.stands_for(line, violation)
-  require spans(violation, count), pair.is_too_close(count)
-  claim pair.is_one_encounter(line.count.value(), count) and pair.is_no_closer(count, line)
+pub proof fn closer_is_no_closer(pair: Pair, closer: Violation, other: Violation, count: Rational) {
+  require closer.is_as_close_as(other), pair.is_no_closer(count, other)
+  claim pair.is_no_closer(count, closer)
 
-  sums_up(pair, violation, count)
-  encounters_join(pair, line.count.value(), violation.count.value(), count)
-  least = line.squared_distance.value()
-  prove every leg in pair.a.legs {
-    every other in pair.b.legs {
-      if leg.covers(count) and other.covers(count) {
-        least.is_at_most(squared_distance(leg.motion, other.motion, count))
+  least = closer.squared_distance.value()
+  prove every a in pair.a.legs {
+    every b in pair.b.legs {
+      if a.covers(count) and b.covers(count) {
+        least.is_at_most(squared_distance(a.motion, b.motion, count))
       }
     }
   } by {
     order_is_transitive(
       least,
-      violation.squared_distance.value(),
-      squared_distance(leg.motion, other.motion, count),
+      other.squared_distance.value(),
+      squared_distance(a.motion, b.motion, count),
     )
   }
+}
+
+proof fn stands_for_count(pair: Pair, line: Violation, violation: Violation, count: Rational) {
+  require pair.stands_for(line, violation), pair.is_taken_in(count, violation)
+  claim pair.is_one_encounter(line.witness, count) and pair.is_no_closer(count, line)
+
+  encounters_join(pair, line.witness, violation.witness, count)
+  closer_is_no_closer(pair, line, violation, count)
 }
 
 proof fn no_encounter_is_left_out(pair: Pair, lines: [Violation], violations: [Violation]) {
@@ -239,41 +280,47 @@ proof fn no_encounter_is_left_out(pair: Pair, lines: [Violation], violations: [V
   prove every count: Rational {
     if pair.is_too_close(count) {
       any line in lines {
-        pair.is_one_encounter(line.count.value(), count) and pair.is_no_closer(count, line)
+        pair.is_one_encounter(line.witness, count) and pair.is_no_closer(count, line)
       }
     }
   } by {
     is_in_a_window(pair, violations, count)
-    if violations.first_where(violation => spans(violation, count)) is some(violation) {
+    if violations.first_where(violation => pair.is_taken_in(count, violation)) is some(violation) {
       if lines.first_where(line => pair.stands_for(line, violation)) is some(line) {
-        stands_for_window(pair, line, violation, count)
+        stands_for_count(pair, line, violation, count)
       }
     }
   }
 }
 
-spec fn are_over_by(lines: [Violation], violation: Violation) -> Bool {
-  every line in lines {
-    line.count.value().is_at_most(violation.window.until.value())
-  }
+spec fn is_no_later(line: Violation, violation: Violation) -> Bool {
+  opaque
+  line.count.value().is_at_most(violation.count.value())
+    and line.witness.is_at_most(violation.witness)
 }
 
-proof fn stays_over(pair: Pair, lines: [Violation], violations: [Violation], i: Int) {
-  require pair.has_violations(violations), 0 <= i < violations.size
-  require if i > 0 { are_over_by(lines, violations[i - 1]) } else { lines.is_empty() }
-  claim every line in lines { line.count.value().is_at_most(violations[i].count.value()) }
-  claim are_over_by(lines, violations[i]) and are_over_by([violations[i]], violations[i])
+spec fn are_no_later(lines: [Violation], violation: Violation) -> Bool {
+  every line in lines { is_no_later(line, violation) }
+}
 
-  next = violations[i]
-  sums_up(pair, next, next.count.value())
+proof fn stays_no_later(pair: Pair, lines: [Violation], violations: [Violation], i: Int) {
+  require pair.has_violations(violations), 0 <= i < violations.size
+  require if i > 0 { are_no_later(lines, violations[i - 1]) } else { lines.is_empty() }
+  claim are_no_later(lines, violations[i]) and is_no_later(violations[i], violations[i])
+
   if i > 0 {
-    end = violations[i - 1].window.until.value()
-    prove violations[i - 1].is_over_by(next)
-    prove every line in lines {
-      line.count.value().is_at_most(next.count.value())
-        and line.count.value().is_at_most(next.window.until.value())
-    } by {
-      order_is_transitive(line.count.value(), end, next.count.value())
+    (previous, next) = (violations[i - 1], violations[i])
+    (end, start) = (previous.window.until.value(), next.window.from.value())
+    sums_up(pair, previous)
+    sums_up(pair, next)
+    prove previous.is_over_by(next)
+    order_is_transitive(previous.count.value(), end, start)
+    order_is_transitive(previous.count.value(), start, next.count.value())
+    order_is_transitive(previous.witness, end, start)
+    order_is_transitive(previous.witness, start, next.witness)
+    prove every line in lines { is_no_later(line, next) } by {
+      order_is_transitive(line.count.value(), previous.count.value(), next.count.value())
+      order_is_transitive(line.witness, previous.witness, next.witness)
     }
   }
 }
@@ -283,11 +330,11 @@ proof fn outside_window(pair: Pair, violations: [Violation], i: Int, k: Int, cou
   require pair.has_violations(violations), 0 < i < violations.size, 0 <= k < violations.size
   require violations[i - 1].window.until.value().is_below(count),
     count.is_below(violations[i].window.from.value())
-  claim not spans(violations[k], count)
+  claim not violations[k].spans(count)
 
   near = if k < i { violations[i - 1] } else { violations[i] }
   (from, until) = (near.window.from.value(), near.window.until.value())
-  sums_up(pair, near, count)
+  sums_up(pair, near)
   order_is_transitive(from, near.count.value(), until)
   if k < i - 1 {
     prove violations[k].is_over_by(near)
@@ -300,55 +347,71 @@ proof fn outside_window(pair: Pair, violations: [Violation], i: Int, k: Int, cou
   }
 }
 
-// A count on which the pair isn't too close, where one violation doesn't carry on from the last.
-spec fn parting(previous: Violation, next: Violation) -> Rational {
-  (end, start) = (previous.window.until.value(), next.window.from.value())
-  if end.is_below(start) { end.plus(start).times(Rational { top: 1, bottom: 2 }) } else { start }
-}
-
-proof fn pair_parts(pair: Pair, violations: [Violation], i: Int) {
+// The pair isn't too close halfway between two neighboring windows that don't meet.
+proof fn gap_parts(pair: Pair, violations: [Violation], i: Int) {
   require pair.has_violations(violations), 0 < i < violations.size
-  require not carries_on(violations[i], violations[i - 1])
 
-  spec (previous, next) = (violations[i - 1], violations[i])
-  spec count = parting(previous, next)
-  claim count.is_within(previous.window.until.value(), next.count.value())
-    and not pair.is_too_close(count)
+  spec (end, start) = (violations[i - 1].window.until.value(), violations[i].window.from.value())
+  claim if end.is_below(start) { not pair.is_one_encounter(end, start) }
 
-  (end, start) = (previous.window.until.value(), next.window.from.value())
-  prove previous.is_over_by(next)
-  sums_up(pair, next, count)
   if end.is_below(start) {
+    count = end.plus(start).times(Rational { top: 1, bottom: 2 })
     prove end.is_below(count) and count.is_below(start)
-    prove every k in 0..violations.size { not spans(violations[k], count) } by {
+    prove every k in 0..violations.size { not violations[k].spans(count) } by {
       outside_window(pair, violations, i, k, count)
     }
 
     if pair.is_too_close(count) { is_in_a_window(pair, violations, count) }
+    prove not pair.is_too_close(count)
   }
+}
+
+proof fn joined_carries_on(pair: Pair, violations: [Violation], i: Int) {
+  require pair.has_violations(violations), 0 < i < violations.size
+  require pair.is_joined(violations[i - 1], violations[i])
+  claim carries_on(violations[i], violations[i - 1])
+
+  (previous, next) = (violations[i - 1], violations[i])
+  (end, start) = (previous.window.until.value(), next.window.from.value())
+  prove previous.is_over_by(next)
+  sums_up(pair, previous)
+  sums_up(pair, next)
+  order_is_transitive(end, start, next.witness)
+  part_of_encounter(pair, previous.witness, next.witness, end)
+  part_of_encounter(pair, end, next.witness, start)
+  gap_parts(pair, violations, i)
 }
 
 proof fn new_encounter_is_apart(pair: Pair, lines: [Violation], violations: [Violation], i: Int) {
   require pair.has_violations(violations), 0 < i < violations.size
   require not carries_on(violations[i], violations[i - 1])
-  require pair.has_no_encounter_twice_in(lines), are_over_by(lines, violations[i - 1])
+  require pair.has_no_encounter_twice_in(lines), are_no_later(lines, violations[i - 1])
   claim pair.has_no_encounter_twice_in(lines + [violations[i]])
 
-  pair_parts(pair, violations, i)
-  prove every line in lines { pair.parts_between(line, violations[i]) }
+  (previous, next) = (violations[i - 1], violations[i])
+  stays_no_later(pair, lines, violations, i)
+  stays_no_later(pair, [previous], violations, i)
+  if pair.is_joined(previous, next) { joined_carries_on(pair, violations, i) }
+  prove every line in lines { pair.parts_between(line, next) } by {
+    prove is_no_later(line, previous) and is_no_later(previous, next) and is_no_later(line, next)
+    if pair.is_joined(line, next) {
+      part_of_encounter(pair, line.witness, next.witness, previous.witness)
+    }
+  }
 }
 
 proof fn replacement_is_apart(pair: Pair, lines: [Violation], next: Violation) {
   require pair.has_no_encounter_twice_in(lines),
     lines.size > 0,
     pair.is_joined(lines[lines.size - 1], next)
-  require every line in lines { line.count.value().is_at_most(next.count.value()) }
+  require are_no_later(lines, next)
   claim pair.has_no_encounter_twice_in(lines.with_item_at(lines.size - 1, next))
 
   last = lines[lines.size - 1]
   prove every i in 0..lines.size - 1 { pair.parts_between(lines[i], next) } by {
+    prove is_no_later(lines[i], next)
     if pair.is_joined(lines[i], next) {
-      encounters_join(pair, lines[i].count.value(), next.count.value(), last.count.value())
+      encounters_join(pair, lines[i].witness, next.witness, last.witness)
     }
   }
 }

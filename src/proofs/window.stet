@@ -232,6 +232,12 @@ proof fn violation_is_found(scene: Scene, need: Need, closest: Approach, violati
 
   violation_happens(scene, need, closest, violation)
   order_is_transitive(scene.from, closest.count.value(), scene.until)
+  prove every count: Rational {
+    if count.equals(violation.witness) { scene.is_too_close(count) }
+  } by {
+    still_too_close(scene, violation.witness, count)
+  }
+
   end_is_judged(scene, need, violation.witness, scene.from)
   end_is_judged(scene, need, violation.witness, scene.until)
   prove every count: Rational {
