@@ -11,7 +11,7 @@ pub data Rule {
   distance: Fraction,
   partner: Text?,  // The key of their name.
   line: Int,
-}
+} where distance.numerator.sign() >= 0
 
 pub spec fn Rule.covers(self, count: Rational) -> Bool {
   count.is_within(@from.value(), @until.value())

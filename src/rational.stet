@@ -57,3 +57,8 @@ pub proof fn roots_keep_order(a: Rational, b: Rational) {
   require b.top >= 0, a.squared().is_below(b.squared())
   claim a.is_below(b)
 }
+
+pub proof fn sum_has_room(base: Rational, part: Rational, a: Rational, b: Rational) {
+  require a.top >= 0, b.top >= 0, part.is_at_most(a) or part.is_at_most(b)
+  claim base.plus(part).is_at_most(base.plus(a).plus(b)) and base.is_at_most(base.plus(a).plus(b))
+}
