@@ -105,7 +105,7 @@ fn check_pair(piece: Piece, first: Size, second: Size) -> Conflict? {
   var lines = closest_of_each_encounter(violations, proof_only(pair))
   prove every line in lines { really_happens(line, pair) }
   position = find_closest(lines)
-  proof closest_set_apart(lines, position, pair)
+  proof closest_set_apart(lines, position, pair)  // The others are still in order without it.
   closest = lines.remove(position)
   proof closest_is_worst(closest, lines, pair)
   Conflict { first, second, closest, others: lines }

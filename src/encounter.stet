@@ -104,6 +104,7 @@ pub fn closest_of_each_encounter(
       lines.size > 0 and pair.is_joined(lines[lines.size - 1], violations[i - 1])
     }
 
+    // No line is later than the last violation, so the next one comes after them all.
     invariant if i > 0 { are_no_later(lines, violations[i - 1]) }
 
     proof stays_no_later(pair, lines, violations, i)

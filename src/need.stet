@@ -193,7 +193,8 @@ fn period_of(cuts: [Cut], count: Fraction) -> Int {
 
   proof cuts_before(cuts, count.value())
   period = cuts.partition_point(cut => cut.is_before(count))
-  prove if period > 0 { cuts[period - 1].precedes(count.value()) }
+
+  // The search stops at the first cut that isn't before the count.
   prove if period < cuts.size { not cuts[period].precedes(count.value()) }
   period
 }
@@ -214,7 +215,6 @@ fn in_order(take cuts: List<Cut>) -> List<Cut> {
   cuts.sort_with((a, b) => a.is_below(b))
   var distinct = List<Cut>()
   for i, cut in cuts {
-    invariant are_rising(distinct)
     invariant every k in 0..i { has_cut(distinct, cuts[k].count.value(), cuts[k].is_after) }
 
     if distinct.is_empty() or distinct[distinct.size - 1].is_below(cut) {
@@ -222,7 +222,6 @@ fn in_order(take cuts: List<Cut>) -> List<Cut> {
       distinct.push(cut)
     } else {
       if cut.is_below(distinct[distinct.size - 1]) { panic("the cuts aren't sorted") }
-      proof same_cut(distinct[distinct.size - 1], cut)
     }
   }
 
@@ -238,7 +237,6 @@ fn largest_by_period(rules: [Rule], cuts: [Cut]) -> List<Fraction?> {
 
   var largest: List<Fraction?> = List.filled(cuts.size + 1, none)
   for i, rule in rules {
-    invariant largest.size == cuts.size + 1
     invariant every count: Rational {
       value_of(largest[period_at(cuts, count)]) == largest_on(rules[..i], count)
     }

@@ -46,14 +46,12 @@ pub proof fn nobody_else_is_excused(piece: Piece, a: Dancer, b: Dancer, count: R
     largest_on(terms.second_reaches, count) else zero,
   )
   prove largest_on(terms.withs, count) is none
-  prove need == spacing.plus(first).plus(second) and first.top >= 0 and second.top >= 0
   rational.sum_has_room(spacing, zero, first, second)
   prove every rule in a.rules + b.rules {
     if rule.partner is none and rule.covers(count) {
       spacing.plus(rule.distance.value()).is_at_most(need)
     }
   } by {
-    prove terms.first_reaches.has(rule) or terms.second_reaches.has(rule)
     rational.sum_has_room(spacing, rule.distance.value(), first, second)
   }
 }

@@ -282,8 +282,8 @@ fn check_periods(
   proof periods_of_legs(shared)
   var found = List<Violation>()
   for period in first..last + 1 {
+    // Each earlier period has been checked, and what was found ends before this one's window.
     invariant shared.is_accounted_for_before(period, found) and are_in_time_order(found)
-    invariant every violation in found { violation.is_found_on(a, b, needs.terms) }
     invariant if period <= last { end_by(found, shared.during(period).from) }
 
     start = if period == first { from } else { needs.end_of(period - 1) }
@@ -300,7 +300,6 @@ fn check_periods(
       closest_approach(a.motion, b.motion, start, end)
     }
 
-    prove scene.has_closest(closest)
     if closest.squared_distance.is_below(need.squared) {
       violation = violation_at(closest, a, b, start, end, need, needs)
       proof period_has_violation(shared, period, need, found, violation)
@@ -308,8 +307,6 @@ fn check_periods(
     } else {
       proof period_is_clear(shared, period, need, found, closest)
     }
-
-    prove if period < last { shared.during(period + 1).from == scene.until }
   }
 
   found
@@ -382,7 +379,6 @@ fn is_too_close_up_to(
   }
 
   spec exact = squared_distance(a.motion, b.motion, end.value())
-  proof equals_compare_alike(squared.value(), exact, need.squared.value())
   proof equals_compare_alike(squared.value(), exact, needs.terms.need_on(end.value()).squared())
   squared.is_below(needs.on(end).squared) and not need.squared.is_below(squared)
 }

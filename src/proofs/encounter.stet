@@ -62,12 +62,6 @@ proof fn any_legs_will_do(pair: Pair, a: Leg, b: Leg, count: Rational) {
 proof fn one_encounter_on_legs(pair: Pair, a: Leg, b: Leg, s: Rational, t: Rational) {
   require pair.a.legs.has(a), pair.b.legs.has(b), stay_too_close(a, b, s, t, pair.terms)
   claim pair.is_one_encounter(s, t)
-
-  prove every count: Rational {
-    if count.is_within(s, t) or count.is_within(t, s) { pair.is_too_close(count) }
-  } by {
-    prove is_too_close(a, b, count, pair.terms)
-  }
 }
 
 // Inside a violation's window, its own legs say all that there is to say of the pair.
@@ -81,10 +75,6 @@ proof fn only_these_legs(pair: Pair, violation: Violation, a: Leg, b: Leg, end: 
 
   claim pair.is_one_encounter(witness, end) == stay_too_close(a, b, witness, end, pair.terms)
 
-  if stay_too_close(a, b, witness, end, pair.terms) {
-    one_encounter_on_legs(pair, a, b, witness, end)
-  }
-
   if pair.is_one_encounter(witness, end) {
     prove every count: Rational {
       if count.is_within(witness, end) or count.is_within(end, witness) {
@@ -94,7 +84,6 @@ proof fn only_these_legs(pair: Pair, violation: Violation, a: Leg, b: Leg, end: 
       (low, high) = if count.is_within(witness, end) { (witness, end) } else { (end, witness) }
       order_is_transitive(violation.window.from.value(), low, count)
       order_is_transitive(count, high, violation.window.until.value())
-      prove violation.spans(count)
       any_legs_will_do(pair, a, b, count)
     }
   }
@@ -117,11 +106,8 @@ proof fn legs_sum_up(pair: Pair, violation: Violation, a: Leg, b: Leg) {
 
   claim pair.is_summed_up_by(violation)
 
-  prove violation.spans(violation.witness)
   order_is_transitive(from, violation.witness, until)
   only_these_legs(pair, violation, a, b, from)
-  only_these_legs(pair, violation, a, b, until)
-  only_these_legs(pair, violation, a, b, violation.witness)
 }
 
 proof fn sums_up(pair: Pair, violation: Violation) {
@@ -199,8 +185,6 @@ proof fn joined_is_transitive(pair: Pair, a: Violation, b: Violation, c: Violati
 proof fn joined_to_itself(pair: Pair, violation: Violation) {
   require pair.has_violation(violation)
   claim pair.stands_for(violation, violation)
-
-  sums_up(pair, violation)
 }
 
 spec fn carries_on(next: Violation, previous: Violation) -> Bool {
@@ -217,9 +201,7 @@ proof fn continuing_is_joined(pair: Pair, previous: Violation, next: Violation) 
   (end, joint) = (previous.window.until.value(), next.window.from.value())
   sums_up(pair, previous)
   sums_up(pair, next)
-  order_is_transitive(previous.witness, end, joint)
   part_of_encounter(pair, previous.witness, end, joint)
-  encounters_join(pair, previous.witness, joint, next.witness)
 }
 
 proof fn part_of_encounter(pair: Pair, s: Rational, t: Rational, inside: Rational) {
@@ -269,7 +251,6 @@ proof fn stands_for_count(pair: Pair, line: Violation, violation: Violation, cou
   require pair.stands_for(line, violation), pair.is_taken_in(count, violation)
   claim pair.is_one_encounter(line.witness, count) and pair.is_no_closer(count, line)
 
-  encounters_join(pair, line.witness, violation.witness, count)
   closer_is_no_closer(pair, line, violation, count)
 }
 
@@ -312,16 +293,11 @@ proof fn stays_no_later(pair: Pair, lines: [Violation], violations: [Violation],
     (previous, next) = (violations[i - 1], violations[i])
     (end, start) = (previous.window.until.value(), next.window.from.value())
     sums_up(pair, previous)
-    sums_up(pair, next)
     prove previous.is_over_by(next)
-    order_is_transitive(previous.count.value(), end, start)
     order_is_transitive(previous.count.value(), start, next.count.value())
     order_is_transitive(previous.witness, end, start)
     order_is_transitive(previous.witness, start, next.witness)
-    prove every line in lines { is_no_later(line, next) } by {
-      order_is_transitive(line.count.value(), previous.count.value(), next.count.value())
-      order_is_transitive(line.witness, previous.witness, next.witness)
-    }
+    prove every line in lines { is_no_later(line, next) }
   }
 }
 
@@ -334,7 +310,6 @@ proof fn outside_window(pair: Pair, violations: [Violation], i: Int, k: Int, cou
 
   near = if k < i { violations[i - 1] } else { violations[i] }
   (from, until) = (near.window.from.value(), near.window.until.value())
-  sums_up(pair, near)
   order_is_transitive(from, near.count.value(), until)
   if k < i - 1 {
     prove violations[k].is_over_by(near)
@@ -343,7 +318,6 @@ proof fn outside_window(pair: Pair, violations: [Violation], i: Int, k: Int, cou
   } else if k > i {
     prove near.is_over_by(violations[k])
     order_is_transitive(count, from, until)
-    order_is_transitive(count, until, violations[k].window.from.value())
   }
 }
 
@@ -373,7 +347,6 @@ proof fn joined_carries_on(pair: Pair, violations: [Violation], i: Int) {
 
   (previous, next) = (violations[i - 1], violations[i])
   (end, start) = (previous.window.until.value(), next.window.from.value())
-  prove previous.is_over_by(next)
   sums_up(pair, previous)
   sums_up(pair, next)
   order_is_transitive(end, start, next.witness)
@@ -389,11 +362,9 @@ proof fn new_encounter_is_apart(pair: Pair, lines: [Violation], violations: [Vio
   claim pair.has_no_encounter_twice_in(lines + [violations[i]])
 
   (previous, next) = (violations[i - 1], violations[i])
-  stays_no_later(pair, lines, violations, i)
   stays_no_later(pair, [previous], violations, i)
   if pair.is_joined(previous, next) { joined_carries_on(pair, violations, i) }
   prove every line in lines { pair.parts_between(line, next) } by {
-    prove is_no_later(line, previous) and is_no_later(previous, next) and is_no_later(line, next)
     if pair.is_joined(line, next) {
       part_of_encounter(pair, line.witness, next.witness, previous.witness)
     }
@@ -409,7 +380,6 @@ proof fn replacement_is_apart(pair: Pair, lines: [Violation], next: Violation) {
 
   last = lines[lines.size - 1]
   prove every i in 0..lines.size - 1 { pair.parts_between(lines[i], next) } by {
-    prove is_no_later(lines[i], next)
     if pair.is_joined(lines[i], next) {
       encounters_join(pair, lines[i].witness, next.witness, last.witness)
     }

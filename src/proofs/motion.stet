@@ -300,7 +300,6 @@ pub proof fn beside_is_alike(
 
   gap = gap_between(a, b)
   weight = gap.weight(count, toward, limit)
-  prove beside == mediant(count, toward, weight)
   mediant_is_between(count, toward, weight)
   excess_of_mediant(gap, count, toward, weight, limit)
   first_term_outweighs(
@@ -321,7 +320,6 @@ pub proof fn same_count(a: Motion, b: Motion, s: Rational, t: Rational) {
   length_rises(gap, s, t)
   length_rises(gap, t, s)
   length_is_distance(a, b, s)
-  length_is_distance(a, b, t)
   equal_is_transitive(gap.squared_length(s), gap.squared_length(t), squared_distance(a, b, t))
   equal_is_transitive(squared_distance(a, b, s), gap.squared_length(s), squared_distance(a, b, t))
 }

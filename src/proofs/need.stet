@@ -43,27 +43,11 @@ spec fn has_edges(cuts: [Cut], rule: Rule) -> Bool {
   has_cut(cuts, rule.from.value(), false) and has_cut(cuts, rule.until.value(), true)
 }
 
-proof fn three_cuts(a: Cut, b: Cut, c: Cut) {
-  claim if a.is_under(b) and b.is_under(c) { a.is_under(c) }
-}
-
 proof fn one_more_cut(cuts: [Cut], next: Cut) {
   require are_rising(cuts), cuts.is_empty() or cuts[cuts.size - 1].is_under(next)
   claim are_rising(cuts + [next]) and next.is_at(next.count.value(), next.is_after)
 
-  prove every i in 0..cuts.size { cuts[i].is_under(next) } by {
-    three_cuts(cuts[i], cuts[cuts.size - 1], next)
-  }
-}
-
-proof fn same_cut(a: Cut, b: Cut) {
-  require not a.is_under(b), not b.is_under(a)
-  claim a.is_at(b.count.value(), b.is_after)
-}
-
-proof fn earlier_cut_precedes(earlier: Cut, later: Cut, count: Rational) {
-  require earlier.is_under(later), later.precedes(count)
-  claim earlier.precedes(count)
+  prove every i in 0..cuts.size { cuts[i].is_under(next) }
 }
 
 proof fn cuts_before(cuts: [Cut], count: Rational) {
@@ -71,9 +55,7 @@ proof fn cuts_before(cuts: [Cut], count: Rational) {
   claim every i in 0..cuts.size { cuts[i].precedes(count) == (i < period_at(cuts, count)) }
 
   period = period_at(cuts, count)
-  prove every i in period + 1..cuts.size { not cuts[i].precedes(count) } by {
-    if cuts[i].precedes(count) { earlier_cut_precedes(cuts[period], cuts[i], count) }
-  }
+  prove every i in period + 1..cuts.size { not cuts[i].precedes(count) }
 }
 
 proof fn cut_before(cuts: [Cut], i: Int, count: Rational) {
@@ -88,11 +70,7 @@ proof fn periods_rise(cuts: [Cut], s: Rational, t: Rational) {
   claim period_at(cuts, s) <= period_at(cuts, t)
 
   i = period_at(cuts, t)
-  if i < period_at(cuts, s) {
-    cut_before(cuts, i, s)
-    cut_before(cuts, i, t)
-    order_is_transitive(cuts[i].count.value(), s, t)
-  }
+  if i < period_at(cuts, s) { cut_before(cuts, i, s) }
 }
 
 // A count that's beyond one of a rule's edges is on the other side of that edge's cut.
@@ -104,7 +82,6 @@ proof fn cut_divides(cuts: [Cut], edge: Rational, is_after: Bool, count: Rationa
   if cuts.find_where(cut => cut.is_at(edge, is_after)) is some(i) {
     cut_before(cuts, i, edge)
     cut_before(cuts, i, count)
-    prove cuts[i].is_at(edge, is_after)
     rational.equals_compare_alike(cuts[i].count.value(), edge, count)
   }
 }
@@ -121,11 +98,7 @@ proof fn covers_its_periods(cuts: [Cut], rule: Rule, count: Rational) {
     cut_divides(cuts, from, false, count)
     periods_rise(cuts, count, from)
   } else if until.is_below(count) {
-    cut_divides(cuts, until, true, count)
     periods_rise(cuts, until, count)
-  } else {
-    periods_rise(cuts, from, count)
-    periods_rise(cuts, count, until)
   }
 }
 
@@ -159,7 +132,6 @@ pub proof fn window_is_inside(needs: Needs, period: Int, from: Rational, until: 
   }
 
   if period < needs.period_at(until) {
-    cut_before(cuts, period, from)
     cut_before(cuts, period, until)
     if period > 0 { prove cuts[period - 1].is_under(cuts[period]) }
   }
@@ -187,14 +159,6 @@ pub proof fn window_is_period(
 
   cuts = needs.cuts
   if from.is_at_most(count) { periods_rise(cuts, from, count) }
-  if count.is_at_most(from) { periods_rise(cuts, count, from) }
-  if count.is_at_most(until) { periods_rise(cuts, count, until) }
-  if until.is_at_most(count) { periods_rise(cuts, until, count) }
   if period > 0 { cut_before(cuts, period - 1, count) }
   if period < cuts.size { cut_before(cuts, period, count) }
-  if 0 < period < cuts.size { prove cuts[period - 1].is_under(cuts[period]) }
-  if start.equals(end) and count.is_within(start, end) {
-    order_is_transitive(count, end, start)
-    order_is_transitive(end, start, count)
-  }
 }

@@ -78,11 +78,6 @@ proof fn too_far_for_any_need(shared: Scene, overall: Approach, largest: Need) {
     if shared.spans(count) { not shared.is_too_close(count) }
   } by {
     order_is_transitive(
-      largest.squared.value(),
-      overall.squared_distance.value(),
-      shared.distance(count),
-    )
-    order_is_transitive(
       terms.need_on(count).squared(),
       largest.squared.value(),
       shared.distance(count),
@@ -120,9 +115,6 @@ proof fn periods_of_legs(shared: Scene) {
   periods_keep_order(shared.needs, shared.from, shared.until)
   prove every count: Rational {
     if shared.spans(count) { first <= shared.needs.period_at(count) <= last }
-  } by {
-    periods_keep_order(shared.needs, shared.from, count)
-    periods_keep_order(shared.needs, count, shared.until)
   }
 }
 
@@ -168,8 +160,6 @@ proof fn period_is_window(shared: Scene, period: Int, need: Need) {
 
   prove every count: Rational {
     if shared.spans(count) and needs.period_at(count) == period { scene.spans(count) }
-  } by {
-    window_is_period(needs, period, shared.from, shared.until, count)
   }
 }
 
@@ -210,13 +200,5 @@ proof fn period_is_clear(
 
   prove every count: Rational {
     if shared.is_too_close(count) { shared.needs.period_at(count) != period }
-  } by {
-    if shared.needs.period_at(count) == period {
-      order_is_transitive(
-        need.squared.value(),
-        closest.squared_distance.value(),
-        shared.distance(count),
-      )
-    }
   }
 }

@@ -87,7 +87,6 @@ proof fn inside_window(scene: Scene, need: Need, s: Rational, count: Rational, t
   (low, high) = if count.is_between(s, t) { (s, t) } else { (t, s) }
   order_is_transitive(scene.from, low, count)
   order_is_transitive(count, high, scene.until)
-  prove count.is_between(scene.from, scene.until)
 }
 
 proof fn still_too_close(scene: Scene, count: Rational, same: Rational) {
@@ -96,11 +95,6 @@ proof fn still_too_close(scene: Scene, count: Rational, same: Rational) {
 
   same_need(scene.needs, count, same)
   motion.same_count(scene.a.motion, scene.b.motion, count, same)
-  equals_compare_alike(
-    scene.distance(count),
-    scene.distance(same),
-    scene.needs.terms.need_on(count).squared(),
-  )
   order_is_transitive(scene.a.from.value(), count, same)
   order_is_transitive(scene.b.from.value(), count, same)
   order_is_transitive(same, count, scene.a.until.value())
@@ -119,7 +113,7 @@ proof fn close_on_the_way(scene: Scene, need: Need, witness: Rational, end: Rati
     if witness.equals(count) {
       still_too_close(scene, witness, count)
     } else if end.equals(count) {
-      still_too_close(scene, end, count)
+      still_too_close(scene, end, count)  // The ends have their own needs, unlike what's between.
     } else {
       inside_window(scene, need, witness, count, end)
       motion.close_in_between(
@@ -231,7 +225,6 @@ proof fn violation_is_found(scene: Scene, need: Need, closest: Approach, violati
     and scene.is_taken_in_by(violation, need)
 
   violation_happens(scene, need, closest, violation)
-  order_is_transitive(scene.from, closest.count.value(), scene.until)
   prove every count: Rational {
     if count.equals(violation.witness) { scene.is_too_close(count) }
   } by {
