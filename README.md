@@ -42,20 +42,72 @@ This is examples/trio.txt:
 | Line | Meaning |
 |-|-|
 | `spacing DISTANCE` | The least distance allowed between two dancers, in the same unit as X and Y |
-| `dancer NAME` | The lines below are this dancer's, in order of their counts |
+| `dancer NAME` | The lines below are this dancer's, with the positions in order of their counts |
 | `at COUNT X Y` | They reach this position on this count, in a straight line at steady speed |
 | `exit COUNT X Y` | The same, and then they're off the floor |
 | `enter COUNT X Y` | They appear here on this count, for the first time or after an `exit` |
+| `with FROM TO DISTANCE NAME` | During those counts, they and NAME need just DISTANCE between them. It's 0 for a lift |
+| `reach FROM TO DISTANCE` | During those counts, they need DISTANCE more from everyone |
 
 - A number is whole, a decimal or a fraction, such as `3`, `-2.5` or `13/3`. A `#` begins a comment.
-- The piece runs from the earliest count in the file to the latest. Unless told to enter or exit, a
+- The piece runs from the earliest position's count to the latest's. Unless told to enter or exit, a
   dancer stands on their first position from the start, and on their last one to the end. To pause
   in between, give the same position on two counts.
 - A dancer is on the floor at the very moment of an entrance or an exit.
 
+## Partners and props
+`with` and `reach` lines can go anywhere among a dancer's own lines, in any order. This is
+examples/lift.txt:
+
+    spacing 1
+
+    dancer Ana
+      at     0    0    0
+      with   3    12   0    Ben    # a lift, from count 3 to count 12
+
+    dancer Ben
+      at     0    4    0
+      at     4    0    0
+      at     12   0    0
+      at     16   4    0
+
+    dancer Chloe
+      reach  0    8    1.5         # she has a flag until count 8
+      at     0    -4   2
+      at     8    4    2
+
+Chloe's flag passes too near the couple, and Ana's `with` line ends before Ben has moved away:
+
+    Ana and Chloe
+      closest on count 4, 2 apart (needs 2.5): Ana at (0, 0), Chloe at (0, 2)
+
+    Ben and Chloe
+      closest on count 4, 2 apart (needs 2.5): Ben at (0, 0), Chloe at (0, 2)
+
+    Ana and Ben
+      closest just after count 12, 0 apart: Ana at (0, 0), Ben at (0, 0)
+
+    Checked 3 dancers. 3 pairs come too close.
+
+- FROM and TO are both included. NAME is the rest of the line, in any case, and may be a dancer
+  further down.
+- If a `with` line for a pair covers a moment, under either dancer, they need its distance, whatever
+  the spacing or any reach. If several do, the largest applies.
+- Otherwise they need the spacing plus each one's reach. Where a dancer's `reach` lines overlap, the
+  largest applies.
+- A pair is too close when it's nearer than it then needs. Precisely that distance passes.
+- These lines move nobody, put nobody on the floor, and don't lengthen the piece.
+
 ## The report
 Pairs are listed in the order of their closest approach. If a pair comes too close at other times
-too, each of those gets a line that begins with `also`.
+too, each of those gets a line that begins with `also`. An encounter is one unbroken stretch of
+being too close, and has one line even if the need changes during it.
+
+A line gives the need that it breaks, always exactly, unless that's the spacing. If an encounter is
+closest at the very edge of a `with` line, on a count where the pair is allowed, its line says
+`just before` or `just after` that count. It has the places and the distance on the count, and the
+need on that side of it. If a file has any `with` or `reach` line, the summary says `too close` in
+place of giving the spacing.
 
 A `~` marks a number that was rounded to three places. Distances are rounded down, so one that's too
 close never looks far enough. With `--exact` nothing is rounded, and Ana and Chloe's line becomes:
@@ -63,27 +115,37 @@ close never looks far enough. With `--exact` nothing is rounded, and Ana and Chl
       closest on count 9, sqrt(65/196) apart: Ana at (6, 16/7), Chloe at (6.5, 2)
 
 Every pair is checked on every move. 30 dancers with 200 positions each take about 0.1 s, 300 with
-100 each take 5 to 10 s, and 1,000 take one to two minutes.
+100 each take 5 to 10 s, and 1,000 take one to two minutes. A few `with` or `reach` lines for each
+dancer add about 5% to that, or up to half if most pairs come too close. With as many of those lines
+as positions, it takes about twice as long.
 
 ## What's proved, and what's only tested
 These are proved, from the bytes of the file to the list of pairs and the exit code. They hold for
 numbers of any size, and for every moment that's a whole or fractional count.
 
 - **The file.** One that's accepted has exactly one spacing, and every other line that isn't blank
-  or a comment is a dancer, or a position of the dancer above it. Each number is read exactly. Each
-  dancer's counts rise, and they come back with `enter` after an `exit`, and never enter again
-  without one. src/layout.stet states the layout.
-- **The piece.** It has each of those dancers, in order, and runs from the earliest count in the
-  file to the latest. A dancer's route is made of just the moves and holds that their own lines call
-  for. Each move is straight and steady, and meets the positions at both its ends on their counts.
-  Nobody is ever in two places at once.
-- **The pairs.** If two dancers on the floor are ever closer than the spacing, the pair is listed,
-  and only once. A pair is never closer than at its `closest` moment.
-- **A pair's lines.** At the moment of each, `closest` or `also`, the two really are too close, in
-  the places and at the distance given. Each unbroken stretch of time in which they're too close has
-  exactly one line, for its closest moment. The `also` lines are in order of time.
+  or a comment is a dancer, or a position, `with` or `reach` line of the dancer above it. Each number
+  is read exactly. Each dancer's counts rise, and they come back with `enter` after an `exit`, and
+  never enter again without one. FROM is below TO, and no distance is negative. src/layout.stet
+  states the layout.
+- **The piece.** It has each of those dancers, in order, and runs from the earliest position's count
+  to the latest's. A dancer's route is made of just the moves and holds that their own positions
+  call for. Each move is straight and steady, and meets the positions at both its ends on their
+  counts. Nobody is ever in two places at once.
+- **The need.** What a pair needs at each moment is as "Partners and props" says. Unless one of
+  their own `with` lines covers the moment, it's at least the spacing plus either one's reach.
+  Matching a `with` line's NAME to its dancer is only tested. The library's sort isn't proved for
+  these counts, so its order is checked on every call.
+- **The pairs.** If two dancers on the floor are ever nearer than they need, the pair is listed, and
+  only once. A pair that always keeps what it needs isn't listed. Whenever a pair is too close, it's
+  no closer than on its `closest` line.
+- **A pair's lines.** On the count of each, `closest` or `also`, the two really are in the places
+  and at the distance given, which is less than the line's need. For `on count`, that's their need
+  on the count. For `just before` or `just after`, they're allowed on the count, and break that need
+  for some time right up to it, on that side. Each unbroken stretch of time in which they're too
+  close has exactly one line, for its closest approach. The `also` lines are in order of time.
 - **Rounding.** The rounding for counts and places gives the nearest thousandth. The one for
-  distances rounds down, so one that's too close is still below the spacing. That relies on the
+  distances rounds down, so one that's too close is still below the need. That relies on the
   library's square root, which isn't proved, so its answer is checked on every call.
 - **The verdict.** Checking a file gives exit code 0 or 1 only if the file was read and accepted,
   and the report was printed with a part for each listed pair and then the summary. Once it's
@@ -91,18 +153,19 @@ numbers of any size, and for every moment that's a whole or fractional count.
 
 The proofs say nothing of a run that crashes or runs out of memory, and these are only tested:
 - That a good file is accepted, and what's said about a bad one.
-- Dancers' names: how they're read from their lines, and which ones are refused, such as one
-  that has a position in it.
+- Dancers' names: how they're read from their lines, which dancer a `with` line names, and which
+  names are refused, such as an unknown partner or a name that has a position in it.
 - Refusing a file that isn't UTF-8, or that has a line break hidden in a comment.
 - The order of the pairs, and the choice among moments that are equally close.
 - Turning a pair and the summary into text: the words and digits, the `~`, which rounding each
-  number gets, and the fractions of `--exact`.
+  number gets, when a need is shown, and the fractions of `--exact`.
 - The command line, and getting the file's bytes.
 
 The tests compare the whole report, rounded and exact, with that of a separate, plain checker, on
-generated pieces with small, huge and tiny numbers. They also damage a file in many ways. It has to
-be refused just when a separate reader can't understand it, and otherwise get the plain checker's
-report. If two lines without comments run together, the file has to be refused or keep its report.
+generated pieces with small, huge and tiny numbers, with and without partners and props. They also
+damage a file in many ways. It has to be refused just when a separate reader can't understand it,
+and otherwise get the plain checker's report. If two lines without comments run together, the file
+has to be refused or keep its report.
 
 Damage that leaves a valid file can't be noticed, and can hide a collision. That includes a lost
 line, a changed digit, a line that has run into the comment above it, and a file that was cut short.
