@@ -116,8 +116,9 @@ close never looks far enough. With `--exact` nothing is rounded, and Ana and Chl
 
 Every pair is checked on every move. 30 dancers with 200 positions each take about 0.1 s, 300 with
 100 each take 5 to 10 s, and 1,000 take one to two minutes. A few `with` or `reach` lines for each
-dancer add about 5% to that, or up to half if most pairs come too close. With as many of those lines
-as positions, it takes about twice as long.
+dancer add up to a fifth to that, or about half if the piece has few positions or most pairs come
+too close. With as many of those lines as positions, it takes about twice as long. Lines that all
+overlap cost more: 10,000 of them take about a second for each pair that they bear on.
 
 ## What's proved, and what's only tested
 These are proved, from the bytes of the file to the list of pairs and the exit code. They hold for
