@@ -4,6 +4,9 @@
 None.
 
 ## Rules that must always hold
+With `--from` or `--to`, rules 1, 2, 3 and 7 are about the counts in that passage, and an encounter
+is just the part of it that's in the passage.
+
 1. If two dancers on the floor are ever nearer than they need at that moment, the report names them,
    however brief it is, and even if one or both are standing still. A `with` line excuses only its
    own pair, and only during its own counts.
@@ -14,9 +17,12 @@ None.
    leaves the floor unless the file says so. `with` and `reach` lines move nobody, put nobody on the
    floor, and don't lengthen the piece.
 5. No number overflows or is rounded before it's displayed, however large or fine it is.
-6. A file that can't be understood is refused. It never passes as clear.
+6. A file that can't be understood is refused. It never passes as clear, even if its mistake is
+   outside the passage.
 7. A pair is listed once, and each of its encounters has exactly one line, which is a real violation.
 8. A distance that's too close is never displayed as far enough.
+9. Every line of the report is for a count in the passage. So none is for `just before` its first
+   count, or `just after` its last.
 
 ## Other rules
 - If a pair is equally close at several moments, the earliest is given.
@@ -33,13 +39,19 @@ None.
 - A `with` or `reach` line is refused if it comes before any dancer, has a word missing or a negative
   distance, or if FROM isn't below TO. So is a `reach` line with extra words, and a `with` line whose
   NAME is the dancer's own or nobody's. NAME is matched as repeated names are.
-- A `with` or `reach` line changes the summary's wording even if its counts are outside the piece.
+- A `with` or `reach` line changes the summary's wording even if its counts are outside the piece
+  or the passage.
 - Names may have spaces, but no `#` or control characters. Two that differ only in case, or in how
   an accent was typed, count as the same name, which is refused.
 - A name can hold numbers, but not three in a row, since those look like a position that belongs on
   its own line. So `dancer Rank 3 12` is accepted, and `dancer Ben at 4 -3 0` is refused.
 - A dancer needs at least one position, and can't have two on the same count. A file with fewer than
-  two dancers is clear.
+  two dancers is clear. But one with no dancers has no counts, so any passage of it is refused.
+- A passage that shares just one count with the piece is checked on that count, as `--from 40` is if
+  the piece ends on count 40. A passage of the piece in which nobody is on the floor is clear.
+- A line's count is rounded as usual, even at a passage's end. So with `--from 1/3`, a line for that
+  very count says `~0.333`.
+- If `--from` or `--to` is given twice, the last one applies.
 - Counts may be negative. Keywords are in lower case, and indentation is ignored.
 - The file is UTF-8, with LF, CR LF or CR at the ends of lines. Only one mistake is reported a run.
 - A comment can't hold another kind of line break (VT, FF, U+0085, U+2028 or U+2029), since an
