@@ -3,6 +3,7 @@ part proofs/route
 
 import ./fraction { Fraction }
 import ./motion { Mark, Motion, Point }
+import ./passage { Passage, Span }
 import ./rational { Rational, equal_is_transitive, order_is_transitive }
 
 // Each puts the dancer on a mark. They're off the floor before an `enter`, and after an `exit`.
@@ -138,6 +139,18 @@ pub fn Route.of(cues: [Cue], start: Fraction, end: Fraction) -> Route {
   }
 
   route
+}
+
+// Returns the route of a dancer who is only on the floor during the passage. A leg that just
+// touches the passage is kept for that instant, which may be all that there is of an entrance or an
+// exit.
+pub fn Route.cut_to(self, passage: Passage) -> Route {
+  Route { legs: @legs.filter_map(leg => leg.cut_to(passage)) }
+}
+
+fn Leg.cut_to(self, passage: Passage) -> Leg? {
+  Span { from, until } = try passage.part_of(Span { from: @from, until: @until })
+  Leg { from, until, motion: @motion }
 }
 
 fn Route.add(edit self, take leg: Leg, joint: ProofOnly<Mark>) {

@@ -44,3 +44,27 @@ test "a dancer may be on the floor for just the first or the last instant" {
   route = route_of([cue(:exit, "0", "1", "1"), cue(:enter, "10", "2", "2")])
   expect route.is_at("0", "1", "1") and route.is_off("5") and route.is_at("10", "2", "2")
 }
+
+fn Route.between(self, from: Str, until: Str) -> Route {
+  @cut_to(Passage { from: number(from), until: number(until) })
+}
+
+test "a route that's cut to a passage is the same inside it, and has nothing outside it" {
+  route = route_of([cue(:at, "2", "1", "1"), cue(:at, "4", "5", "3")]).between("3", "6")
+  expect route.is_at("3", "3", "2") and route.is_at("3.5", "4", "2.5")
+  expect route.is_at(each("4", "6"), "5", "3")
+  expect route.is_off(each("0", "2.999", "6.001", "10"))
+}
+
+test "a passage keeps an exit on its first count, and an entrance on its last" {
+  route = route_of([cue(:exit, "3", "4", "0"), cue(:enter, "6", "9", "9")])
+  cut = route.between("3", "6")
+  expect cut.is_at("3", "4", "0") and cut.is_off("4") and cut.is_at("6", "9", "9")
+  expect route.between("3.001", "5.999").legs.is_empty()
+}
+
+test "a passage that's open or too long doesn't lengthen a route" {
+  route = route_of([cue(:at, "3", "1", "2")])
+  cut = route.cut_to(each(Passage { from: number("-5") }, Passage { until: number("15") }))
+  expect cut.legs == route.legs
+}

@@ -1,0 +1,27 @@
+// The counts that are to be checked.
+import ./fraction { Fraction }
+import ./rational { Rational }
+
+// From one count until another, including both.
+pub data Span { from: Fraction, until: Fraction }
+
+pub spec fn Span.covers(self, count: Rational) -> Bool {
+  count.is_within(@from.value(), @until.value())
+}
+
+// Both counts are included. With one left out, the passage has no limit on that side.
+pub data Passage { from: Fraction? = none, until: Fraction? = none }
+
+pub spec fn Passage.covers(self, count: Rational) -> Bool {
+  (if @from is some(from) { from.value().is_at_most(count) })
+    and if @until is some(until) { count.is_at_most(until.value()) }
+}
+
+pub fn Passage.is_whole_piece(self) -> Bool { @from is none and @until is none }
+
+// Returns the counts that are in both, which may be just one.
+pub fn Passage.part_of(self, span: Span) -> Span? {
+  from = if @from is some(first) and span.from.is_below(first) { first } else { span.from }
+  until = if @until is some(last) and last.is_below(span.until) { last } else { span.until }
+  if until.is_below(from) { none } else { Span { from, until } }
+}
