@@ -1,19 +1,25 @@
 import ./display
 import ./helpers { cue, is_point, number, rule }
 import ./need { Rule }
+import ./passage { Passage, Span }
 import ./route { Cue, Route }
 import ./violation { Side }
 
 // The piece runs from count 0 to count 10, with a spacing of 1. The rules are the first dancer's,
 // and each dancer's key is their position.
-fn conflicts_of(cast: [List<Cue>], rules: [Rule] = []) -> List<Conflict> {
+fn conflicts_of(
+  cast: [List<Cue>],
+  rules: [Rule] = [],
+  passage: Passage = Passage {},
+) -> List<Conflict> {
+  span = Span { from: number("0"), until: number("10") }
   var dancers = List<Dancer>()
   for i, cues in cast {
-    route = Route.of(cues, number("0"), number("10"))
+    route = Route.of(cues, span.from, span.until)
     dancers.push(Dancer { name: "", key: "{i}", route, rules: if i == 0 { rules } else { [] } })
   }
 
-  find_conflicts(Piece { spacing: number("1"), dancers })
+  find_conflicts(Piece { spacing: number("1"), span, dancers }.cut_to(passage))
 }
 
 fn standing(x: Str, y: Str) -> List<Cue> { [cue(:at, "0", x, y)] }
@@ -70,8 +76,12 @@ fn partnered(from: Str, until: Str, distance: Str) -> Rule {
 }
 
 // Returns the side, the count and the need of each line for a dancer and one who stands at (0, 0).
-fn lines_for(cues: List<Cue>, rules: [Rule]) -> List<(Side, Text, Text)> {
-  conflicts_of([standing("0", "0"), cues], rules)
+fn lines_for(
+  cues: List<Cue>,
+  rules: [Rule],
+  passage: Passage = Passage {},
+) -> List<(Side, Text, Text)> {
+  conflicts_of([standing("0", "0"), cues], rules, passage)
     .flat_map(conflict => [conflict.closest] + conflict.others)
     .map(line => (line.side, display.exact(line.count), display.exact(line.need)))
 }
@@ -114,4 +124,43 @@ test "two rules that share only an instant both apply then" {
 test "nobody is too close just before they enter, or just after they exit" {
   visitor: List<Cue> = [cue(:enter, "2", "0", "0"), cue(:exit, "3", "0", "0")]
   expect lines_for(visitor, [partnered("2", "3", "0")]).is_empty()
+}
+
+fn from_count(count: Str) -> Passage { Passage { from: number(count) } }
+fn up_to_count(count: Str) -> Passage { Passage { until: number(count) } }
+
+test "an encounter that a passage cuts through is closest at the cut" {
+  expect lines_for(passing(), [], from_count("5.5")) == [(:on, "5.5", "1")]
+  expect lines_for(passing(), [], up_to_count("13/3")) == [(:on, "13/3", "1")]
+
+  // They have precisely the spacing on counts 4 and 6.
+  expect lines_for(passing(), [], each(from_count("6"), up_to_count("4"))).is_empty()
+}
+
+test "a pair that keeps its distance is closest on the passage's first count" {
+  expect lines_for(standing("0.5", "0"), [], from_count("3")) == [(:on, "3", "1")]
+  expect lines_for(standing("0.5", "0"), [], from_count("-3")) == [(:on, "0", "1")]
+}
+
+test "no line is for just before a passage, or just after it" {
+  lift = [partnered("4.5", "5.5", "0")]
+  expect lines_for(passing(), lift, from_count("4.5")) == [(:just_after, "5.5", "1")]
+  expect lines_for(passing(), lift, up_to_count("5.5")) == [(:just_before, "4.5", "1")]
+  expect lines_for(passing(), lift, from_count("5.5")) == [(:just_after, "5.5", "1")]
+  expect lines_for(passing(), lift, up_to_count("4.5")) == [(:just_before, "4.5", "1")]
+}
+
+test "a reach that ends on a passage's first count still applies on that count" {
+  expect lines_for(passing(), [rule("0", "7", "2")], from_count("7")) == [(:on, "7", "3")]
+}
+
+test "a passage has to share a count with the piece, and one is enough" {
+  near = standing("0.5", "0")
+  expect lines_for(near, [], from_count("10")) == [(:on, "10", "1")]
+  expect lines_for(near, [], up_to_count("0")) == [(:on, "0", "1")]
+  expect lines_for(
+    near,
+    [],
+    each(from_count("10.001"), up_to_count("-0.001")),
+  ) fails piece.OutsidePiece { .. }
 }

@@ -1,6 +1,7 @@
 // The choreography that's checked.
 import ./fraction { Fraction }
 import ./need { Needs, Rule, Terms, largest_on }
+import ./passage { Passage, Span }
 import ./rational { Rational, order_is_transitive }
 import ./route { Cue, Route, are_in_order }
 
@@ -9,7 +10,9 @@ pub data Part { name: Text, key: Text, line: Int, cues: List<Cue> = [], rules: L
 
 // Two spellings of a name have the same `key`.
 pub data Dancer { name: Text, key: Text, route: Route, rules: List<Rule> }
-pub data Piece { spacing: Fraction, dancers: List<Dancer> }
+
+// A piece with no dancers has no counts, and so no `span`.
+pub data Piece { spacing: Fraction, span: Span?, dancers: List<Dancer> }
 
 // Only the `with` lines that name the other dancer count, under either of the two.
 pub spec fn Piece.terms_of(self, first: Dancer, second: Dancer) -> Terms {
@@ -94,9 +97,9 @@ spec fn has_count(parts: [Part], count: Fraction) -> Bool {
 }
 
 // The piece takes in every count that a dancer has, and is no longer than it has to be.
-spec fn is_span(parts: [Part], start: Fraction, end: Fraction) -> Bool {
-  has_count(parts, start) and has_count(parts, end) and every part in parts {
-    every cue in part.cues { cue.mark.count.value().is_within(start.value(), end.value()) }
+spec fn is_span(parts: [Part], span: Span) -> Bool {
+  has_count(parts, span.from) and has_count(parts, span.until) and every part in parts {
+    every cue in part.cues { span.covers(cue.mark.count.value()) }
   }
 }
 
@@ -104,47 +107,61 @@ spec fn is_span(parts: [Part], start: Fraction, end: Fraction) -> Bool {
 // own cues, which follow on from each other.
 pub spec fn Piece.is_made_of(self, parts: [Part]) -> Bool {
   opaque
-  @dancers.size == parts.size
-    and (parts.is_empty() or any span: (Fraction, Fraction) {
-      is_span(parts, span.0, span.1) and every i, part in parts {
-        are_in_order(part.cues)
-          and @dancers[i].plays(part)
-          and @dancers[i].route.follows(part.cues, span.0, span.1)
-      }
-    })
+  span = @span else return parts.is_empty() and @dancers.is_empty()
+  @dancers.size == parts.size and is_span(parts, span) and every i, part in parts {
+    are_in_order(part.cues)
+      and @dancers[i].plays(part)
+      and @dancers[i].route.follows(part.cues, span.from, span.until)
+  }
 }
 
 pub fn Piece.of(spacing: Fraction, parts: [Part]) -> Piece {
   proved require every part in parts { part.cues.size > 0 and are_in_order(part.cues) }
   claim result.spacing == spacing and result.is_made_of(parts)
 
-  if parts.is_empty() { return Piece { spacing, dancers: [] } }
+  if parts.is_empty() { return Piece { spacing, span: none, dancers: [] } }
   span = first_and_last_count(parts)
   var dancers = List<Dancer>()
   for i, part in parts {
     invariant dancers.size == i and every k in 0..i {
-      dancers[k].plays(parts[k]) and dancers[k].route.follows(parts[k].cues, span.0, span.1)
+      dancers[k].plays(parts[k]) and dancers[k].route.follows(parts[k].cues, span.from, span.until)
     }
 
-    route = Route.of(part.cues, span.0, span.1)
+    route = Route.of(part.cues, span.from, span.until)
     dancers.push(Dancer { name: part.name, key: part.key, route, rules: part.rules })
   }
 
-  Piece { spacing, dancers }
+  Piece { spacing, span, dancers }
 }
 
-fn first_and_last_count(parts: [Part]) -> (Fraction, Fraction) {
+// The passage shares no count with a piece that has this span.
+pub data OutsidePiece { span: Span? }
+
+// Returns the piece with nobody on the floor outside the passage. The rules are kept whole.
+pub fn Piece.cut_to(take self, passage: Passage) -> Piece {
+  if passage.is_whole_piece() { return self }
+  whole = @span else fail OutsidePiece { span: none }
+  span = passage.part_of(whole) else fail OutsidePiece { span: whole }
+  dancers = @dancers.map(dancer => dancer.cut_to(passage))
+  Piece { spacing: @spacing, span, dancers }
+}
+
+fn Dancer.cut_to(self, passage: Passage) -> Dancer {
+  Dancer { name: @name, key: @key, route: @route.cut_to(passage), rules: @rules }
+}
+
+fn first_and_last_count(parts: [Part]) -> Span {
   proved require parts.size > 0 and parts[0].cues.size > 0
-  claim is_span(parts, result.0, result.1)
+  claim is_span(parts, result)
 
   counts = parts.flat_map(part => part.cues.map(cue => cue.mark.count))
   extremes(counts)
 }
 
-fn extremes(counts: [Fraction]) -> (Fraction, Fraction) {
+fn extremes(counts: [Fraction]) -> Span {
   require counts.size > 0
-  claim counts.has(result.0) and counts.has(result.1)
-  claim every count in counts { count.value().is_within(result.0.value(), result.1.value()) }
+  claim counts.has(result.from) and counts.has(result.until)
+  claim every count in counts { result.covers(count.value()) }
 
   var first = counts[0], last = first
   for count in counts {
@@ -152,5 +169,5 @@ fn extremes(counts: [Fraction]) -> (Fraction, Fraction) {
     if last.is_below(count) { last = count }
   }
 
-  (first, last)
+  Span { from: first, until: last }
 }
