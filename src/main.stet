@@ -3,6 +3,7 @@ import io
 import system
 import ./conflict { Conflict, find_conflicts }
 import ./display { Style }
+import ./passage { Passage }
 import ./piece { Piece }
 import ./piece_file
 import ./report
@@ -20,66 +21,81 @@ const output_lost: u8 = 3
 data Options {
   file: cli.FileOrDash,
   exact: Bool,  // print exact fractions in place of rounded decimals
+  from: Text?,  // check only from this count on, such as 128, -2.5 or 13/3
+  to: Text?,    // check only up to and including this count
 }
 
-Options is cli.Cli { file as "FILE" }
+Options is cli.Cli { file as "FILE", from as "--from COUNT", to as "--to COUNT" }
 
 fn main() -> u8 {
   // What's checked is what was read, and no verdict is given without a check.
-  claim before check_file(checked, _) {
+  claim before check_file(checked, _, _) {
     any io.Reader.read_all(_, _) returned bytes { bytes == checked }
   }
 
-  claim every check_file(_, _) returned exit_code { result == exit_code }
+  claim every check_file(_, _, _) returned exit_code { result == exit_code }
   claim if result == 0 or result == 1 { check_file returned _ or cli.report called }
 
   options = cli.read<Options>("formations") catch e { return cli.report(e) }
+  passage = Passage.parse(options.from, options.to) catch problem {
+    return stop(bad_input, problem.message())
+  }
+
   file = io.reader_or_stdin(options.file.path()).read_all() catch e {
     return stop(bad_input, "{e}")
   }
 
-  check_file(file, if options.exact { :exact } else { :rounded })
+  check_file(file, passage, if options.exact { :exact } else { :rounded })
 }
 
 // Prints the report or the mistake, and returns the exit code.
-fn check_file(file: [u8], style: Style) -> u8 {
-  // What's checked is the piece that was read, and what's printed is what was found in it.
-  claim before find_conflicts(checked) {
-    any piece_file.parse(bytes) returned read { bytes == file and identical(read, checked) }
+fn check_file(file: [u8], passage: Passage, style: Style) -> u8 {
+  // What's checked is this passage of the piece that was read, and what's printed is what was found
+  // in it.
+  claim before Piece.cut_to(whole, counts) {
+    counts == passage
+      and any piece_file.parse(bytes) returned read { bytes == file and identical(read, whole) }
   }
 
-  claim before print_report(shown, listed, _) {
-    any find_conflicts(checked) returned found { identical(checked, shown) and found == listed }
+  claim before find_conflicts(checked) {
+    any Piece.cut_to(_, _) returned cut { identical(cut, checked) }
+  }
+
+  claim before print_report(shown, counts, listed, _) {
+    counts == passage and any find_conflicts(checked) returned found {
+      identical(checked, shown) and found == listed
+    }
   }
 
   // A verdict is only given for a whole report, so a file that's refused never passes as clear.
   // The codes are README.md's, and not the constants above, which a slip could change.
   claim if result == 0 or result == 1 { print_report returned _ }
-  claim every print_report(_, listed, _) returned _ {
+  claim every print_report(_, _, listed, _) returned _ {
     result == if listed.is_empty() { 0 } else { 1 }
   }
 
-  piece = piece_file.parse(file) catch invalid {
+  whole_piece = piece_file.parse(file) catch invalid {
     place = if invalid.line is some(line) { "line {line}: " } else { "" }
     return stop(bad_input, "{place}{invalid.problem.message()}")
   }
 
+  piece = whole_piece.cut_to(passage) catch outside { return stop(bad_input, outside.message()) }
   conflicts = find_conflicts(piece)
-  print_report(piece, conflicts, style) catch e {
+  print_report(piece, passage, conflicts, style) catch e {
     return stop(output_lost, "the report is incomplete: {e}")
   }
 
   if conflicts.is_empty() { all_clear } else { too_close }
 }
 
-fn print_report(piece: Piece, conflicts: [Conflict], style: Style) {
+fn print_report(piece: Piece, passage: Passage, conflicts: [Conflict], style: Style) {
   spec pairs = conflicts.flat_map(conflict => report.conflict_text(piece, conflict, style).bytes)
   claim if succeeds {
-    io.printed() == pairs + report.summary_text(piece, conflicts.size).bytes
+    io.printed() == pairs + report.summary_text(piece, passage, conflicts.size).bytes
   }
 
   print_conflicts(piece, conflicts, style)
-  io.with_stdout(print => print(report.summary_text(piece, conflicts.size)))
+  io.with_stdout(print => print(report.summary_text(piece, passage, conflicts.size)))
 }
 
 fn print_conflicts(piece: Piece, conflicts: [Conflict], style: Style) {

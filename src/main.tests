@@ -282,6 +282,168 @@ test "the largest with line under either dancer applies, whatever the reach" wit
   })
 }
 
+// Ben passes Ana on counts 4, 20 and 36, and Chloe comes up to her on count 28.
+const rehearsal = """
+  spacing 1
+  dancer Ana
+    at 0 0 0
+  dancer Ben
+    at 0 -4 0.5
+    at 8 4 0.5
+    at 16 4 0.8
+    at 24 -4 0.8
+    at 32 -4 0.6
+    at 40 4 0.6
+  dancer Chloe
+    at 0 0 -4
+    at 24 0 -4
+    at 28 0 -0.75
+    at 32 0 -4
+  """
+
+test "a passage has only its own closest approach" with scenarios {
+  expected = """
+    Ana and Ben
+      closest on count 20, 0.8 apart: Ana at (0, 0), Ben at (0, 0.8)
+
+    Checked 3 dancers from count 16 to count 24. 1 pair comes closer than 1.
+
+    """
+  with_tool(() => {
+    expect run_command("--from 16 --to 24 -", input: rehearsal)
+      == CommandResult { exit_code: 1, stdout: expected }
+  })
+}
+
+test "pairs are ordered by their closest lines in a passage that runs to the end" with scenarios {
+  expected = """
+    Ana and Chloe
+      closest on count 28, 0.75 apart: Ana at (0, 0), Chloe at (0, -0.75)
+
+    Ana and Ben
+      closest on count 36, 0.6 apart: Ana at (0, 0), Ben at (0, 0.6)
+      also on count 20, 0.8 apart: Ana at (0, 0), Ben at (0, 0.8)
+
+    Checked 3 dancers from count 16. 2 pairs come closer than 1.
+
+    """
+  with_tool(() => {
+    expect run_command("--from 16 -", input: rehearsal)
+      == CommandResult { exit_code: 1, stdout: expected }
+  })
+}
+
+test "a passage can run from the start" with scenarios {
+  expected = """
+    Ana and Ben
+      closest on count 4, 0.5 apart: Ana at (0, 0), Ben at (0, 0.5)
+      also on count 20, 0.8 apart: Ana at (0, 0), Ben at (0, 0.8)
+
+    Ana and Chloe
+      closest on count 28, 0.75 apart: Ana at (0, 0), Chloe at (0, -0.75)
+
+    Checked 3 dancers up to count 30. 2 pairs come closer than 1.
+
+    """
+  with_tool(() => {
+    expect run_command("--to 30 -", input: rehearsal)
+      == CommandResult { exit_code: 1, stdout: expected }
+  })
+}
+
+test "a passage can be clear when the rest of the piece isn't" with scenarios {
+  expected = """
+    Checked 3 dancers from count 8 to count 16.5. No pair comes closer than 1.
+
+    """
+  with_tool(() => {
+    expect run_command("--from 8 --to 16.5 -", input: rehearsal)
+      == CommandResult { exit_code: 0, stdout: expected }
+  })
+}
+
+test "a passage can have fractions, and reach beyond the piece" with scenarios {
+  file = """
+    spacing 1
+    dancer Ana
+      at 0 0 0
+      with 3 12 0 Ben
+    dancer Ben
+      at 0 4 0
+      at 4 0 0
+      at 12 0 0
+      at 16 4 0
+    dancer Chloe
+      reach 16 24 1.5
+      at 16 -4 2
+      at 59/3 0 2
+      at 24 -4 2
+    """
+  expected = """
+    Ana and Chloe
+      closest on count 59/3, 2 apart (needs 2.5): Ana at (0, 0), Chloe at (0, 2)
+
+    Checked 3 dancers from count 43/3 to count 100. 1 pair comes too close.
+
+    """
+  with_tool(() => {
+    expect run_command("--exact --from 43/3 --to 100 -", input: file)
+      == CommandResult { exit_code: 1, stdout: expected }
+  })
+}
+
+test "both of a passage's counts are included" with scenarios {
+  file = """
+    spacing 1
+    dancer Ana
+      at -8 0 0
+      at 16 0 0
+    dancer Ben
+      enter 4 0.25 0
+      at 6 4 0
+      exit 8 0.5 0
+    dancer Chloe
+      at -8 -2 0
+      at -4 2 0
+      exit 0 2 -9
+    """
+  expected = """
+    Ana and Ben
+      closest on count 4, 0.25 apart: Ana at (0, 0), Ben at (0.25, 0)
+      also on count 8, 0.5 apart: Ana at (0, 0), Ben at (0.5, 0)
+
+    Checked 3 dancers from count 4 to count 8. 1 pair comes closer than 1.
+
+    """
+  with_tool(() => {
+    expect run_command("--from 4 --to 8 -", input: file)
+      == CommandResult { exit_code: 1, stdout: expected }
+  })
+}
+
+test "a passage's counts are written as in the file, and the summary gives them exactly"
+    with scenarios {
+  (options, counts) = each(
+    ("--from -8 --to -1/3", "from count -8 to count -1/3"),
+    ("--to=+.50 --from -.0625", "from count -1/16 to count 0.5"),
+    ("--from -6/3", "from count -2"),
+    ("--to 9 --to 2.", "up to count 2"),
+  )
+  with_tool(() => {
+    expect run_command("{options} -", input: "spacing 1\ndancer A\nat -1 0 0\nat 9 0 0")
+      == CommandResult { stdout: "Checked 1 dancer {counts}. No pair comes closer than 1.\n" }
+  })
+}
+
+test "a passage in which nobody is on the floor is clear" with scenarios {
+  file = "spacing 1\ndancer A\nexit 0 0 0\nenter 8 0 0\ndancer B\nexit 0 0 0\nreach 0 1 1"
+  with_tool(() => {
+    expect run_command("--from 2 --to 4 -", input: file) == CommandResult {
+      stdout: "Checked 2 dancers from count 2 to count 4. No pair comes too close.\n",
+    }
+  })
+}
+
 fn refused(message: Str) -> CommandResult {
   CommandResult { exit_code: 2, stderr: "formations: {message}\n" }
 }
@@ -364,6 +526,37 @@ test "a name can't hide the position that has a collision" with scenarios {
   with_tool(() => {
     expect run_command("-", input: file)
       == refused("line 4: a name can't hold three numbers in a row: give a position its own line")
+  })
+}
+
+test "a passage that can't be checked is refused, with the reason" with scenarios {
+  outside = "the passage shares no count with the piece, which runs from count 0 to count 40"
+  (options, message) = each(
+    ("--from eight", "--from: 'eight' isn't a number such as 3, -2.5 or 13/3"),
+    ("--from 8 --to 1/0", "--to: '1/0' isn't a number such as 3, -2.5 or 13/3"),
+    ("--to=", "--to: '' isn't a number such as 3, -2.5 or 13/3"),
+    ("--from 24 --to 16", "--from has to be an earlier count than --to"),
+    ("--from 8 --to 16/2", "--from has to be an earlier count than --to"),
+    ("--from 41 --to 48", outside),
+    ("--from 40.001", outside),
+    ("--to -1/1000", outside),
+  )
+  with_tool(() => {
+    expect run_command("{options} -", input: rehearsal) == refused(message)
+  })
+}
+
+test "a file with no dancers has no passage" with scenarios {
+  with_tool(() => {
+    expect run_command("--from 0 -", input: "spacing 1")
+      == refused("the passage shares no count with the piece, which has no dancers")
+  })
+}
+
+test "a mistake outside the passage is still refused" with scenarios {
+  with_tool(() => {
+    expect run_command("--from 8 --to 16 -", input: "{rehearsal}\nat 48 0")
+      == refused("line 16: expected 'at COUNT X Y'")
   })
 }
 

@@ -17,6 +17,31 @@ pub spec fn Passage.covers(self, count: Rational) -> Bool {
     and if @until is some(until) { count.is_at_most(until.value()) }
 }
 
+pub type Problem = not_a_number(option: Text, word: Text) | from_not_below_to
+
+pub fn Problem.message(self) -> Text {
+  match self {
+    :not_a_number(option, word) => "{option}: '{word}' isn't a number such as 3, -2.5 or 13/3"
+    :from_not_below_to => "--from has to be an earlier count than --to"
+  }
+}
+
+// Reads the values of `--from` and `--to`.
+pub fn Passage.parse(from: Text?, to: Text?) -> Passage {
+  passage = Passage { from: parse_count("--from", from), until: parse_count("--to", to) }
+  if passage.from is some(first) and passage.until is some(last) and not first.is_below(last) {
+    fail Problem.from_not_below_to
+  }
+
+  passage
+}
+
+fn parse_count(option: Str, value: Text?) -> Fraction? {
+  word = try value
+  count = Fraction.parse(word) else fail Problem.not_a_number(option, word)
+  count
+}
+
 pub fn Passage.is_whole_piece(self) -> Bool { @from is none and @until is none }
 
 // Returns the counts that are in both, which may be just one.

@@ -1,4 +1,5 @@
 // The choreography that's checked.
+import ./display
 import ./fraction { Fraction }
 import ./need { Needs, Rule, Terms, largest_on }
 import ./passage { Passage, Span }
@@ -136,6 +137,12 @@ pub fn Piece.of(spacing: Fraction, parts: [Part]) -> Piece {
 
 // The passage shares no count with a piece that has this span.
 pub data OutsidePiece { span: Span? }
+
+pub fn OutsidePiece.message(self) -> Text {
+  span = @span else return "the passage shares no count with the piece, which has no dancers"
+  counts = "from count {display.exact(span.from)} to count {display.exact(span.until)}"
+  "the passage shares no count with the piece, which runs {counts}"
+}
 
 // Returns the piece with nobody on the floor outside the passage. The rules are kept whole.
 pub fn Piece.cut_to(take self, passage: Passage) -> Piece {

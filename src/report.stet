@@ -3,6 +3,7 @@ import ./conflict { Conflict }
 import ./display { Style }
 import ./fraction { Fraction }
 import ./motion { Point }
+import ./passage { Passage }
 import ./piece { Piece }
 import ./violation { Side, Violation }
 
@@ -17,7 +18,7 @@ pub fn conflict_text(piece: Piece, conflict: Conflict, style: Style) -> Text {
   text + "\n"
 }
 
-pub fn summary_text(piece: Piece, conflict_count: Int) -> Text {
+pub fn summary_text(piece: Piece, passage: Passage, conflict_count: Int) -> Text {
   verdict = match conflict_count {
     0 => "No pair comes"
     1 => "1 pair comes"
@@ -27,7 +28,17 @@ pub fn summary_text(piece: Piece, conflict_count: Int) -> Text {
   dancers = piece.dancers.size.with_noun("dancer", "dancers")
   has_rules = piece.dancers.any(dancer => not dancer.rules.is_empty())
   limit = if has_rules { "too close" } else { "closer than {display.exact(piece.spacing)}" }
-  "Checked {dancers}. {verdict} {limit}.\n"
+  "Checked {dancers}{passage_text(passage)}. {verdict} {limit}.\n"
+}
+
+// Gives the counts that were asked for, even if they're beyond the piece.
+fn passage_text(passage: Passage) -> Text {
+  match (passage.from, passage.until) {
+    (some(from), some(until)) => " from count {display.exact(from)} to count {display.exact(until)}"
+    (some(from), none) => " from count {display.exact(from)}"
+    (none, some(until)) => " up to count {display.exact(until)}"
+    (none, none) => ""
+  }
 }
 
 fn violation_text(
