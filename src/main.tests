@@ -1,7 +1,7 @@
 // These tests run the real main on a simulated machine.
 import big { Integer }
 import server/scenarios { CommandResult, run_command, start_command, write_file }
-import ./model { Dancer, Extra, Line, Number, Spot }
+import ./model { Dancer, Extra, Limits, Line, Number, Spot }
 import ./model_file
 
 const swap_places = """
@@ -624,9 +624,14 @@ fn file_of(piece: model.Piece) -> Text {
   file
 }
 
-fn expected_of(piece: model.Piece, is_exact: Bool) -> CommandResult {
-  (exit_code, stdout) = model.check(piece, is_exact)
+fn expected_of(piece: model.Piece, is_exact: Bool, limits: Limits = Limits {}) -> CommandResult {
+  (exit_code, stdout) = model.check(piece, limits, is_exact)
   CommandResult { exit_code, stdout }
+}
+
+fn expect_refusal(outcome: CommandResult) {
+  expect outcome.exit_code == 2 and outcome.stdout == ""
+  expect outcome.stderr.starts_with("formations: ") and outcome.stderr.lines().size == 1
 }
 
 fn expect_reports_of_model(piece: model.Piece) {
@@ -748,6 +753,80 @@ test "the report matches a plain model's for two rules on whole counts" with sce
   })
 }
 
+// The passage is refused just when the model says so, and otherwise has the model's report.
+fn expect_passage_of_model(piece: model.Piece, limits: Limits, is_exact: Bool) {
+  var options = if is_exact { "--exact " } else { "" }
+  if limits.from is some(from) { options.add("--from {from.fraction_text()} ") }
+  if limits.to is some(to) { options.add("--to {to.fraction_text()} ") }
+  outcome = run_command("{options}-", input: file_of(piece))
+  if limits.suit(piece) {
+    expect outcome == expected_of(piece, is_exact, limits)
+  } else {
+    expect_refusal(outcome)
+  }
+}
+
+// A passage's counts are on the dancers' thirds, or halfway between two, and may be off either end.
+type Sixths = Int where 0 <= it <= 24
+
+// These are the passage, and the two that are open at one end.
+fn limits_of(start: Sixths, length: Sixths, time: Stretch) -> List<Limits> {
+  (from, to) = (time.of(Number(start - 6, 6)), time.of(Number(start + length - 6, 6)))
+  [Limits { from, to }, Limits { from }, Limits { to }]
+}
+
+test "a passage's report matches a plain model's" (
+  cast: Cast,
+  halves: Small,
+  clauses: Clauses?,
+  start: Sixths,
+  length: Sixths,
+) with scenarios {
+  plain = piece_of(cast, Number(halves + 1, 2), Stretch {}, Stretch {})
+  piece = with_clauses(plain, clauses else [], Stretch {}, Number(1))
+  with_tool(() => {
+    for limits in limits_of(start, length, Stretch {}) {
+      expect_passage_of_model(piece, limits, is_exact: false)
+    }
+  })
+}
+
+test "a passage's exact report matches a plain model's on huge and tiny counts" (
+  cast: Cast,
+  clauses: Clauses?,
+  time: Scale,
+  start: Sixths,
+  length: Sixths,
+) with scenarios {
+  plain = piece_of(cast, Number(2), time.stretch(), Stretch {})
+  piece = with_clauses(plain, clauses else [], time.stretch(), Number(1))
+  with_tool(() => {
+    for limits in limits_of(start, length, time.stretch()) {
+      expect_passage_of_model(piece, limits, is_exact: true)
+    }
+  })
+}
+
+// Here a passage often ends just where a rule does, a dancer exits or the pair has what it needs.
+test "a passage's report matches a plain model's for a rule on whole counts" with scenarios {
+  lines = each("at 0 -2 0\nat 4 2 0", "at 0 0 0\nat 2 2 0\nat 4 0 0", "exit 1 0 0\nenter 3 1 0")
+  kind = each("with COUNTS 0 A", "with COUNTS 1 A", "with COUNTS 2 A", "reach COUNTS 1")
+  rule = kind.replace("COUNTS", each("0 2", "1 2", "1 3", "2 4"))
+  piece = model_file.read("spacing 1\ndancer A\nat 0 0 0\ndancer B\n{lines}\n{rule}")
+    else panic("not a piece")
+  with_tool(() => {
+    for from in -1..=4 {
+      for to in from + 1..=5 {
+        expect_passage_of_model(
+          piece,
+          Limits { from: Number(from), to: Number(to) },
+          is_exact: false,
+        )
+      }
+    }
+  })
+}
+
 // This has every kind of position and of number. Two pairs come too close, each by a single move.
 const trio = """
   dancer Zoë # red
@@ -783,8 +862,7 @@ fn expect_verdict_of_model(file: [u8]) {
   if model_file.read(file) is some(piece) {
     expect outcome == expected_of(piece, is_exact: false)
   } else {
-    expect outcome.exit_code == 2 and outcome.stdout == ""
-    expect outcome.stderr.starts_with("formations: ") and outcome.stderr.lines().size == 1
+    expect_refusal(outcome)
   }
 }
 

@@ -84,6 +84,23 @@ pub data Extra { from: Number, to: Number, distance: Number, partner: Int? }
 pub data Dancer { name: Text, lines: List<Line>, extras: List<Extra> = [] }
 pub data Piece { spacing: Number, dancers: List<Dancer> }
 
+// The values of `--from` and `--to`.
+pub data Limits { from: Number? = none, to: Number? = none }
+
+fn Limits.allow(self, count: Number) -> Bool {
+  not count.is_below(@from else count) and not (@to else count).is_below(count)
+}
+
+fn Limits.counts(self) -> List<Number> { [@from, @to].filter_map(count => count) }
+
+// There's no report unless `--from` is below `--to`, and some count is in both passage and piece.
+pub fn Limits.suit(self, piece: Piece) -> Bool {
+  if @counts() is [from, to] and not from.is_below(to) { return false }
+  counts = piece.dancers.flat_map(dancer => dancer.lines.map(line => line.count))
+  (if @from is some(from) { counts.any(count => not count.is_below(from)) } else { true })
+    and if @to is some(to) { counts.any(count => not to.is_below(count)) } else { true }
+}
+
 fn mix(from: Number, to: Number, share: Number) -> Number { from.add(to.sub(from).mul(share)) }
 
 // Returns none if the dancer is off the floor.
@@ -145,14 +162,12 @@ data Instant { words: Text, count: Number, toward: Number }
 
 fn instant_on(count: Number) -> Instant { Instant { words: "on", count, toward: count } }
 
-fn instants_of(piece: Piece, a: Dancer, b: Dancer) -> List<Instant> {
+fn instants_of(piece: Piece, limits: Limits, a: Dancer, b: Dancer) -> List<Instant> {
   var counts = piece.dancers.flat_map(dancer => dancer.lines.map(line => line.count))
   counts.sort_with((x, y) => x.is_below(y))
   (start, end) = (counts[0], counts[counts.size - 1])
-  for extra in a.extras + b.extras {
-    counts += [extra.from, extra.to].filter(edge => start.is_below(edge) and edge.is_below(end))
-  }
-
+  edges = (a.extras + b.extras).flat_map(extra => [extra.from, extra.to]) + limits.counts()
+  counts += edges.filter(edge => start.is_below(edge) and edge.is_below(end))
   counts.sort_with((x, y) => x.is_below(y))
   counts.dedup()
   var instants: List<Instant> = [instant_on(start)]
@@ -165,7 +180,7 @@ fn instants_of(piece: Piece, a: Dancer, b: Dancer) -> List<Instant> {
     instants.push(instant_on(to))
   }
 
-  instants
+  instants.filter(instant => limits.allow(instant.count) and limits.allow(instant.toward))
 }
 
 data Sighting { instant: Instant, squared_distance: Number, need: Number, a: Spot, b: Spot }
@@ -187,9 +202,9 @@ fn sight(piece: Piece, i: Int, j: Int, instant: Instant) -> Sighting? {
 }
 
 // Returns the closest moment of each unbroken run of moments at which the pair is too close.
-fn encounters(piece: Piece, i: Int, j: Int) -> List<Sighting> {
+fn encounters(piece: Piece, limits: Limits, i: Int, j: Int) -> List<Sighting> {
   var found = List<Sighting>(), was_close = false
-  for instant in instants_of(piece, piece.dancers[i], piece.dancers[j]) {
+  for instant in instants_of(piece, limits, piece.dancers[i], piece.dancers[j]) {
     if sight(piece, i, j, instant) is some(now) {
       if not was_close { found.push(now) }
       edit best = found[found.size - 1]
@@ -217,12 +232,12 @@ fn Sighting.text(self, first: Str, second: Str, spacing: Number, is_exact: Bool)
 }
 
 // Returns the part of the report for each pair.
-fn pair_reports(piece: Piece, is_exact: Bool) -> List<Text> {
+fn pair_reports(piece: Piece, limits: Limits, is_exact: Bool) -> List<Text> {
   var pairs = List<(Number, Text)>()
   for i, a in piece.dancers {
     for j in i + 1..piece.dancers.size {
       b = piece.dancers[j]
-      var found = encounters(piece, i, j)
+      var found = encounters(piece, limits, i, j)
       closest_at = found.find_where(one => {
         found.all(other => not other.squared_distance.is_below(one.squared_distance))
       }) else continue
@@ -243,8 +258,8 @@ fn pair_reports(piece: Piece, is_exact: Bool) -> List<Text> {
 }
 
 // Returns the exit code and the whole report, for fewer than a thousand pairs.
-pub fn check(piece: Piece, is_exact: Bool) -> (u8, Text) {
-  pairs = pair_reports(piece, is_exact)
+pub fn check(piece: Piece, limits: Limits, is_exact: Bool) -> (u8, Text) {
+  pairs = pair_reports(piece, limits, is_exact)
   dancers = if piece.dancers.size == 1 { "1 dancer" } else { "{piece.dancers.size} dancers" }
   verdict = match pairs.size {
     0 => "No pair comes"
@@ -254,6 +269,12 @@ pub fn check(piece: Piece, is_exact: Bool) -> (u8, Text) {
 
   is_plain = piece.dancers.all(dancer => dancer.extras.is_empty())
   ending = if is_plain { "closer than {piece.spacing.text(true)}" } else { "too close" }
-  summary = "Checked {dancers}. {verdict} {ending}.\n"
+  var summary = "Checked {dancers}"
+  if limits.from is some(from) { summary.add(" from count {from.text(true)}") }
+  if limits.to is some(to) {
+    summary.add("{if limits.from is none { " up" } else { "" }} to count {to.text(true)}")
+  }
+
+  summary.add(". {verdict} {ending}.\n")
   (if pairs.is_empty() { 0 } else { 1 }, pairs.join("") + summary)
 }

@@ -2,10 +2,11 @@
 # Runs the built program on a large cast, on a long piece, and on very long numbers.
 set -eu
 
-# Checks the file `in`, which has to have a violation, and compares the report with standard input.
+# Checks the file `in`, with any options, and compares the report with standard input. It has to have
+# a violation.
 expect_report() {
   code=0
-  "$PROGRAM" in > out || code=$?
+  "$PROGRAM" "$@" in > out || code=$?
   [ "$code" = 1 ] || { echo "expected exit code 1, but got $code"; exit 1; }
   diff - out
 }
@@ -46,6 +47,14 @@ D19 and Major
 Checked 201 dancers. 1 pair comes too close.
 END
 
+# A passage that stops a little short of that count still takes in the flag.
+expect_report --to 3.99 <<'END'
+D19 and Major
+  closest on count 3.99, ~0.709 apart (needs 0.75): D19 at (~33.963, ~14.963), Major at (34.5, 14.5)
+
+Checked 201 dancers up to count 3.99. 1 pair comes too close.
+END
+
 # A lift lasts for 50,000 counts, with a line for each count but one.
 awk 'BEGIN {
   print "spacing 1\ndancer A\nat 0 0 0\ndancer B"
@@ -72,6 +81,14 @@ A and B
   closest on count 100000, 0.5 apart: A at (1, 0), B at (1, 0.5)
 
 Checked 2 dancers. 1 pair comes closer than 1.
+END
+
+# This passage has all but the first of their moves.
+expect_report --from 4/3 --to 1000000 <<'END'
+A and B
+  closest on count 100000, 0.5 apart: A at (1, 0), B at (1, 0.5)
+
+Checked 2 dancers from count 4/3 to count 1000000. 1 pair comes closer than 1.
 END
 
 # A dancer crosses 10^20000 meters in one count, and passes 10^-20000 inside the spacing.
