@@ -1,10 +1,14 @@
 // Finds the pairs in a piece that come too close.
-part proofs/conflict
+part proofs/conflict, proofs/passage
 
 import ./encounter { Pair, closest_of_each_encounter }
+import ./motion
+import ./need { Terms }
+import ./passage { Passage }
 import ./piece { Dancer, Piece }
-import ./rational { Rational }
-import ./violation { Violation, find_violations }
+import ./rational { Rational, order_is_transitive }
+import ./route { Leg, Route }
+import ./violation { Violation, find_violations, is_too_close }
 
 // `first` and `second` are positions in the piece's list of dancers.
 pub data Conflict {
@@ -49,6 +53,57 @@ spec fn Conflict.is_true_of(self, pair: Pair) -> Bool {
     and pair.has_no_encounter_twice_in(@others)
     and every other in @others {
       pair.parts_between(other, @closest) or pair.parts_between(@closest, other)
+    }
+}
+
+// Each line is for a count in the passage, and so is the time just before or after it that it
+// speaks of. It really happens, and each encounter in the passage has just one line, for its
+// closest approach there.
+spec fn Conflict.is_true_during(self, passage: Passage, pair: Pair) -> Bool {
+  opaque
+  lines = [@closest] + @others
+  (every line in lines {
+    passage.covers(line.count.value())
+      and passage.covers(line.witness)
+      and really_happens(line, pair)
+  })
+    and (every count: Rational {
+      if passage.covers(count) and pair.is_too_close(count) {
+        pair.is_no_closer(count, @closest) and any line in lines {
+          pair.is_one_encounter(line.witness, count) and pair.is_no_closer(count, line)
+        }
+      }
+    })
+    and pair.has_no_encounter_twice_in(@others)
+    and every other in @others {
+      pair.parts_between(other, @closest) or pair.parts_between(@closest, other)
+    }
+}
+
+spec fn apart_during(passage: Passage, pair: Pair) -> Bool {
+  opaque
+  every count: Rational {
+    if passage.covers(count) { not pair.is_too_close(count) }
+  }
+}
+
+// No pair that's too close in this passage of the whole piece is missed, and all that's listed is
+// true of the passage.
+pub spec fn tell_of_passage(conflicts: [Conflict], whole: Piece, passage: Passage) -> Bool {
+  opaque
+  dancers = whole.dancers
+  (every first in 0..dancers.size {
+    every second in first + 1..dancers.size {
+      apart_during(passage, pair_in(whole, dancers[first], dancers[second]))
+        or any conflict in conflicts { conflict.first == first and conflict.second == second }
+    }
+  })
+    and every conflict in conflicts {
+      conflict.first < conflict.second < dancers.size
+        and conflict.is_true_during(
+          passage,
+          pair_in(whole, dancers[conflict.first], dancers[conflict.second]),
+        )
     }
 }
 

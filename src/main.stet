@@ -1,7 +1,7 @@
 import cli
 import io
 import system
-import ./conflict { Conflict, find_conflicts }
+import ./conflict { Conflict, find_conflicts, passage_is_checked, tell_of_passage }
 import ./display { Style }
 import ./passage { Passage }
 import ./piece { Piece }
@@ -31,6 +31,15 @@ fn main() -> u8 {
   // What's checked is what was read, and no verdict is given without a check.
   claim before check_file(checked, _, _) {
     any io.Reader.read_all(_, _) returned bytes { bytes == checked }
+  }
+
+  // It's checked for the passage that the options give.
+  claim before check_file(_, counts, _) {
+    any cli.read<Options> returned given {
+      any Passage.parse(from, to) returned asked {
+        from == given.from and to == given.to and asked == counts
+      }
+    }
   }
 
   claim every check_file(_, _, _) returned exit_code { result == exit_code }
@@ -67,6 +76,11 @@ fn check_file(file: [u8], passage: Passage, style: Style) -> u8 {
     }
   }
 
+  // So the report is about just that passage of the file's own piece.
+  claim before print_report(_, _, listed, _) {
+    any piece_file.parse(_) returned read { tell_of_passage(listed, read, passage) }
+  }
+
   // A verdict is only given for a whole report, so a file that's refused never passes as clear.
   // The codes are README.md's, and not the constants above, which a slip could change.
   claim if result == 0 or result == 1 { print_report returned _ }
@@ -79,8 +93,10 @@ fn check_file(file: [u8], passage: Passage, style: Style) -> u8 {
     return stop(bad_input, "{place}{invalid.problem.message()}")
   }
 
+  spec uncut = whole_piece
   piece = whole_piece.cut_to(passage) catch outside { return stop(bad_input, outside.message()) }
   conflicts = find_conflicts(piece)
+  proof passage_is_checked(conflicts, piece, uncut, passage)
   print_report(piece, passage, conflicts, style) catch e {
     return stop(output_lost, "the report is incomplete: {e}")
   }

@@ -1,6 +1,7 @@
 // The counts that are to be checked.
 import ./fraction { Fraction }
-import ./rational { Rational }
+import ./layout { number_in }
+import ./rational { Rational, order_is_transitive }
 
 // From one count until another, including both.
 pub data Span { from: Fraction, until: Fraction }
@@ -26,8 +27,22 @@ pub fn Problem.message(self) -> Text {
   }
 }
 
+// The count is just what the option says, or neither is there.
+spec fn is_read_as(value: Text?, count: Fraction?) -> Bool {
+  word = value else return count is none
+  count is some(number) and number_in(word) == number.value()
+}
+
 // Reads the values of `--from` and `--to`.
 pub fn Passage.parse(from: Text?, to: Text?) -> Passage {
+  claim if succeeds {
+    is_read_as(from, result.from) and is_read_as(to, result.until)
+  }
+
+  claim if succeeds and result.from is some(first) and result.until is some(last) {
+    first.value().is_below(last.value())
+  }
+
   passage = Passage { from: parse_count("--from", from), until: parse_count("--to", to) }
   if passage.from is some(first) and passage.until is some(last) and not first.is_below(last) {
     fail Problem.from_not_below_to
@@ -37,6 +52,8 @@ pub fn Passage.parse(from: Text?, to: Text?) -> Passage {
 }
 
 fn parse_count(option: Str, value: Text?) -> Fraction? {
+  claim if succeeds { is_read_as(value, result) }
+
   word = try value
   count = Fraction.parse(word) else fail Problem.not_a_number(option, word)
   count
@@ -46,6 +63,12 @@ pub fn Passage.is_whole_piece(self) -> Bool { @from is none and @until is none }
 
 // Returns the counts that are in both, which may be just one.
 pub fn Passage.part_of(self, span: Span) -> Span? {
+  claim every count: Rational {
+    (result is some(part) and part.covers(count)) == (@covers(count) and span.covers(count))
+  }
+
+  claim if result is some(part) { part.covers(part.from.value()) }
+
   from = if @from is some(first) and span.from.is_below(first) { first } else { span.from }
   until = if @until is some(last) and last.is_below(span.until) { last } else { span.until }
   if until.is_below(from) { none } else { Span { from, until } }

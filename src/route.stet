@@ -141,14 +141,71 @@ pub fn Route.of(cues: [Cue], start: Fraction, end: Fraction) -> Route {
   route
 }
 
+// This is the same motion as the whole leg, on just those of its counts that are in the passage.
+pub spec fn Leg.is_cut_from(self, whole: Leg, passage: Passage) -> Bool {
+  opaque
+  @motion == whole.motion and every count: Rational {
+    @covers(count) == (passage.covers(count) and whole.covers(count))
+  }
+}
+
+pub spec fn Leg.is_outside(self, passage: Passage) -> Bool {
+  opaque
+  every count: Rational { not (passage.covers(count) and @covers(count)) }
+}
+
+// This has all of the whole route that's in the passage, and nothing else.
+pub spec fn Route.is_cut_from(self, whole: Route, passage: Passage) -> Bool {
+  opaque
+  (every leg in @legs {
+    any source in whole.legs { leg.is_cut_from(source, passage) }
+  })
+    and every source in whole.legs {
+      source.is_outside(passage) or any leg in @legs { leg.is_cut_from(source, passage) }
+    }
+}
+
 // Returns the route of a dancer who is only on the floor during the passage. A leg that just
 // touches the passage is kept for that instant, which may be all that there is of an entrance or an
 // exit.
 pub fn Route.cut_to(self, passage: Passage) -> Route {
-  Route { legs: @legs.filter_map(leg => leg.cut_to(passage)) }
+  claim result.is_cut_from(self, passage)
+
+  var legs = List<Leg>()
+  for i, source in @legs {
+    invariant every leg in legs {
+      any k in 0..i { leg.is_cut_from(@legs[k], passage) }
+    }
+
+    invariant every k in 0..i {
+      @legs[k].is_outside(passage) or any leg in legs { leg.is_cut_from(@legs[k], passage) }
+    }
+
+    invariant every j in 0..legs.size {
+      every k in 0..j { legs[k].leads_to(legs[j]) }
+    }
+
+    next = source.cut_to(passage) else continue
+    prove every leg in legs {
+      every k in 0..i {
+        if leg.is_cut_from(@legs[k], passage) { leg.leads_to(next) }
+      }
+    } by {
+      cut_legs_join(leg, next, @legs[k], source, passage)
+    }
+
+    legs.push(next)
+  }
+
+  Route { legs }
 }
 
 fn Leg.cut_to(self, passage: Passage) -> Leg? {
+  claim match result {
+    some(leg) => leg.is_cut_from(self, passage)
+    none => @is_outside(passage)
+  }
+
   Span { from, until } = try passage.part_of(Span { from: @from, until: @until })
   Leg { from, until, motion: @motion }
 }

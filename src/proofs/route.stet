@@ -28,3 +28,17 @@ proof fn legs_join(earlier: Leg, joint: Mark, later: Leg) {
     motion.meet_on_mark(earlier.motion, later.motion, joint, count)
   }
 }
+
+// Legs only get shorter when they're cut, so they stay in order.
+proof fn cut_legs_join(earlier: Leg, later: Leg, first: Leg, second: Leg, passage: Passage) {
+  require earlier.is_cut_from(first, passage),
+    later.is_cut_from(second, passage),
+    first.leads_to(second)
+  claim earlier.leads_to(later)
+
+  (end, start) = (earlier.until.value(), later.from.value())
+  prove earlier.covers(end) and later.covers(start)
+  prove first.covers(end) and second.covers(start)
+  order_is_transitive(end, first.until.value(), second.from.value())
+  order_is_transitive(end, second.from.value(), start)
+}
