@@ -177,12 +177,9 @@ pub fn Route.cut_to(self, passage: Passage) -> Route {
       any k in 0..i { leg.is_cut_from(@legs[k], passage) }
     }
 
+    // Nothing that's in the passage has been lost.
     invariant every k in 0..i {
       @legs[k].is_outside(passage) or any leg in legs { leg.is_cut_from(@legs[k], passage) }
-    }
-
-    invariant every j in 0..legs.size {
-      every k in 0..j { legs[k].leads_to(legs[j]) }
     }
 
     next = source.cut_to(passage) else continue

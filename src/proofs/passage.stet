@@ -40,23 +40,6 @@ proof fn close_in_passage(cut: Pair, whole: Pair, passage: Passage, count: Ratio
   require is_cut_pair(cut, whole, passage)
   claim cut.is_too_close(count) == (passage.covers(count) and whole.is_too_close(count))
 
-  prove every a in cut.a.legs {
-    every b in cut.b.legs {
-      if is_too_close(a, b, count, cut.terms) {
-        passage.covers(count) and whole.is_too_close(count)
-      }
-    }
-  } by {
-    has_source(a, cut.a, whole.a, passage)
-    has_source(b, cut.b, whole.b, passage)
-    prove is_too_close(
-      source_of(a, whole.a, passage),
-      source_of(b, whole.b, passage),
-      count,
-      whole.terms,
-    )
-  }
-
   prove every a in whole.a.legs {
     every b in whole.b.legs {
       if passage.covers(count) and is_too_close(a, b, count, whole.terms) {
@@ -98,6 +81,8 @@ proof fn has_no_gap(passage: Passage, s: Rational, count: Rational, t: Rational)
 
   (low, high) = if count.is_within(s, t) { (s, t) } else { (t, s) }
   if passage.from is some(from) { order_is_transitive(from.value(), low, count) }
+
+  // The same goes for its other end.
   if passage.until is some(until) { order_is_transitive(count, high, until.value()) }
 }
 
@@ -112,7 +97,7 @@ proof fn same_encounters(cut: Pair, whole: Pair, passage: Passage, s: Rational, 
     }
   } by {
     has_no_gap(passage, s, count, t)
-    close_in_passage(cut, whole, passage, count)
+    close_in_passage(cut, whole, passage, count)  // Inside the passage, the cut changes nothing.
   }
 }
 
@@ -193,12 +178,6 @@ proof fn true_of_whole(cut: Pair, whole: Pair, passage: Passage, conflict: Confl
   } by {
     close_in_passage(cut, whole, passage, count)
     no_closer_in_whole(cut, whole, passage, count, conflict.closest)
-    if lines.first_where(
-      line => cut.is_one_encounter(line.witness, count) and cut.is_no_closer(count, line)
-    ) is some(line) {
-      same_encounters(cut, whole, passage, line.witness, count)
-      no_closer_in_whole(cut, whole, passage, count, line)
-    }
   }
 
   prove every line in lines {
@@ -207,17 +186,6 @@ proof fn true_of_whole(cut: Pair, whole: Pair, passage: Passage, conflict: Confl
     }
   } by {
     same_encounters(cut, whole, passage, line.witness, later.witness)
-  }
-}
-
-proof fn apart_in_whole(cut: Pair, whole: Pair, passage: Passage) {
-  require is_cut_pair(cut, whole, passage), always_apart(cut)
-  claim apart_during(passage, whole)
-
-  prove every count: Rational {
-    if passage.covers(count) { not whole.is_too_close(count) }
-  } by {
-    close_in_passage(cut, whole, passage, count)
   }
 }
 
@@ -260,14 +228,12 @@ pub proof fn passage_is_checked(conflicts: [Conflict], cut: Piece, whole: Piece,
     }
   } by {
     pair_is_cut(cut, whole, passage, first, second)
-    apart_in_whole(pair_at(cut, first, second), pair_at(whole, first, second), passage)
   }
 
   prove every conflict in conflicts {
     conflict.is_true_during(passage, pair_at(whole, conflict.first, conflict.second))
   } by {
     (first, second) = (conflict.first, conflict.second)
-    pair_is_cut(cut, whole, passage, first, second)
     true_of_whole(pair_at(cut, first, second), pair_at(whole, first, second), passage, conflict)
   }
 }
