@@ -120,6 +120,27 @@ dancer add up to a fifth to that, or about half if the piece has few positions o
 too close. With as many of those lines as positions, it takes about twice as long. Lines that all
 overlap cost more: 10,000 of them take about a second for each pair that they bear on.
 
+## Checking one passage
+`--from COUNT` and `--to COUNT` check just the passage that you're rehearsing:
+
+    $ tmp/formations --from 8 --to 12 examples/trio.txt
+    Ana and Chloe
+      closest on count 9, ~0.575 apart: Ana at (6, ~2.286), Chloe at (6.5, 2)
+
+    Checked 3 dancers from count 8 to count 12. 1 pair comes closer than 1.
+
+- Both counts are included. They're written as in the file, so `-2.5` and `13/3` will do.
+- Leave either out to check from the piece's start, or to its end. A passage may reach beyond the
+  piece, which doesn't lengthen the piece.
+- The report and the exit code are about the passage alone. An encounter that runs over one of its
+  ends gets a line for its closest moment inside the passage, which may be on that very count.
+- The summary counts all the file's dancers, and gives the counts that you asked for, exactly.
+- A COUNT that isn't a number, a `--from` that isn't below `--to`, and a passage that shares no
+  count with the piece are refused, with exit code 2. So is a mistake anywhere in the file.
+
+The whole file is read, but only the moves in the passage are checked. With 600 dancers and 100
+positions each, four eights take about 3 s, where the whole piece takes 50 s.
+
 ## What's proved, and what's only tested
 These are proved, from the bytes of the file to the list of pairs and the exit code. They hold for
 numbers of any size, and for every moment that's a whole or fractional count.
@@ -145,6 +166,11 @@ numbers of any size, and for every moment that's a whole or fractional count.
   on the count. For `just before` or `just after`, they're allowed on the count, and break that need
   for some time right up to it, on that side. Each unbroken stretch of time in which they're too
   close has exactly one line, for its closest approach. The `also` lines are in order of time.
+- **A passage.** With `--from` or `--to`, "The pairs" and "A pair's lines" hold for the counts in
+  the passage, and every line is for one of those counts, before it's rounded for display. None is
+  for just before the passage, or just after it. Each COUNT is read exactly, and there's only a
+  report if `--from` is below `--to` and the passage shares a count with the piece. Without these
+  options, the piece is checked just as it was read.
 - **Rounding.** The rounding for counts and places gives the nearest thousandth. The one for
   distances rounds down, so one that's too close is still below the need. That relies on the
   library's square root, which isn't proved, so its answer is checked on every call.
@@ -153,20 +179,20 @@ numbers of any size, and for every moment that's a whole or fractional count.
   printed, the code is 0 if the list is empty, and 1 if it isn't.
 
 The proofs say nothing of a run that crashes or runs out of memory, and these are only tested:
-- That a good file is accepted, and what's said about a bad one.
+- That a good file or a good COUNT is accepted, and what's said about a bad file or passage.
 - Dancers' names: how they're read from their lines, which dancer a `with` line names, and which
   names are refused, such as an unknown partner or a name that has a position in it.
 - Refusing a file that isn't UTF-8, or that has a line break hidden in a comment.
 - The order of the pairs, and the choice among moments that are equally close.
 - Turning a pair and the summary into text: the words and digits, the `~`, which rounding each
   number gets, when a need is shown, and the fractions of `--exact`.
-- The command line, and getting the file's bytes.
+- Splitting the command line into its options, and getting the file's bytes.
 
 The tests compare the whole report, rounded and exact, with that of a separate, plain checker, on
-generated pieces with small, huge and tiny numbers, with and without partners and props. They also
-damage a file in many ways. It has to be refused just when a separate reader can't understand it,
-and otherwise get the plain checker's report. If two lines without comments run together, the file
-has to be refused or keep its report.
+generated pieces with small, huge and tiny numbers, with and without partners and props, whole and
+in passages. They also damage a file in many ways. It has to be refused just when a separate reader
+can't understand it, and otherwise get the plain checker's report. If two lines without comments run
+together, the file has to be refused or keep its report.
 
 Damage that leaves a valid file can't be noticed, and can hide a collision. That includes a lost
 line, a changed digit, a line that has run into the comment above it, and a file that was cut short.
