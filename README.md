@@ -143,49 +143,52 @@ positions each, four eights take about 3 s, where the whole piece takes 50 s.
 
 ## What's proved, and what's only tested
 These are proved, from the bytes of the file to the list of pairs and the exit code. They hold for
-numbers of any size, and for every moment that's a whole or fractional count.
+numbers of any size, and for every moment that's a whole or fractional count. They share one gap:
+names are only tested. So the proofs take it on trust that a `with` line is matched to the right
+partner, and that no position was read as part of a name.
 
-- **The file.** One that's accepted has exactly one spacing, and every other line that isn't blank
-  or a comment is a dancer, or a position, `with` or `reach` line of the dancer above it. Each number
-  is read exactly. Each dancer's counts rise, and they come back with `enter` after an `exit`, and
-  never enter again without one. FROM is below TO, and no distance is negative. src/layout.stet
-  states the layout.
+- **The file.** One that's accepted has exactly one spacing. Every other line is blank, a comment, a
+  dancer, or a position, `with` or `reach` line of the dancer above it. Each number is read exactly.
+  Each dancer's counts rise. They come back with `enter` after an `exit`, and never enter again
+  without one. FROM is below TO, and no distance is negative.
 - **The piece.** It has each of those dancers, in order, and runs from the earliest position's count
-  to the latest's. A dancer's route is made of just the moves and holds that their own positions
-  call for. Each move is straight and steady, and meets the positions at both its ends on their
-  counts. Nobody is ever in two places at once.
-- **The need.** What a pair needs at each moment is as "Partners and props" says. Unless one of
-  their own `with` lines covers the moment, it's at least the spacing plus either one's reach.
-  Matching a `with` line's NAME to its dancer is only tested. The library's sort isn't proved for
-  these counts, so its order is checked on every call.
+  to the latest's. A dancer moves and stands just as their own positions say. Each move is straight
+  and steady, and meets the positions at both its ends on their counts. Nobody is ever in two places
+  at once.
+- **The need.** The distance that a pair needs at each moment is as "Partners and props" says.
+  Unless one of their own `with` lines covers the moment, it's at least the spacing plus either
+  one's reach.
 - **The pairs.** If two dancers on the floor are ever nearer than they need, the pair is listed, and
-  only once. A pair that always keeps what it needs isn't listed. Whenever a pair is too close, it's
-  no closer than on its `closest` line.
-- **A pair's lines.** On the count of each, `closest` or `also`, the two really are in the places
-  and at the distance given, which is less than the line's need. For `on count`, that's their need
-  on the count. For `just before` or `just after`, they're allowed on the count, and break that need
-  for some time right up to it, on that side. Each unbroken stretch of time in which they're too
-  close has exactly one line, for its closest approach. The `also` lines are in order of time.
+  only once. A pair that always keeps what it needs isn't listed. Of all the moments when a pair is
+  too close, its `closest` line gives the closest.
+- **A pair's lines.** Each encounter has exactly one line, for its closest approach, and the `also`
+  lines are in order of time. On a line's count, the two really are in the places and at the
+  distance given, which is less than the line's need. For `on count`, that's their need on the
+  count. For `just before` or `just after`, they're allowed on the count itself, and break the
+  line's need right up to it on that side.
 - **A passage.** With `--from` or `--to`, "The pairs" and "A pair's lines" hold for the counts in
   the passage, and every line is for one of those counts, before it's rounded for display. None is
   for just before the passage, or just after it. Each COUNT is read exactly, and there's only a
   report if `--from` is below `--to` and the passage shares a count with the piece. Without these
-  options, the piece is checked just as it was read.
+  options, the whole piece is checked.
 - **Rounding.** The rounding for counts and places gives the nearest thousandth. The one for
-  distances rounds down, so one that's too close is still below the need. That relies on the
-  library's square root, which isn't proved, so its answer is checked on every call.
+  distances rounds down, so a distance that's too close is still below the need.
 - **The verdict.** Checking a file gives exit code 0 or 1 only if the file was read and accepted,
   and the report was printed with a part for each listed pair and then the summary. Once it's
-  printed, the code is 0 if the list is empty, and 1 if it isn't.
+  printed, the code is 0 if no pair is listed, and 1 if any is.
+
+Two steps aren't proved, but are checked on every call: sorting the counts on which a need changes,
+and taking the square root for a distance. A wrong answer there would stop the program.
 
 The proofs say nothing of a run that crashes or runs out of memory, and these are only tested:
 - That a good file or a good COUNT is accepted, and what's said about a bad file or passage.
+- That a mistake gets exit code 2, and a report that couldn't be written gets 3.
 - Dancers' names: how they're read from their lines, which dancer a `with` line names, and which
   names are refused, such as an unknown partner or a name that has a position in it.
 - Refusing a file that isn't UTF-8, or that has a line break hidden in a comment.
 - The order of the pairs, and the choice among moments that are equally close.
-- Turning a pair and the summary into text: the words and digits, the `~`, which rounding each
-  number gets, when a need is shown, and the fractions of `--exact`.
+- Turning a pair and the summary into text: the names, words and digits, the `~`, which rounding
+  each number gets, when a need is shown, and the fractions of `--exact`.
 - Splitting the command line into its options, and getting the file's bytes.
 
 The tests compare the whole report, rounded and exact, with that of a separate, plain checker, on
