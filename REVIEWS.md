@@ -46,3 +46,42 @@ Each of these was seen, and none is counted as a bug.
 - A file doubled, a link, a pipe, a folder, the report fed back in, and a full or closed output.
 - Size: 200,000 positions each for two dancers (2 s), 1,000 dancers on one spot (5 s), 200 who all
   partner each other (0.7 s), and numbers of 20,000 digits (4.6 s).
+
+## 2027-01-06, second review, at 3466131
+No new bug. The code hasn't changed since the review above, and its bug is still there. This review
+looked where that one didn't.
+
+### For the owner to decide
+Each of these was seen, and none is counted as a bug.
+- **A doubled space in a name can split one dancer into two, and hide a collision.** With one space
+  in both names, line 6 of this file is refused as a repeat. As it is, the file passes as clear with
+  3 dancers, since nobody makes Ana Maria's move through Ben. A no-break space, a soft hyphen or a
+  curly apostrophe also makes a different name.
+
+      printf 'spacing 1\ndancer Ana Maria\nat 0 -3 0\ndancer Ben\nat 0 0 0\ndancer Ana  Maria\nat 8 3 0\n' | tmp/main -
+
+- **If two passages are given, the first is dropped with no warning.** On examples/trio.txt,
+  `--from 4 --to 5 --from 11 --to 12` gives exit code 0, though a pair is too close on count 4.5.
+  NOTES.md says that the last applies, and the summary names just that one.
+- **A spacing or need with four decimal places is shown as a fraction.** A yard in meters,
+  `spacing 0.9144`, gives `closer than 1143/1250`, and a foot's reach on top of it gives
+  `(needs 762/625)`. Those are exact, but hard to compare with the distance on a line.
+
+### What was tried
+- Printing numbers, which is only tested: 30,000 pieces with numbers at the edges of machine words
+  and powers of ten, and fractions that are hard to reduce, rounded or exact. All matched Python.
+- Large casts with many ties: 500 pieces of 30 to 90 dancers on nine spots, with up to 3,617 pairs
+  listed. The pairs were in order, and each `closest` line was the earliest of its equally close lines.
+- The same pieces written another way. The report stayed the same with extra positions along each
+  move, unreduced fractions, and rules that were split, doubled and shuffled. A new tempo and
+  starting count changed only the counts. `--to N` and `--from N` together gave just the whole
+  piece's pairs and their least distances.
+- 16,671 pairs of spellings, in case and in how accents are typed, as a dancer's name and on a `with`
+  line. All matched but the Turkish i, which is listed above. Names with joiners or emoji work.
+- Odd file names, `--`, `--from=8`, two files, `-h` as a COUNT, and UTF-8's mark in mid-file or UTF-16.
+- Input a byte at a time or from a terminal, a reader that stalls, signals in mid-run, and a report
+  cut off by a limit on file size. No run that was cut short gave exit code 0 or 1.
+- Size: 5,000 dancers in a parade (3 s), 50,000 entrances each for two (0.5 s), a soloist with 50,000
+  positions among 199 who stand (7 s), 24 dancers with 400 overlapping `reach` lines each (2 s), and
+  40 with 500 positions of about 50 digits (13 s). 300 dancers with 100 positions, each on their own
+  timing, took 10.5 s with 3 decimal places, and 21 s with 15.
