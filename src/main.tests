@@ -529,6 +529,24 @@ test "a name can't hide the position that has a collision" with scenarios {
   })
 }
 
+test "a with line for Flag #2 can't excuse a collision with Flag #1" with scenarios {
+  file = """
+    spacing 1
+    dancer Flag #1
+      at 0 0 0
+    dancer Ben
+      with 0 8 0 Flag #2
+      at 0 -3 0
+      at 8 3 0
+    """
+  reason = "'#' begins a comment, so the number after it isn't part of the name: "
+    + "leave out the '#', or put a space after it for a comment"
+  with_tool(() => {
+    expect run_command("-", input: file) == refused("line 2: {reason}")
+    expect run_command("-", input: file.replace(" #1", "")) == refused("line 5: {reason}")
+  })
+}
+
 test "a passage that can't be checked is refused, with the reason" with scenarios {
   outside = "the passage shares no count with the piece, which runs from count 0 to count 40"
   (options, message) = each(
