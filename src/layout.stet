@@ -22,8 +22,14 @@ pub spec fn lines_in(file: [u8]) -> [[u8]] {
 
 pub spec fn statement_in(line: [u8]) -> Statement {
   opaque
-  words = line.cut('#').0.word_list()
+  (statement, comment) = line.cut('#')
+  words = statement.word_list()
   keyword = words.first() else return :blank
+
+  // A name never loses its number to a comment.
+  has_name = keyword == "dancer" or keyword == "with"
+  if has_name and comment is some([first, ..]) and '0' <= first <= '9' { return :nonsense }
+
   if keyword == "dancer" {
     return if words.size > 1 { :dancer } else { :nonsense }
   }

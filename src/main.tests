@@ -916,6 +916,27 @@ test "no one slip makes a file pass that can't be understood" with scenarios {
   })
 }
 
+test "a comment changes nothing, unless it may be a name's number" with scenarios {
+  lines = duet.lines()
+  (at, gap) = (each(0..lines.size), each("", " "))
+  has_name = lines[at].starts_with("dancer") or lines[at].starts_with("with")
+  line = each(lines[at], lines[at].cut('#').0)
+  with_tool(() => {
+    intended = run_command("-", input: duet)
+    for first in "0123456789 \t\u{a0}#/:-.x²٣".chars {
+      outcome = run_command("-", input: duet.replace(lines[at], "{line}{gap}#{first}2nd #3"))
+      if has_name and not line.has('#') and first is '0'..='9' {
+        expect_refusal(outcome)
+        expect outcome.stderr.contains("line {at + 1}: '#' begins a comment")
+      } else {
+        expect outcome == intended
+      }
+    }
+
+    expect run_command("-", input: duet.replace(lines[at], "{line}{gap}#")) == intended
+  })
+}
+
 const stray_words: List<Text> = [
   "at",
   "enter",

@@ -32,16 +32,19 @@ fn number(word: Str) -> Number? {
   unsigned(if word.starts_with("+") { word[1..] } else { word })
 }
 
-// Returns the lines without their comments, or none if a comment could hide a line.
+// Returns the lines without their comments, or none if a comment could hide a line, or the number
+// in a name.
 fn statements(text: Str) -> List<Text>? {
-  var lines: List<Text> = [""], is_in_comment = false
+  var lines: List<Text> = [""], comment = ""
   for char in text.chars {
     if char == '\n' or char == '\r' {
       lines.push("")
-      is_in_comment = false
-    } else if is_in_comment or char == '#' {
+      comment = ""
+    } else if comment != "" or char == '#' {
       if [0xb, 0xc, 0x85, 0x2028, 0x2029].has(Int(char)) { return none }
-      is_in_comment = true
+      has_name = lines[lines.size - 1].words().list() is ["dancer" | "with", ..]
+      if has_name and comment == "#" and char is '0'..='9' { return none }
+      comment.push_char(char)
     } else {
       lines[lines.size - 1].push_char(char)
     }
