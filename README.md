@@ -55,6 +55,11 @@ This is examples/trio.txt:
   in between, give the same position on two counts.
 - A dancer is on the floor at the very moment of an entrance or an exit.
 
+## Names
+- A name can't hold a `#`, which begins a comment. So that `Flag #1` and `Flag #2` aren't both read
+  as `Flag`, a `dancer` or `with` line is refused if its first `#` is directly followed by a digit,
+  0 to 9. Write `Flag 1`. Comments such as `dancer Ben # 2nd row` and `at 0 0 0 #1` are fine.
+
 ## Partners and props
 `with` and `reach` lines can go anywhere among a dancer's own lines, in any order. This is
 examples/lift.txt:

@@ -13,6 +13,7 @@ import ./route { Action, Cue, are_in_order }
 pub type Problem =
   | not_utf8
   | line_break_in_comment
+  | number_in_comment
   | unknown_keyword(Text)
   | not_a_number(Text)
   | no_spacing
@@ -44,6 +45,8 @@ pub fn Problem.message(self) -> Text {
   match self {
     :not_utf8 => "this line isn't UTF-8 text"
     :line_break_in_comment => "this comment holds an unusual line break, which could hide a line"
+    :number_in_comment => "'#' begins a comment, so the number after it isn't part of the name: "
+      + "leave out the '#', or put a space after it for a comment"
     :unknown_keyword(word) =>
       "expected spacing, dancer, at, enter, exit, with or reach, but found '{word}'"
     :not_a_number(word) => "'{word}' isn't a number such as 3, -2.5 or 13/3"
@@ -129,6 +132,7 @@ fn Draft.add_line(edit self, line: [u8], number: Int) {
   if hides_a_line(comment else "") { fail Problem.line_break_in_comment }
   words = statement.words().list()
   keyword = words.first() else return
+  if cuts_off_a_number(keyword, comment else "") { fail Problem.number_in_comment }
   if keyword == "spacing" {
     @set_spacing(words[1..])
   } else if keyword == "dancer" {
@@ -155,6 +159,11 @@ fn name_after(words: [Str], statement: Str) -> Text {
 // its own there, and would be skipped here as a part of the comment.
 fn hides_a_line(comment: Str) -> Bool {
   comment.chars.any(char => char is '\u{b}' | '\u{c}' | '\u{85}' | '\u{2028}' | '\u{2029}')
+}
+
+// `Flag #1` and `Flag #2` would both be read as the name `Flag`.
+fn cuts_off_a_number(keyword: Str, comment: Str) -> Bool {
+  (keyword == "dancer" or keyword == "with") and comment.get(0) is some('0'..='9')
 }
 
 fn Draft.set_spacing(edit self, words: [Str]) {

@@ -39,7 +39,8 @@ test "there has to be one spacing, and it can't be negative" {
 }
 
 test "each dancer needs a name of their own, and a position" {
-  expect is_refused("dancer #1", 2, :no_name)
+  expect is_refused("dancer # 1", 2, :no_name)
+  expect is_refused("dancer #1", 2, :number_in_comment)
   expect is_refused(each("dancer A\u{1b}[2J", "dancer A\tB"), 2, :unprintable_name)
   expect is_refused("dancer Zoë\nat 0 0 0\ndancer ZOE\u{308}", 4, :name_taken(2))
   expect is_refused("dancer A\ndancer B\nat 0 0 0", 2, :no_cues)
