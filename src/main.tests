@@ -529,6 +529,16 @@ test "a name can't hide the position that has a collision" with scenarios {
   })
 }
 
+test "a name can't hide a position that was pasted or mistyped" with scenarios {
+  position = each("0\u{a0}-3 0", "0 \u{2212}3 0", "0 -3,5 0", "0 \u{2212}3,5 0")
+  file = "spacing 1\ndancer Ana\n  at 0 0 0\ndancer Ben at {position}\n  at 8 3 0\n"
+  with_tool(() => {
+    outcome = run_command("-", input: file)
+    expect_refusal(outcome)
+    expect outcome.stderr.contains("line 4: a name can't hold three")
+  })
+}
+
 test "a with line for Flag #2 can't excuse a collision with Flag #1" with scenarios {
   file = """
     spacing 1
