@@ -53,10 +53,19 @@ fn statements(text: Str) -> List<Text>? {
   lines
 }
 
+fn words_of(name: Str) -> List<Text> {
+  var words: List<Text> = [""]
+  for char in name.chars {
+    if char.is_space() { words.push("") } else { words[words.size - 1].push_char(char) }
+  }
+
+  words.filter(word => word != "")
+}
+
 fn most_numbers_in_a_row(name: Str) -> Int {
   var most = 0, run = 0
-  for word in name.words() {
-    run = if number(word) is none { 0 } else { run + 1 }
+  for word in words_of(name) {
+    run = if "0123456789".bytes.any(digit => word.bytes.has(digit)) { run + 1 } else { 0 }
     most = max(most, run)
   }
 

@@ -1,4 +1,4 @@
-import ./helpers { is_point, number }
+import ./helpers { Spaces, is_point, number }
 
 const sample = """
   # A duet
@@ -53,6 +53,37 @@ test "a name can hold numbers, but not a position" {
 
   position = each("at 4 -3 0", "enter 9/2 .5 +1 # late", "4 -3 0", "exit 4 -3 0 dancer Chloe")
   expect is_refused("dancer {name} {position}\nat 5 0 0", 2, :position_in_name)
+}
+
+type Digit = Int where 0 <= it <= 9
+
+// A number as anyone might write it: a digit, with anything at all around it.
+type Numeral { gap: Spaces, before: Text, digit: Digit, after: Text }
+
+fn Numeral.text(self) -> Text { "{@gap.text()}{one_word(@before)}{@digit}{one_word(@after)}" }
+
+// Leaves out whatever would end a word of a name, or get it refused.
+fn one_word(text: Str) -> Text {
+  var word = ""
+  for char in text.chars {
+    if not (char.is_space() or char.is_unsafe_to_print() or char == '#') { word.push_char(char) }
+  }
+
+  word
+}
+
+test "a name can hold two numbers but not three, however they're written" (
+  count: Numeral,
+  x: Numeral,
+  y: Numeral,
+) {
+  name = "Ben{each("", " at", "exit")}{count.text()}{x.text()}"
+  expect parse("spacing 1\ndancer {name}\nat 0 0 0").dancers[0].name == name
+  expect is_refused("dancer {name}{y.text()}{each("", " late")}\nat 0 0 0", 2, :position_in_name)
+}
+
+test "only 0 to 9 count as digits in a name" {
+  expect refusal("spacing 1\ndancer Rank 1 {each("²", "٣", "Ⅳ", "/", ":")} 2 3\nat 0 0 0") is none
 }
 
 test "a line that can't be understood is refused" {
