@@ -43,8 +43,6 @@ is just the part of it that's in the passage.
   or the passage.
 - Names may have spaces, but no `#` or control characters. Two that differ only in case, or in how
   an accent was typed, count as the same name, which is refused.
-- A name can hold numbers, but not three in a row, since those look like a position that belongs on
-  its own line. So `dancer Rank 3 12` is accepted, and `dancer Ben at 4 -3 0` is refused.
 - A dancer needs at least one position, and can't have two on the same count. A file with fewer than
   two dancers is clear. But one with no dancers has no counts, so any passage of it is refused.
 - A passage that shares just one count with the piece is checked on that count, as `--from 40` is if

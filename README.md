@@ -59,6 +59,9 @@ This is examples/trio.txt:
 - A name can't hold a `#`, which begins a comment. So that `Flag #1` and `Flag #2` aren't both read
   as `Flag`, a `dancer` or `with` line is refused if its first `#` is directly followed by a digit,
   0 to 9. Write `Flag 1`. Comments such as `dancer Ben # 2nd row` and `at 0 0 0 #1` are fine.
+- A name is refused if it has three words in a row that each hold a digit, 0 to 9, since those look
+  like a position that belongs on its own line. Any kind of Unicode space separates a name's words.
+  So `dancer Rank 3 12` is accepted, and `dancer Ben at 0 -3,5 0` is refused.
 
 ## Partners and props
 `with` and `reach` lines can go anywhere among a dancer's own lines, in any order. This is

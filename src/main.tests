@@ -524,8 +524,9 @@ test "a comment can't hide the line that has a collision" with scenarios {
 test "a name can't hide the position that has a collision" with scenarios {
   file = "spacing 1\ndancer Ana\nat 4 0 0\ndancer Ben at 4 -3 0\nat 5 3 0"
   with_tool(() => {
-    expect run_command("-", input: file)
-      == refused("line 4: a name can't hold three numbers in a row: give a position its own line")
+    expect run_command("-", input: file) == refused(
+      "line 4: a name can't hold three words with digits in a row: give a position its own line"
+    )
   })
 }
 

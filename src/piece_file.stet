@@ -56,7 +56,8 @@ pub fn Problem.message(self) -> Text {
     :second_spacing => "the spacing has already been given"
     :no_name => "expected 'dancer NAME'"
     :unprintable_name => "a name can't hold a tab or another control character"
-    :position_in_name => "a name can't hold three numbers in a row: give a position its own line"
+    :position_in_name =>
+      "a name can't hold three words with digits in a row: give a position its own line"
     :name_taken(line) => "the dancer on line {line} already has this name"
     :no_cues => "this dancer has no positions"
     :no_dancer => "a position has to come after a 'dancer' line"
@@ -199,11 +200,12 @@ fn Draft.add_dancer(edit self, name: Str, line: Int) {
 }
 
 // A name is the rest of its line, so it would swallow the position in `dancer Ben at 4 -3 0`. The
-// numbers give that away even if the keyword is missing, or has run into the name.
+// numbers give that away even if the keyword is missing, or has run into the name. They may be
+// mistyped too, so any word with a digit counts as one.
 fn hides_a_position(name: Str) -> Bool {
-  words = name.words().list()
+  words = unicode.words(name)
   any end in 3..=words.size {
-    words[end - 3..end].all(word => Fraction.parse(word) is not none)
+    words[end - 3..end].all(word => word.bytes.any(byte => byte.is_digit()))
   }
 }
 
