@@ -558,6 +558,48 @@ test "a with line for Flag #2 can't excuse a collision with Flag #1" with scenar
   })
 }
 
+test "a doubled space can't make one dancer into two" with scenarios {
+  file = """
+    spacing 1
+    dancer Ana Maria
+      at 0 -3 0
+    dancer Ben
+      at 0 0 0
+    dancer Ana  Maria
+      at 8 3 0
+    """
+  with_tool(() => {
+    expect run_command("-", input: file)
+      == refused("line 6: the dancer on line 2 already has this name")
+  })
+}
+
+test "a partner is found despite spaces and apostrophes, and shown as their own line has it"
+    with scenarios {
+  file = """
+    spacing 1
+    dancer Ana  D\u{2019}Arcy
+      at 0 0 0 #1
+    dancer Ben # 2nd row
+      with 0 8 0 ana\u{a0}d'arcy # lift #2
+      at 0 -4 0
+      at 8 4 0
+    dancer Rank 3 12
+      at 8 0 4
+      at 12 0 0.5
+    """
+  expected = """
+    Ana  D\u{2019}Arcy and Rank 3 12
+      closest on count 12, 0.5 apart: Ana  D\u{2019}Arcy at (0, 0), Rank 3 12 at (0, 0.5)
+
+    Checked 3 dancers. 1 pair comes too close.
+
+    """
+  with_tool(() => {
+    expect run_command("-", input: file) == CommandResult { exit_code: 1, stdout: expected }
+  })
+}
+
 test "a passage that can't be checked is refused, with the reason" with scenarios {
   outside = "the passage shares no count with the piece, which runs from count 0 to count 40"
   (options, message) = each(
