@@ -1,5 +1,6 @@
 // The layout of a file as README.md gives it, for claims. None of this is built into the program.
 import big
+import unicode
 import ./need { Rule }
 import ./piece { Part }
 import ./rational { Rational }
@@ -74,6 +75,12 @@ pub spec fn rule_numbers_in(words: [[u8]]) -> (Rational, Rational, Rational)? {
   [first, second, third] = words else return none
   (from, until, distance) = (try number_in(first), try number_in(second), try number_in(third))
   if from.is_below(until) and distance.top >= 0 { (from, until, distance) } else { none }
+}
+
+// A name, apart from the spaces between its words and the shape of its apostrophes.
+pub spec fn wording_of(name: Str) -> [[u8]] {
+  opaque
+  unicode.words(name).map(word => word.bytes.replace("\u{2019}", "'"))
 }
 
 // The lines that give the spacing.

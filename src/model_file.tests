@@ -62,6 +62,10 @@ fn words_of(name: Str) -> List<Text> {
   words.filter(word => word != "")
 }
 
+fn spelling_of(name: Str) -> List<Text> {
+  words_of(name).map(word => unicode.name_key(word).replace("'", "\u{2019}"))
+}
+
 fn most_numbers_in_a_row(name: Str) -> Int {
   var most = 0, run = 0
   for word in words_of(name) {
@@ -88,7 +92,7 @@ fn is_sound(dancer: Dancer) -> Bool {
 fn partner_in(statement: Str, dancers: [Dancer]) -> Int? {
   var name = statement
   for word in statement.words().list()[..4] { name = try name.cut_text(word).1 }
-  dancers.find_where(dancer => unicode.name_key(dancer.name) == unicode.name_key(name))
+  dancers.find_where(dancer => spelling_of(dancer.name) == spelling_of(name))
 }
 
 fn extra_in(statement: Str, owner: Int, dancers: [Dancer]) -> Extra? {
@@ -130,7 +134,7 @@ pub fn read(file: [u8]) -> Piece? {
   }
 
   [spacing] = spacings else return none
-  names = Set.of(dancers.map(dancer => unicode.name_key(dancer.name)))
+  names = Set.of(dancers.map(dancer => spelling_of(dancer.name)))
   if spacing.is_below(Number(0)) or names.size < dancers.size { return none }
   if dancers.all(dancer => is_sound(dancer)) { Piece { spacing, dancers } } else { none }
 }

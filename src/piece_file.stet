@@ -2,8 +2,8 @@
 import unicode
 import ./fraction { Fraction }
 import ./layout {
-  Statement, choreography_in, lines_in, rules_in, spacings_in, statement_in, written, written_cue,
-  written_rule, written_rules,
+  Statement, choreography_in, lines_in, rules_in, spacings_in, statement_in, wording_of, written,
+  written_cue, written_rule, written_rules,
 }
 import ./motion { Mark, Point }
 import ./need { Rule }
@@ -81,9 +81,23 @@ type Draft {
   line_by_name: Map<Text, Int> = Map(),
 }
   claim every part in @parts { are_in_order(part.cues) }
+  claim every part in @parts {
+    @line_by_name.has(part.key) and key_of(part.name) returns _ and key_of(part.name) == part.key
+  }
+  claim every j in 0..@parts.size {
+    every i in 0..j { @parts[i].key != @parts[j].key }
+  }
 
 spec fn Draft.spacings(self) -> [Statement] {
   if @spacing is some(spacing) { [:spacing(spacing.value())] } else { [] }
+}
+
+spec fn has_distinct_names(piece: Piece) -> Bool {
+  every j in 0..piece.dancers.size {
+    every i in 0..j {
+      wording_of(piece.dancers[i].name) != wording_of(piece.dancers[j].name)
+    }
+  }
 }
 
 pub fn parse(file: [u8]) -> Piece {
@@ -99,6 +113,9 @@ pub fn parse(file: [u8]) -> Piece {
         and result.is_made_of(parts)
     }
   }
+
+  // Names that differ only in their spaces or apostrophes never count as two dancers.
+  claim if succeeds { has_distinct_names(result) }
 
   // A lone CR ends a line too, or else a comment could swallow the lines that seem to follow it.
   content = file.strip_prefix("\u{feff}") else file
@@ -193,10 +210,17 @@ fn Draft.add_dancer(edit self, name: Str, line: Int) {
   }
 
   if hides_a_position(name) { fail Problem.position_in_name }
-  key = unicode.name_key(name)
+  key = key_of(name)
   if @line_by_name.get(key) is some(earlier) { fail Problem.name_taken(earlier) }
   @line_by_name[key] = line
   @parts.push(Part { name, key, line })
+}
+
+// Names are compared by this key, both for a repeat and on a `with` line.
+fn key_of(name: Str) -> Text { unicode.name_key(name) }
+
+proof fn one_wording_has_one_key(a: Str, b: Str) {
+  claim if wording_of(a) == wording_of(b) { key_of(a) == key_of(b) }
 }
 
 // A name is the rest of its line, so it would swallow the position in `dancer Ben at 4 -3 0`. The
@@ -247,7 +271,7 @@ fn parse_with(words: [Str], name: Str, line: Int) -> Rule {
   require words.size > 3
   claim if succeeds { layout.partnering_in(words) == written_rule(result) }
 
-  parse_rule(words[..3], unicode.name_key(name), line)
+  parse_rule(words[..3], key_of(name), line)
 }
 
 fn parse_reach(words: [Str], line: Int) -> Rule {
@@ -286,6 +310,7 @@ fn Draft.add_rule(edit self, take rule: Rule) {
 
 fn Draft.finish(self) -> Piece {
   claim if succeeds { @spacing == result.spacing and result.is_made_of(@parts) }
+  claim if succeeds { has_distinct_names(result) }
 
   spacing = @spacing else fail Invalid { line: none, problem: :no_spacing }
   if @parts.first_where(part => part.cues.is_empty()) is some(part) {
@@ -299,6 +324,12 @@ fn Draft.finish(self) -> Piece {
         fail Invalid { line: rule.line, problem: :unknown_partner }
       }
     }
+  }
+
+  prove every j in 0..@parts.size {
+    every i in 0..j { wording_of(@parts[i].name) != wording_of(@parts[j].name) }
+  } by {
+    one_wording_has_one_key(@parts[i].name, @parts[j].name)
   }
 
   Piece.of(spacing, @parts)

@@ -118,6 +118,51 @@ test "a partner's name is the rest of the line, and is matched as repeated names
   expect piece.dancers[0].rules[0].partner == piece.dancers[1].key
 }
 
+// A word of a name, and how it's typed in each of two spellings.
+type Word { letters: Text, first: Typing, second: Typing }
+type Typing { gap: Spaces, is_curly: Bool, is_upper: Bool }
+type Name = List<Word> where 1 <= it.size <= 3
+
+fn Typing.of(self, word: Str) -> Text {
+  typed = if @is_curly { word.replace("'", "\u{2019}") } else { word.replace("\u{2019}", "'") }
+  @gap.text() + if @is_upper { typed.upper_ascii() } else { typed }
+}
+
+test "two spellings of a name are one dancer, both as a repeat and as a partner" (name: Name) {
+  var first = "Ana", second = "Ana"
+  for word in name {
+    for letters in ["M{one_word(word.letters)}", "d'O'"] {
+      first.add(word.first.of(letters))
+      second.add(word.second.of(letters))
+    }
+  }
+
+  expect is_refused(
+    "dancer {first}\nat 0 0 0\ndancer B\nat 0 0 0\ndancer {second}",
+    6,
+    :name_taken(2),
+  )
+
+  // Only a `with` line can have a tab in its name.
+  partner = second.replace(" ", each(" ", "\t"))
+  expect is_refused("dancer {first}\nwith 0 8 0 {partner}", 3, :own_partner)
+  piece = parse("spacing 1\ndancer B\nwith 0 8 0 {partner}\nat 0 0 0\ndancer {first}\nat 0 0 0")
+  expect piece.dancers[0].rules[0].partner == piece.dancers[1].key
+  expect piece.dancers[1].name == first
+}
+
+test "other look-alikes are different names" {
+  (first, second) = each(
+    ("Ana Maria", "AnaMaria"),
+    ("Maria", "Ma\u{ad}ria"),
+    ("Ana Maria", "Ana \u{200b}Maria"),
+    ("IŞIK", "Işık"),
+    ("D'Arcy", "D\u{2018}Arcy"),
+    ("D'Arcy", "DArcy"),
+  )
+  expect parse("spacing 1\ndancer {first}\nat 0 0 0\ndancer {second}\nat 0 0 0").dancers.size == 2
+}
+
 test "a with line needs a dancer above it, and another for a partner" {
   expect is_refused("with 0 8 0 A\ndancer A\nat 0 0 0", 2, :rule_without_dancer)
   expect is_refused("dancer A\nwith 0 8 0 a\nat 0 0 0", 3, :own_partner)
