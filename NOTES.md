@@ -1,7 +1,8 @@
 # Notes
 
 ## Open questions about the spec
-None.
+- Is a zero-width space (U+200B) a "kind of Unicode space" in a name? For now, the spaces are just
+  Unicode's White_Space characters, which leave it out. So it's a look-alike, as a soft hyphen is.
 
 ## Rules that must always hold
 With `--from` or `--to`, rules 1, 2, 3 and 7 are about the counts in that passage, and an encounter
@@ -23,6 +24,8 @@ is just the part of it that's in the passage.
 8. A distance that's too close is never displayed as far enough.
 9. Every line of the report is for a count in the passage. So none is for `just before` its first
    count, or `just after` its last.
+10. Names that differ only in the spaces between their words, or in a curly or straight apostrophe,
+    never count as two dancers.
 
 ## Other rules
 - If a pair is equally close at several moments, the earliest is given.
@@ -41,8 +44,8 @@ is just the part of it that's in the passage.
   NAME is the dancer's own or nobody's. NAME is matched as repeated names are.
 - A `with` or `reach` line changes the summary's wording even if its counts are outside the piece
   or the passage.
-- Names may have spaces, but no `#` or control characters. Two that differ only in case, or in how
-  an accent was typed, count as the same name, which is refused.
+- A tab between the words of a `with` line's NAME counts as a space. A missing space makes another
+  name, so `AnaMaria` isn't `Ana Maria`.
 - A dancer needs at least one position, and can't have two on the same count. A file with fewer than
   two dancers is clear. But one with no dancers has no counts, so any passage of it is refused.
 - A passage that shares just one count with the piece is checked on that count, as `--from 40` is if

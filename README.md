@@ -62,6 +62,15 @@ This is examples/trio.txt:
 - A name is refused if it has three words in a row that each hold a digit, 0 to 9, since those look
   like a position that belongs on its own line. Any kind of Unicode space separates a name's words.
   So `dancer Rank 3 12` is accepted, and `dancer Ben at 0 -3,5 0` is refused.
+- Two dancers can't have the same name. When names are compared, for a repeat or on a `with` line,
+  any run of spaces of any kind counts as one space, and a curly apostrophe (U+2019) counts as a
+  straight one. Case doesn't matter, nor does how an accent was typed. The report shows a name as
+  its `dancer` line has it.
+- A dancer's name can't hold a tab or another control character.
+
+No rule can catch every slip in a name. Other look-alikes, such as a soft hyphen, a zero-width space
+or the Turkish i, still make different names. A position on a `dancer` line goes unnoticed if it's
+in a comment or lacks a number.
 
 ## Partners and props
 `with` and `reach` lines can go anywhere among a dancer's own lines, in any order. This is

@@ -217,7 +217,9 @@ fn Draft.add_dancer(edit self, name: Str, line: Int) {
 }
 
 // Names are compared by this key, both for a repeat and on a `with` line.
-fn key_of(name: Str) -> Text { unicode.name_key(name) }
+fn key_of(name: Str) -> Text {
+  unicode.name_key(unicode.words(name).map(word => word.replace("\u{2019}", "'")).join(" "))
+}
 
 proof fn one_wording_has_one_key(a: Str, b: Str) {
   claim if wording_of(a) == wording_of(b) { key_of(a) == key_of(b) }
