@@ -617,6 +617,40 @@ test "a passage that can't be checked is refused, with the reason" with scenario
   })
 }
 
+test "a second passage can't take the place of one that has a collision" with scenarios {
+  file = """
+    # Distances are in meters.
+    spacing 1
+
+    dancer Ana
+      at     4     0    0     # count, x, y
+      at     5     6    0
+      at     12    6    4
+
+    dancer Ben
+      at     4     6    0.5
+      at     5     0    0.5
+      exit   8     -3   0.5
+
+    dancer Chloe
+      enter  19/3  9    2
+      at     9     6.5  2
+    """
+  (options, repeated) = each(
+    ("--from 4 --to 5 --from 11 --to 12 -", "--from"),
+    ("--to 5 --to 4 -", "--to"),
+    ("--from 4 --from 4 -", "--from"),
+    ("--to=5 - --exact --to 5", "--to"),
+  )
+  with_tool(() => {
+    expect run_command(options, input: file) == refused("{repeated} was given twice (see --help)")
+  })
+}
+
+test "--exact can be given twice" with scenarios {
+  with_tool(() => expect run_command("--exact --exact swap") == run_command("--exact swap"))
+}
+
 test "a file with no dancers has no passage" with scenarios {
   with_tool(() => {
     expect run_command("--from 0 -", input: "spacing 1")
