@@ -52,7 +52,7 @@ is just the part of it that's in the passage.
   the piece ends on count 40. A passage of the piece in which nobody is on the floor is clear.
 - A line's count is rounded as usual, even at a passage's end. So with `--from 1/3`, a line for that
   very count says `~0.333`.
-- If `--from` or `--to` is given twice, the last one applies.
+- `--exact` may be given more than once.
 - Counts may be negative. Keywords are in lower case, and indentation is ignored.
 - The file is UTF-8, with LF, CR LF or CR at the ends of lines. Only one mistake is reported a run.
 - A comment can't hold another kind of line break (VT, FF, U+0085, U+2028 or U+2029), since an

@@ -154,6 +154,8 @@ overlap cost more: 10,000 of them take about a second for each pair that they be
 - The summary counts all the file's dancers, and gives the counts that you asked for, exactly.
 - A COUNT that isn't a number, a `--from` that isn't below `--to`, and a passage that shares no
   count with the piece are refused, with exit code 2. So is a mistake anywhere in the file.
+- A run checks one passage. `--from` or `--to` given more than once is refused too, even with the
+  same count.
 
 The whole file is read, but only the moves in the passage are checked. With 600 dancers and 100
 positions each, four eights take about 3 s, where the whole piece takes 50 s.

@@ -45,7 +45,7 @@ fn main() -> u8 {
   claim every check_file(_, _, _) returned exit_code { result == exit_code }
   claim if result == 0 or result == 1 { check_file returned _ or cli.report called }
 
-  options = cli.read<Options>("formations") catch e { return cli.report(e) }
+  options = cli.read<Options>("formations", reject_repeats: true) catch e { return cli.report(e) }
   passage = Passage.parse(options.from, options.to) catch problem {
     return stop(bad_input, problem.message())
   }
