@@ -444,6 +444,57 @@ test "a passage in which nobody is on the floor is clear" with scenarios {
   })
 }
 
+test "a spacing and a passage that are given as decimals come back as decimals" with scenarios {
+  file = """
+    spacing 0.9144
+    dancer Ana
+      at 0 0 0
+    dancer Ben
+      at 0 -4 0.0626
+      at 16 4 0.0626
+    """
+  expected = """
+    Ana and Ben
+      closest on count 8, ~0.062 apart: Ana at (0, 0), Ben at (0, ~0.063)
+
+    Checked 2 dancers up to count 12.0625. 1 pair comes closer than 0.9144.
+
+    """
+  with_tool(() => {
+    expect run_command("--to 12.0625 -", input: file)
+      == CommandResult { exit_code: 1, stdout: expected }
+  })
+}
+
+test "--exact only has a fraction or a square root where it has to" with scenarios {
+  file = """
+    spacing 0.9144
+    dancer Ana
+      reach 0 8 0.3048
+      at 0 0 0
+    dancer Ben
+      at 0 -4 1/3
+      at 8 4 1/3
+    dancer Chloe
+      at 8 -0.25 -4
+      at 12.0625 -0.25 -0.5
+    """
+  expected = """
+    Ana and Ben
+      closest on count 4, 1/3 apart (needs 1.2192): Ana at (0, 0), Ben at (0, 1/3)
+
+    Ana and Chloe
+      closest on count 12.0625, sqrt(0.3125) apart: Ana at (0, 0), Chloe at (-0.25, -0.5)
+
+    Checked 3 dancers from count 1/1024 to count 16.001953125. 2 pairs come too close.
+
+    """
+  with_tool(() => {
+    expect run_command("--exact --from 1/1024 --to 8193/512 -", input: file)
+      == CommandResult { exit_code: 1, stdout: expected }
+  })
+}
+
 fn refused(message: Str) -> CommandResult {
   CommandResult { exit_code: 2, stderr: "formations: {message}\n" }
 }
