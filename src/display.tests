@@ -38,6 +38,42 @@ test "an exact number reads back the same" (top: Int, bottom: Bottom) {
   expect number(exact(original)).equals(original)
 }
 
+type Digit = Int where 0 <= it <= 9
+type LastDigit = Int where 1 <= it <= 9
+
+// The program's fractions are seldom in lowest terms.
+fn unreduced(text: Str, factor: Bottom) -> Fraction {
+  Fraction { numerator, denominator } = number(text)
+  Fraction { numerator: numerator.mul_int(factor), denominator: denominator.mul_int(factor) }
+}
+
+test "a decimal comes back as it was typed, unless it has more than nine places" (
+  whole: u64,
+  digits: [Digit; 11],
+  last: LastDigit,
+  factor: Bottom,
+) {
+  size = each(1..=12)
+  typed = "{each("", "-")}{whole}.{digits[..size - 1].map(digit => "{digit}").join("")}{last}"
+  shown = exact(unreduced("{typed}00", factor))
+  if size <= 9 { expect shown == typed } else { expect shown.has('/') }
+  expect number(shown).equals(number(typed))
+}
+
+test "an exact distance has a square root just when it's no fraction" (
+  top: u32,
+  bottom: Bottom,
+  factor: Bottom,
+) {
+  distance = number("{top}/{each(Int(bottom), 1, 512, 1024, 1_000_000_000)}")
+  square = distance.squared()
+  expect Style.exact.square_root(unreduced(exact(square), factor)) == exact(distance)
+
+  // This is between the squares of two neighboring whole numbers.
+  between = number("{bottom}").squared().plus(unreduced("1", factor))
+  expect Style.exact.square_root(between) == "sqrt({exact(between)})"
+}
+
 type Hair = Int where 0 <= it <= 60
 
 // The squared distance is 0.9, 0.99 or 0.999… of the squared spacing.

@@ -38,37 +38,44 @@ pub fn Number.fraction_text(self) -> Text { "{@top}/{@bottom}" }
 
 fn thousandths(count: Integer) -> Number { Number.of(count, Integer.from_int(1000)) }
 
-fn decimal_text(count: Integer) -> Text {
-  parts = count.abs().div_rem_floor(Integer.from_int(1000)) else panic("divided by 0")
-  var places = parts.remainder.to_int() else panic("too large"), text = "{parts.quotient}"
-  if places > 0 { text.add(".") }
-  while places > 0 {
-    text.add("{places / 100}")
-    places = places % 100 * 10
+// Does long division, and gives up if anything is left after nine places.
+fn Number.exact_text(self) -> Text {
+  whole = divided(@top.abs(), @bottom)
+  var left = @top.abs().sub(whole.mul(@bottom)), places = ""
+  while not left.is_zero() {
+    if places.size == 9 { return @fraction_text() }
+    digit = divided(left.mul_int(10), @bottom)
+    places.add("{digit}")
+    left = left.mul_int(10).sub(digit.mul(@bottom))
   }
 
-  if count.negative { "-{text}" } else { text }
+  "{if @top.negative { "-" } else { "" }}{whole}{if places == "" { "" } else { "." }}{places}"
 }
 
 // A half is rounded away from 0.
 fn Number.text(self, is_exact: Bool) -> Text {
   raised = Number { ..self, top: @top.abs() }.mul(Number(1000)).add(Number(1, 2))
-  nearest = divided(raised.top, raised.bottom).mul_int(@top.sign())
-  if thousandths(nearest) == self { return decimal_text(nearest) }
-  if is_exact { @fraction_text() } else { "~{decimal_text(nearest)}" }
+  nearest = thousandths(divided(raised.top, raised.bottom).mul_int(@top.sign()))
+  if is_exact or nearest == self { @exact_text() } else { "~{nearest.exact_text()}" }
 }
 
-// Finds the thousandths of the root a bit at a time, from the highest.
-fn Number.root_text(self, is_exact: Bool) -> Text {
+// Rounds the root down to a multiple of 1 / `parts`, which it finds a bit at a time.
+fn Number.root_in(self, parts: Integer) -> Number {
+  limit = divided(@top.mul(parts).mul(parts), @bottom)
   var count = Integer.from_int(0)
-  for bit in reverse 0
-      ..max(@top.magnitude.bit_length() - @bottom.magnitude.bit_length(), 0) / 2 + 12 {
-    more = count.add(Integer.from_int(2).pow(bit))
-    if more.mul(more).mul(@bottom).compare(@top.mul_int(1_000_000)) <= 0 { count = more }
+  for bit in reverse 0..=limit.magnitude.bit_length() / 2 {
+    more = count.add(Integer.from_int(1).shl(bit))
+    if more.mul(more).compare(limit) <= 0 { count = more }
   }
 
-  if thousandths(count).mul(thousandths(count)) == self { return decimal_text(count) }
-  if is_exact { "sqrt({@text(true)})" } else { "~{decimal_text(count)}" }
+  Number.of(count, parts)
+}
+
+// If the root is a fraction, its bottom divides the square's.
+fn Number.root_text(self, is_exact: Bool) -> Text {
+  root = @root_in(if is_exact { @bottom } else { Integer.from_int(1000) })
+  if root.mul(root) == self { return root.exact_text() }
+  if is_exact { "sqrt({@exact_text()})" } else { "~{root.exact_text()}" }
 }
 
 pub data Spot { x: Number, y: Number }
