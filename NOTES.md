@@ -21,7 +21,8 @@ is just the part of it that's in the passage.
 6. A file that can't be understood is refused. It never passes as clear, even if its mistake is
    outside the passage.
 7. A pair is listed once, and each of its encounters has exactly one line, which is a real violation.
-8. A distance that's too close is never displayed as far enough.
+8. A number shown without `~` is exactly right, and a distance that's too close is never displayed
+   as far enough.
 9. Every line of the report is for a count in the passage. So none is for `just before` its first
    count, or `just after` its last.
 10. Names that differ only in the spaces between their words, or in a curly or straight apostrophe,
@@ -52,6 +53,7 @@ is just the part of it that's in the passage.
   the piece ends on count 40. A passage of the piece in which nobody is on the floor is clear.
 - A line's count is rounded as usual, even at a passage's end. So with `--from 1/3`, a line for that
   very count says `~0.333`.
+- The message for a passage outside the piece gives the piece's counts as the summary would.
 - `--exact` may be given more than once.
 - Counts may be negative. Keywords are in lower case, and indentation is ignored.
 - The file is UTF-8, with LF, CR LF or CR at the ends of lines. Only one mistake is reported a run.

@@ -131,6 +131,11 @@ close never looks far enough. With `--exact` nothing is rounded, and Ana and Chl
 
       closest on count 9, sqrt(65/196) apart: Ana at (6, 16/7), Chloe at (6.5, 2)
 
+The spacing, a need, the passage's counts in the summary, and every number with `--exact` are given
+exactly. That's as a decimal if nine places are enough, such as `0.9144`, and otherwise as a
+fraction in lowest terms, such as `1/1024`. With `--exact`, a distance only has `sqrt` if it isn't
+itself a whole number or a fraction.
+
 Every pair is checked on every move. 30 dancers with 200 positions each take about 0.1 s, 300 with
 100 each take 5 to 10 s, and 1,000 take one to two minutes. A few `with` or `reach` lines for each
 dancer add up to a fifth to that, or about half if the piece has few positions or most pairs come

@@ -5,6 +5,8 @@ import ./rational { Rational, order_is_transitive }
 
 const places = 3
 const scale = 1000  // 10 to the power `places`
+const exact_places = 9
+const exact_scale = 1_000_000_000  // 10 to the power `exact_places`
 
 pub type Style = rounded | exact
 
@@ -26,8 +28,10 @@ pub fn Style.number(self, number: Fraction) -> Text {
 }
 
 pub fn Style.square_root(self, square: Fraction) -> Text {
-  short = rounded_root(square)
-  if self == :exact and is_rounded(short) { "sqrt({exact(square)})" } else { short }
+  match self {
+    :rounded => rounded_root(square)
+    :exact => exact_root(square)
+  }
 }
 
 fn rounded(number: Fraction) -> Text { round_to_nearest(number).text() }
@@ -88,23 +92,64 @@ fn whole_root(square: Nat) -> Nat {
   low
 }
 
-// Writes a short decimal if that's exact, and otherwise a fraction in lowest terms.
-pub fn exact(number: Fraction) -> Text {
-  short = rounded(number)
-  if not is_rounded(short) { return short }
-  (top, bottom) = (number.numerator.magnitude, number.denominator.magnitude)
-  common = top.gcd(bottom)
-  "{sign(number.numerator)}{quotient(top, common)}/{quotient(bottom, common)}"
+pub fn exact(number: Fraction) -> Text { plainest_text(lowest_terms(number)) }
+
+fn exact_root(square: Fraction) -> Text {
+  lowest = lowest_terms(square)
+  root = fraction_root(lowest) else return "sqrt({plainest_text(lowest)})"
+  plainest_text(root)
+}
+
+// Writes a decimal if nine places are enough, and otherwise a fraction.
+fn plainest_text(lowest: Fraction) -> Text {
+  billionths = in_billionths(lowest) else return "{lowest.numerator}/{lowest.denominator}"
+  decimal(billionths, exact_places)
+}
+
+fn lowest_terms(number: Fraction) -> Fraction {
+  common = number.numerator.magnitude.gcd(number.denominator.magnitude).to_integer()
+  Fraction {
+    numerator: without_factor(number.numerator, common),
+    denominator: without_factor(number.denominator, common),
+  }
+}
+
+// The library's gcd isn't proved, so the remainder is checked.
+fn without_factor(number: Integer, factor: Integer) -> Integer {
+  division = number.div_rem_truncated(factor) else panic("a denominator is 0")
+  if not division.remainder.is_zero() { panic("a common factor is wrong") }
+  division.quotient
+}
+
+fn in_billionths(lowest: Fraction) -> Integer? {
+  bottom = try lowest.denominator.to_int()
+  if exact_scale % bottom == 0 { lowest.numerator.mul_int(exact_scale / bottom) } else { none }
+}
+
+// A fraction in lowest terms only has a fraction for its root if both its parts are squares. That
+// root is in lowest terms too.
+fn fraction_root(lowest: Fraction) -> Fraction? {
+  Fraction {
+    numerator: try perfect_root(lowest.numerator),
+    denominator: try perfect_root(lowest.denominator),
+  }
+}
+
+fn perfect_root(square: Integer) -> Integer? {
+  root = whole_root(square.magnitude).to_integer()
+  if root.mul(root).compare(square) == 0 { root } else { none }
 }
 
 fn Rounded.text(self) -> Text {
-  digits = @thousandths.magnitude.decimal().pad_start(places + 1, '0')
-  point = digits.size - places
-  unsigned = "{digits[..point]}.{digits[point..]}".without_trailing_zeros()
-  "{if @is_exact { "" } else { "~" }}{sign(@thousandths)}{unsigned}"
+  "{if @is_exact { "" } else { "~" }}{decimal(@thousandths, places)}"
 }
 
-fn is_rounded(text: Str) -> Bool { text.starts_with("~") }
+// Writes a whole number with a point before its last `size` digits.
+fn decimal(scaled: Integer, size: Size) -> Text {
+  digits = scaled.magnitude.decimal().pad_start(size + 1, '0')
+  point = digits.size - size
+  "{sign(scaled)}{digits[..point]}.{digits[point..]}".without_trailing_zeros()
+}
 
 fn sign(number: Integer) -> Str {
   if number.negative { "-" } else { "" }

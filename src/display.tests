@@ -23,10 +23,18 @@ test "a distance is never rounded up" {
 test "an exact number is a short decimal, or a fraction in lowest terms" {
   expect exact(number("6/4")) == "1.5"
   expect exact(number("-26/6")) == "-13/3"
-  expect exact(number("0.0001")) == "1/10000"
+  expect exact(number("0.0001")) == "0.0001"
+  expect exact(number("-1/512")) == "-0.001953125"
+  expect exact(number("2/2048")) == "1/1024"
+  expect exact(number("0.0000000001")) == "1/10000000000"
+  expect exact(number("-0.0")) == "0"
+  expect exact(number("100.00")) == "100"
 }
 
-test "an exact distance is a short decimal, or else a square root" {
+test "an exact distance is a short decimal, a fraction, or else a square root" {
+  expect Style.exact.square_root(number("0/7")) == "0"
+  expect Style.exact.square_root(number("2/18")) == "1/3"
+  expect Style.exact.square_root(number("5/16")) == "sqrt(0.3125)"
   expect Style.exact.square_root(number("9/4")) == "1.5"
   expect Style.exact.square_root(number("2/6")) == "sqrt(1/3)"
 }

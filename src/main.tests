@@ -425,7 +425,7 @@ test "a passage's counts are written as in the file, and the summary gives them 
     with scenarios {
   (options, counts) = each(
     ("--from -8 --to -1/3", "from count -8 to count -1/3"),
-    ("--to=+.50 --from -.0625", "from count -1/16 to count 0.5"),
+    ("--to=+.50 --from -.0625", "from count -0.0625 to count 0.5"),
     ("--from -6/3", "from count -2"),
     ("--to 2.", "up to count 2"),
   )
