@@ -107,6 +107,8 @@ fn plainest_text(lowest: Fraction) -> Text {
 }
 
 fn lowest_terms(number: Fraction) -> Fraction {
+  claim result.value().equals(number.value())
+
   common = number.numerator.magnitude.gcd(number.denominator.magnitude).to_integer()
   Fraction {
     numerator: without_factor(number.numerator, common),
@@ -116,12 +118,18 @@ fn lowest_terms(number: Fraction) -> Fraction {
 
 // The library's gcd isn't proved, so the remainder is checked.
 fn without_factor(number: Integer, factor: Integer) -> Integer {
+  claim result.value() * factor.value() == number.value()
+
   division = number.div_rem_truncated(factor) else panic("a denominator is 0")
   if not division.remainder.is_zero() { panic("a common factor is wrong") }
   division.quotient
 }
 
 fn in_billionths(lowest: Fraction) -> Integer? {
+  claim if result is some(billionths) {
+    Rational { top: billionths.value(), bottom: 1_000_000_000 }.equals(lowest.value())
+  }
+
   bottom = try lowest.denominator.to_int()
   if exact_scale % bottom == 0 { lowest.numerator.mul_int(exact_scale / bottom) } else { none }
 }
@@ -129,6 +137,10 @@ fn in_billionths(lowest: Fraction) -> Integer? {
 // A fraction in lowest terms only has a fraction for its root if both its parts are squares. That
 // root is in lowest terms too.
 fn fraction_root(lowest: Fraction) -> Fraction? {
+  claim if result is some(root) {
+    root.value().top >= 0 and root.value().squared().equals(lowest.value())
+  }
+
   Fraction {
     numerator: try perfect_root(lowest.numerator),
     denominator: try perfect_root(lowest.denominator),
