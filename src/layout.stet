@@ -78,9 +78,9 @@ pub spec fn rule_numbers_in(words: [[u8]]) -> (Rational, Rational, Rational)? {
 }
 
 // A name, apart from the spaces between its words and the shape of its apostrophes.
-pub spec fn wording_of(name: Str) -> [[u8]] {
+pub spec fn wording_of(name: Str) -> [Str] {
   opaque
-  unicode.words(name).map(word => word.bytes.replace("\u{2019}", "'"))
+  unicode.words(name.replace("\u{2019}", "'"))
 }
 
 // The lines that give the spacing.

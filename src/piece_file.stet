@@ -167,7 +167,7 @@ fn Draft.add_line(edit self, line: [u8], number: Int) {
 }
 
 // Returns the rest of a statement that begins with these words.
-fn name_after(words: [Str], statement: Str) -> Text {
+fn name_after(words: [Str], statement: Str) -> Str {
   var rest = statement
   for word in words { rest = rest.trim_start()[word.size..] }
   unicode.trim(rest)
@@ -218,7 +218,7 @@ fn Draft.add_dancer(edit self, name: Str, line: Int) {
 
 // Names are compared by this key, both for a repeat and on a `with` line.
 fn key_of(name: Str) -> Text {
-  unicode.name_key(unicode.words(name).map(word => word.replace("\u{2019}", "'")).join(" "))
+  unicode.name_key(unicode.words(name.replace("\u{2019}", "'")).join(" "))
 }
 
 proof fn one_wording_has_one_key(a: Str, b: Str) {
