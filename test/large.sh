@@ -108,3 +108,11 @@ A and B
 
 Checked 2 dancers. 1 pair comes closer than 1.
 END
+
+# That distance is a fraction, so it needs no square root.
+expect_report --exact <<END
+A and B
+  closest on count 4.5, $nines/1$zeros apart: A at (0, 0), B at (0, $nines/1$zeros)
+
+Checked 2 dancers. 1 pair comes closer than 1.
+END
