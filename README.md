@@ -106,8 +106,8 @@ Chloe's flag passes too near the couple, and Ana's `with` line ends before Ben h
 
     Checked 3 dancers. 3 pairs come too close.
 
-- FROM and TO are both included. NAME is the rest of the line, in any case, and may be a dancer
-  further down.
+- FROM and TO are both included. NAME is the rest of the line, is compared as "Names" says, and may
+  be a dancer further down.
 - If a `with` line for a pair covers a moment, under either dancer, they need its distance, whatever
   the spacing or any reach. If several do, the largest applies.
 - Otherwise they need the spacing plus each one's reach. Where a dancer's `reach` lines overlap, the
@@ -168,13 +168,16 @@ positions each, four eights take about 3 s, where the whole piece takes 50 s.
 ## What's proved, and what's only tested
 These are proved, from the bytes of the file to the list of pairs and the exit code. They hold for
 numbers of any size, and for every moment that's a whole or fractional count. They share one gap:
-names are only tested. So the proofs take it on trust that a `with` line is matched to the right
-partner, and that no position was read as part of a name.
+reading a name from its line is only tested. So the proofs take it on trust that a `with` line is
+matched to the right partner, and that no position was read as part of a name.
 
 - **The file.** One that's accepted has exactly one spacing. Every other line is blank, a comment, a
   dancer, or a position, `with` or `reach` line of the dancer above it. Each number is read exactly.
   Each dancer's counts rise. They come back with `enter` after an `exit`, and never enter again
   without one. FROM is below TO, and no distance is negative.
+- **Names.** In a file that's accepted, no `dancer` or `with` line has a digit directly after its
+  first `#`. No two dancers' names have the same words, with a curly apostrophe counted as a
+  straight one. That the words are split at every kind of space is only tested.
 - **The piece.** It has each of those dancers, in order, and runs from the earliest position's count
   to the latest's. A dancer moves and stands just as their own positions say. Each move is straight
   and steady, and meets the positions at both its ends on their counts. Nobody is ever in two places
@@ -197,12 +200,15 @@ partner, and that no position was read as part of a name.
   options, the whole piece is checked.
 - **Rounding.** The rounding for counts and places gives the nearest thousandth. The one for
   distances rounds down, so a distance that's too close is still below the need.
+- **Exact numbers.** Reducing a fraction, and working out its nine decimal places, don't change its
+  value. A fraction that's found for a distance is precisely the root of the squared distance.
 - **The verdict.** Checking a file gives exit code 0 or 1 only if the file was read and accepted,
   and the report was printed with a part for each listed pair and then the summary. Once it's
   printed, the code is 0 if no pair is listed, and 1 if any is.
 
-Two steps aren't proved, but are checked on every call: sorting the counts on which a need changes,
-and taking the square root for a distance. A wrong answer there would stop the program.
+Three steps aren't proved, but are checked on every call: sorting the counts on which a need
+changes, taking the square root for a distance, and finding a common factor to reduce a fraction by.
+A wrong answer there would stop the program.
 
 The proofs say nothing of a run that crashes or runs out of memory, and these are only tested:
 - That a good file or a good COUNT is accepted, and what's said about a bad file or passage.
@@ -212,7 +218,9 @@ The proofs say nothing of a run that crashes or runs out of memory, and these ar
 - Refusing a file that isn't UTF-8, or that has a line break hidden in a comment.
 - The order of the pairs, and the choice among moments that are equally close.
 - Turning a pair and the summary into text: the names, words and digits, the `~`, which rounding
-  each number gets, when a need is shown, and the fractions of `--exact`.
+  each number gets, and when a need is shown.
+- That an exact number is a decimal whenever it can be, that a fraction's terms are the lowest, and
+  that `sqrt` is only written where it's needed.
 - Splitting the command line into its options, and getting the file's bytes.
 
 The tests compare the whole report, rounded and exact, with that of a separate, plain checker, on
