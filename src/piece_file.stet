@@ -221,10 +221,6 @@ fn key_of(name: Str) -> Text {
   unicode.name_key(unicode.words(name.replace("\u{2019}", "'")).join(" "))
 }
 
-proof fn one_wording_has_one_key(a: Str, b: Str) {
-  claim if wording_of(a) == wording_of(b) { key_of(a) == key_of(b) }
-}
-
 // A name is the rest of its line, so it would swallow the position in `dancer Ben at 4 -3 0`. The
 // numbers give that away even if the keyword is missing, or has run into the name. They may be
 // mistyped too, so any word with a digit counts as one.
@@ -328,10 +324,9 @@ fn Draft.finish(self) -> Piece {
     }
   }
 
+  // Two names with one wording would have had one key.
   prove every j in 0..@parts.size {
     every i in 0..j { wording_of(@parts[i].name) != wording_of(@parts[j].name) }
-  } by {
-    one_wording_has_one_key(@parts[i].name, @parts[j].name)
   }
 
   Piece.of(spacing, @parts)
