@@ -66,7 +66,8 @@ This is examples/trio.txt:
   any run of spaces of any kind counts as one space, and a curly apostrophe (U+2019) counts as a
   straight one. Case doesn't matter, nor does how an accent was typed. The report shows a name as
   its `dancer` line has it.
-- A dancer's name can't hold a tab or another control character.
+- A dancer's name can't hold a tab or another control character. On a `with` line, a tab between the
+  words of a name counts as a space.
 
 No rule can catch every slip in a name. Other look-alikes, such as a soft hyphen, a zero-width space
 or the Turkish i, still make different names. A position on a `dancer` line goes unnoticed if it's
@@ -114,17 +115,24 @@ Chloe's flag passes too near the couple, and Ana's `with` line ends before Ben h
   largest applies.
 - A pair is too close when it's nearer than it then needs. Precisely that distance passes.
 - These lines move nobody, put nobody on the floor, and don't lengthen the piece.
+- Either line is refused if it comes before any dancer, has a word missing or a negative distance,
+  or if FROM isn't below TO. So is a `reach` line with extra words, and a `with` line whose NAME is
+  the dancer's own or nobody's.
 
 ## The report
-Pairs are listed in the order of their closest approach. If a pair comes too close at other times
-too, each of those gets a line that begins with `also`. An encounter is one unbroken stretch of
-being too close, and has one line even if the need changes during it.
+An encounter is one unbroken stretch of being too close. It ends when the pair has what it needs
+again, even for an instant, or when one of them exits. A change of need doesn't end it otherwise.
+Each encounter gets one line, for its closest moment. A pair's closest encounter comes first, and
+any others follow in order of time, on lines that begin with `also`. Pairs are listed in the order
+of the counts on their `closest` lines.
 
-A line gives the need that it breaks, always exactly, unless that's the spacing. If an encounter is
-closest at the very edge of a `with` line, on a count where the pair is allowed, its line says
-`just before` or `just after` that count. It has the places and the distance on the count, and the
-need on that side of it. If a file has any `with` or `reach` line, the summary says `too close` in
-place of giving the spacing.
+A line gives the need that it breaks, always exactly, unless that equals the spacing. If an
+encounter is closest at the very edge of a `with` line, on a count where the pair is allowed, its
+line says `just before` or `just after` that count. It has the places and the distance on the count,
+and the need on that side of it. If the pair is too close on the count too, the line says
+`on count`, with the need on that count. Either way, it's ordered as that count. If a file has any
+`with` or `reach` line, whatever its counts, the summary says `too close` in place of giving the
+spacing.
 
 A `~` marks a number that was rounded to three places. Distances are rounded down, so one that's too
 close never looks far enough. With `--exact` nothing is rounded, and Ana and Chloe's line becomes:
