@@ -27,7 +27,7 @@ data Options {
 
 Options is cli.Cli { file as "FILE", from as "--from COUNT", to as "--to COUNT" }
 
-fn main() -> u8 {
+pub fn main() -> u8 {
   // What's checked is what was read, and no verdict is given without a check.
   claim before check_file(checked, _, _) {
     any io.Reader.read_all(_, _) returned bytes { bytes == checked }

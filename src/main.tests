@@ -1,8 +1,6 @@
-// These tests run the real main on a simulated machine.
-import big { Integer }
+// Worked examples of the whole command. drawn_pieces.tests and damaged_files.tests make up more.
 import server/scenarios { CommandResult, run_command, start_command, write_file }
-import ./model { Dancer, Extra, Limits, Line, Number, Spot }
-import ./model_file
+import ./command { expect_refusal, with_tool }
 
 const swap_places = """
   spacing 1
@@ -14,10 +12,6 @@ const swap_places = """
     at 5 0 0
   """
 
-fn with_tool(scene: fn()) {
-  scenarios.run(main, autostart: false, files: [("swap", swap_places)], scene)
-}
-
 test "dancers who are apart on counts four and five can collide in between" with scenarios {
   expected = """
     Ana and Ben
@@ -27,6 +21,7 @@ test "dancers who are apart on counts four and five can collide in between" with
 
     """
   with_tool(() => {
+    write_file("swap", swap_places)
     expect run_command("swap") == CommandResult { exit_code: 1, stdout: expected }
     expect run_command("-", input: swap_places) == CommandResult { exit_code: 1, stdout: expected }
   })
@@ -699,7 +694,10 @@ test "a second passage can't take the place of one that has a collision" with sc
 }
 
 test "--exact can be given twice" with scenarios {
-  with_tool(() => expect run_command("--exact --exact swap") == run_command("--exact swap"))
+  with_tool(() => {
+    write_file("swap", swap_places)
+    expect run_command("--exact --exact swap") == run_command("--exact swap")
+  })
 }
 
 test "a file with no dancers has no passage" with scenarios {
@@ -718,447 +716,9 @@ test "a mistake outside the passage is still refused" with scenarios {
 
 test "a reader that goes away ends the tool with 141" with scenarios {
   with_tool(() => {
+    write_file("swap", swap_places)
     process = start_command("swap")
     process.close_output()
     expect process.wait_for_exit(1m) == 141
-  })
-}
-
-// A small floor and few counts, so that ties, shared counts and near misses are common.
-type Small = Int where 0 <= it <= 4
-type Bottom = Int where 1 <= it <= 2
-type Step { wait: Small, x: Small, y: Small, bottom: Bottom, toggles: Small }
-type Steps = List<Step> where 1 <= it.size <= 5
-type Cast = List<Steps> where 2 <= it.size <= 4
-
-// Takes a small number n to n * factor + offset.
-data Stretch { factor: Number = Number(1), offset: Number = Number(0) }
-
-fn Stretch.of(self, number: Number) -> Number { number.mul(@factor).add(@offset) }
-
-fn lines_of(steps: [Step], time: Stretch, floor: Stretch) -> List<Line> {
-  var lines = List<Line>(), thirds = -3, is_off = steps[0].toggles == 4
-  for step in steps {
-    thirds += step.wait + 1
-    keyword = if is_off { "enter" } else if step.toggles == 3 { "exit" } else { "at" }
-    is_off = keyword == "exit"
-    spot = Spot { x: floor.of(Number(step.x - 1, step.bottom)), y: floor.of(Number(step.y - 1)) }
-    lines.push(Line { keyword, count: time.of(Number(thirds, 3)), spot })
-  }
-
-  lines
-}
-
-fn piece_of(cast: Cast, spacing: Number, time: Stretch, floor: Stretch) -> model.Piece {
-  var dancers = List<Dancer>()
-  for i, steps in cast {
-    dancers.push(Dancer { name: "D{i}", lines: lines_of(steps, time, floor) })
-  }
-
-  model.Piece { spacing, dancers }
-}
-
-fn file_of(piece: model.Piece) -> Text {
-  var file = "spacing {piece.spacing.fraction_text()}\n"
-  for dancer in piece.dancers {
-    file.add("dancer {dancer.name}\n")
-    for line in dancer.lines {
-      numbers = [line.count, line.spot.x, line.spot.y].map(number => number.fraction_text())
-      file.add("{line.keyword} {numbers.join(" ")}\n")
-    }
-
-    for extra in dancer.extras {
-      numbers =
-        [extra.from, extra.to, extra.distance].map(number => number.fraction_text()).join(" ")
-      file.add(match extra.partner {
-        some(partner) => "with {numbers} {piece.dancers[partner].name.lower_ascii()}\n"
-        none => "reach {numbers}\n"
-      })
-    }
-  }
-
-  file
-}
-
-fn expected_of(piece: model.Piece, is_exact: Bool, limits: Limits = Limits {}) -> CommandResult {
-  (exit_code, stdout) = model.check(piece, limits, is_exact)
-  CommandResult { exit_code, stdout }
-}
-
-fn expect_refusal(outcome: CommandResult) {
-  expect outcome.exit_code == 2 and outcome.stdout == ""
-  expect outcome.stderr.starts_with("formations: ") and outcome.stderr.lines().size == 1
-}
-
-fn expect_reports_of_model(piece: model.Piece) {
-  with_tool(() => {
-    expect run_command("-", input: file_of(piece)) == expected_of(piece, is_exact: false)
-    expect run_command("--exact -", input: file_of(piece)) == expected_of(piece, is_exact: true)
-  })
-}
-
-test "the report matches a plain model's" (cast: Cast, halves: Small) with scenarios {
-  expect_reports_of_model(piece_of(cast, Number(halves + 1, 2), Stretch {}, Stretch {}))
-}
-
-// Multiples of 1/2000 are often halfway between two thousandths.
-table Magnitude         | top: Str                                  | bottom: Str {
-  halves_of_thousandths | "1"                                       | "2000"
-  sevenths              | "1000"                                    | "7"
-  tiny                  | "1"                                       | "100000000000000000000000000000000000000003"
-  near_64_bits          | "9223372036854775807"                     | "1"
-  huge                  | "340282366920938463463374607431768211507" | "13"
-}
-
-fn Magnitude.number(self) -> Number {
-  Number.of(
-    Integer.parse_decimal(@top) else panic("not a number"),
-    Integer.parse_decimal(@bottom) else panic("not a number"),
-  )
-}
-
-type Sign = Int where -1 <= it <= 1
-type Scale { factor: Magnitude, offset: Magnitude, sign: Sign }
-
-fn Scale.stretch(self) -> Stretch {
-  Stretch { factor: @factor.number(), offset: @offset.number().mul(Number(@sign)) }
-}
-
-// Many pairs are at precisely the unnudged spacing, so a nudge puts them just inside or outside.
-test "the report matches a plain model's on huge and tiny numbers" (
-  cast: Cast,
-  halves: Small,
-  time: Scale,
-  floor: Scale,
-  nudge: Sign,
-) with scenarios {
-  spacing =
-    Number(halves + 1, 2).add(Magnitude.tiny.number().mul(Number(nudge))).mul(floor.factor.number())
-  expect_reports_of_model(piece_of(cast, spacing, time.stretch(), floor.stretch()))
-}
-
-// A `with` or `reach` line. Its counts are thirds, as the dancers' are, or halfway between two.
-type Thirds = Int where 0 <= it <= 8
-
-type Clause {
-  dancer: Small,
-  partner: Small,
-  from: Thirds,
-  length: Thirds,
-  halves: Small,
-  bottom: Bottom,
-}
-
-type Clauses = List<Clause> where 1 <= it.size <= 8
-
-fn with_clauses(
-  take piece: model.Piece,
-  clauses: [Clause],
-  time: Stretch,
-  unit: Number,
-) -> model.Piece {
-  size = piece.dancers.size
-  for clause in clauses {
-    (dancer, partner) = (clause.dancer % size, clause.partner % size)
-    from = Number(clause.from - 3, 3)
-    piece.dancers[dancer].extras.push(Extra {
-      from: time.of(from),
-      to: time.of(from.add(Number(clause.length + 1, 3 * clause.bottom))),
-      distance: Number(clause.halves, 2).mul(unit),
-      partner: if partner == dancer { none } else { partner },
-    })
-  }
-
-  piece
-}
-
-test "the report matches a plain model's with partners and props" (
-  cast: Cast,
-  halves: Small,
-  clauses: Clauses,
-) with scenarios {
-  piece = piece_of(cast, Number(halves, 2), Stretch {}, Stretch {})
-  expect_reports_of_model(with_clauses(piece, clauses, Stretch {}, Number(1)))
-}
-
-test "the report matches a plain model's with partners and props, on huge and tiny numbers" (
-  cast: Cast,
-  clauses: Clauses,
-  time: Scale,
-  floor: Scale,
-  nudge: Sign,
-) with scenarios {
-  unit = Number(1).add(Magnitude.tiny.number().mul(Number(nudge))).mul(floor.factor.number())
-  piece = piece_of(cast, unit, time.stretch(), floor.stretch())
-  expect_reports_of_model(with_clauses(piece, clauses, time.stretch(), unit))
-}
-
-// Generated pieces seldom put a pair at precisely a need on the count where it changes. Here B is a
-// whole distance from A on each count, and the rules begin and end on those counts.
-test "the report matches a plain model's for two rules on whole counts" with scenarios {
-  lines = each("at 0 -2 0\nat 4 2 0", "at 0 0 0\nat 2 2 0\nat 4 0 0", "enter 1 1 0\nexit 3 1 0")
-  kinds = ["with COUNTS 0 A", "with COUNTS 1 A", "with COUNTS 2 A", "reach COUNTS 1"]
-  (first, second) = (each(kinds), each(kinds))
-  with_tool(() => {
-    for counts in ["0 1", "0 2", "1 2", "1 3"] {
-      for other_counts in ["0 1", "1 2", "1 4", "2 3", "3 4"] {
-        rules = "{first.replace("COUNTS", counts)}\n{second.replace("COUNTS", other_counts)}"
-        expect_verdict_of_model("spacing 1\ndancer A\nat 0 0 0\ndancer B\n{lines}\n{rules}")
-      }
-    }
-  })
-}
-
-// The passage is refused just when the model says so, and otherwise has the model's report.
-fn expect_passage_of_model(piece: model.Piece, limits: Limits, is_exact: Bool) {
-  var options = if is_exact { "--exact " } else { "" }
-  if limits.from is some(from) { options.add("--from {from.fraction_text()} ") }
-  if limits.to is some(to) { options.add("--to {to.fraction_text()} ") }
-  outcome = run_command("{options}-", input: file_of(piece))
-  if limits.suit(piece) {
-    expect outcome == expected_of(piece, is_exact, limits)
-  } else {
-    expect_refusal(outcome)
-  }
-}
-
-// A passage's counts are on the dancers' thirds, or halfway between two, and may be off either end.
-type Sixths = Int where 0 <= it <= 24
-
-// These are the passage, and the two that are open at one end.
-fn limits_of(start: Sixths, length: Sixths, time: Stretch) -> List<Limits> {
-  (from, to) = (time.of(Number(start - 6, 6)), time.of(Number(start + length - 6, 6)))
-  [Limits { from, to }, Limits { from }, Limits { to }]
-}
-
-test "a passage's report matches a plain model's" (
-  cast: Cast,
-  halves: Small,
-  clauses: Clauses?,
-  start: Sixths,
-  length: Sixths,
-) with scenarios {
-  plain = piece_of(cast, Number(halves + 1, 2), Stretch {}, Stretch {})
-  piece = with_clauses(plain, clauses else [], Stretch {}, Number(1))
-  with_tool(() => {
-    for limits in limits_of(start, length, Stretch {}) {
-      expect_passage_of_model(piece, limits, is_exact: false)
-    }
-  })
-}
-
-test "a passage's exact report matches a plain model's on huge and tiny counts" (
-  cast: Cast,
-  clauses: Clauses?,
-  time: Scale,
-  start: Sixths,
-  length: Sixths,
-) with scenarios {
-  plain = piece_of(cast, Number(2), time.stretch(), Stretch {})
-  piece = with_clauses(plain, clauses else [], time.stretch(), Number(1))
-  with_tool(() => {
-    for limits in limits_of(start, length, time.stretch()) {
-      expect_passage_of_model(piece, limits, is_exact: true)
-    }
-  })
-}
-
-// Here a passage often ends just where a rule does, a dancer exits or the pair has what it needs.
-test "a passage's report matches a plain model's for a rule on whole counts" with scenarios {
-  lines = each("at 0 -2 0\nat 4 2 0", "at 0 0 0\nat 2 2 0\nat 4 0 0", "exit 1 0 0\nenter 3 1 0")
-  kind = each("with COUNTS 0 A", "with COUNTS 1 A", "with COUNTS 2 A", "reach COUNTS 1")
-  rule = kind.replace("COUNTS", each("0 2", "1 2", "1 3", "2 4"))
-  piece = model_file.read("spacing 1\ndancer A\nat 0 0 0\ndancer B\n{lines}\n{rule}")
-    else panic("not a piece")
-  with_tool(() => {
-    for from in -1..=4 {
-      for to in from + 1..=5 {
-        expect_passage_of_model(
-          piece,
-          Limits { from: Number(from), to: Number(to) },
-          is_exact: false,
-        )
-      }
-    }
-  })
-}
-
-// This has every kind of position and of number. Two pairs come too close, each by a single move.
-const trio = """
-  dancer Zoë # red
-  at 4 0 0
-  at 5 6 +.5
-  spacing 1.5
-  dancer Zo
-  exit -1 9 9
-  enter 9/2 3 1
-  exit 5 3 4.
-  dancer Al B
-  at 6 9 0
-  at 8 -3 0
-  """
-
-// This has both kinds of rule, and each changes the report.
-const duet = """
-  spacing 1
-  dancer Al B
-  with -1 9/2 .5 zoë # lift
-  at 0 0 0
-  dancer Zoë
-  at 4 0 .5
-  reach 4 5 1.5
-  at 6 4 0
-  """
-
-// The file is refused just when the model can't understand it, and otherwise has the model's
-// report.
-fn expect_verdict_of_model(file: [u8]) {
-  write_file("damaged", file)
-  outcome = run_command("damaged")
-  if model_file.read(file) is some(piece) {
-    expect outcome == expected_of(piece, is_exact: false)
-  } else {
-    expect_refusal(outcome)
-  }
-}
-
-const slips: List<Text> = [
-  "",
-  " ",
-  "\n",
-  "\r",
-  "#",
-  "0",
-  "7",
-  "-",
-  "+",
-  ".",
-  "/",
-  ",",
-  "x",
-  "\u{0}",
-  "\u{a0}",
-  "\u{2028}",
-]
-
-test "no one slip makes a file pass that can't be understood" with scenarios {
-  slip = each(slips)
-  replaced = each(0, 1)
-  (file, summary) =
-    each((trio, "2 pairs come closer than 1.5.\n"), (duet, "1 pair comes too close.\n"))
-  with_tool(() => {
-    expect run_command("-", input: file).stdout.ends_with(summary)
-    for at in 0..=file.size - replaced {
-      expect_verdict_of_model(concat([file.bytes[..at], slip, file.bytes[at + replaced..]]))
-    }
-  })
-}
-
-test "a comment changes nothing, unless it may be a name's number" with scenarios {
-  lines = duet.lines()
-  (at, gap) = (each(0..lines.size), each("", " "))
-  has_name = lines[at].starts_with("dancer") or lines[at].starts_with("with")
-  line = each(lines[at], lines[at].cut('#').0)
-  with_tool(() => {
-    intended = run_command("-", input: duet)
-    for first in "0123456789 \t\u{a0}#/:-.x²٣".chars {
-      outcome = run_command("-", input: duet.replace(lines[at], "{line}{gap}#{first}2nd #3"))
-      if has_name and not line.has('#') and first is '0'..='9' {
-        expect_refusal(outcome)
-        expect outcome.stderr.contains("line {at + 1}: '#' begins a comment")
-      } else {
-        expect outcome == intended
-      }
-    }
-
-    expect run_command("-", input: duet.replace(lines[at], "{line}{gap}#")) == intended
-  })
-}
-
-const stray_words: List<Text> = [
-  "at",
-  "enter",
-  "exit",
-  "dancer",
-  "spacing",
-  "with",
-  "reach",
-  "ZOË",
-  "5",
-  "-0",
-  "1/0",
-  "\u{feff}",
-]
-
-type Damage =
-  | set_byte(at: u8, byte: u8)
-  | add_slip(at: u8, slip: u8)
-  | cut_off(at: u8)
-  | set_word(line: u8, word: u8, stray: u8)
-  | drop_line(line: u8)
-  | copy_line(line: u8, to: u8)
-  | move_line(line: u8, to: u8)
-
-type Damages = List<Damage> where 1 <= it.size <= 3
-
-// Positions wrap around, so that any number names one.
-fn damaged(file: [u8], damage: Damage) -> List<u8> {
-  var lines = file.split('\n').map(line => copy line)
-  (size, count) = (file.size + 1, lines.size)
-  match damage {
-    :set_byte(at, byte) =>
-      return concat([file[..at % size], [byte], file[min(at % size + 1, file.size)..]])
-    :add_slip(at, slip) =>
-      return concat([file[..at % size], slips[slip % slips.size], file[at % size..]])
-    :cut_off(at) => return copy file[..at % size]
-    :set_word(line, word, stray) => {
-      var words = lines[line % count].split(' ').map(each_word => copy each_word)
-      words[word % words.size] = copy stray_words[stray % stray_words.size].bytes
-      lines[line % count] = words.join(" ")
-    }
-    :drop_line(line) => _ = lines.remove(line % count)
-    :copy_line(line, to) => lines.insert(to % (count + 1), lines[line % count])
-    :move_line(line, to) => {
-      moved = lines.remove(line % count)
-      lines.insert(to % count, moved)
-    }
-  }
-
-  lines.join("\n")
-}
-
-test "a damaged file is refused, or checked for just what it now says" (damages: Damages)
-    with scenarios {
-  var file = copy each(trio, duet).bytes
-  for damage in damages { file = damaged(file, damage) }
-  with_tool(() => expect_verdict_of_model(file))
-}
-
-// What's left where a line break was: nothing, indentation, or something that only looks like one.
-table Gap        | text: Str {
-  nothing        | ""
-  space          | " "
-  indentation    | "   "
-  tab            | "\t"
-  form_feed      | "\u{c}"
-  no_break       | "\u{a0}"
-  line_separator | "\u{2028}"
-}
-
-// This asks no reader what the damaged file says, since two readers can share a mistake.
-test "two lines that run together are refused, or else checked as if they hadn't" (
-  cast: Cast,
-  clauses: Clauses?,
-  gap: Gap,
-) with scenarios {
-  piece = piece_of(cast, Number(1), Stretch {}, Stretch {})
-  file = file_of(with_clauses(piece, clauses else [], Stretch {}, Number(1)))
-  with_tool(() => {
-    intended = run_command("-", input: file)
-    for at, byte in file.bytes {
-      if byte != '\n' { continue }
-      outcome = run_command("-", input: "{file[..at]}{gap.text}{file[at + 1..]}")
-      expect outcome == intended or (outcome.exit_code == 2 and outcome.stdout == "")
-    }
   })
 }
