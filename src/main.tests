@@ -2,6 +2,20 @@
 import server/scenarios { CommandResult, run_command, start_command, write_file }
 import ./command { expect_refusal, with_tool }
 
+// Runs the command with this file on its standard input.
+fn answer_to(file: [u8], options: Str = "") -> CommandResult {
+  var answer = CommandResult {}
+  with_tool(() => { answer = run_command("{options} -", input: file) })
+  answer
+}
+
+fn cleared(summary: Str) -> CommandResult { CommandResult { exit_code: 0, stdout: "{summary}\n" } }
+fn reported(report: Str) -> CommandResult { CommandResult { exit_code: 1, stdout: report } }
+
+fn refused(message: Str) -> CommandResult {
+  CommandResult { exit_code: 2, stderr: "formations: {message}\n" }
+}
+
 const swap_places = """
   spacing 1
   dancer Ana
@@ -22,9 +36,10 @@ test "dancers who are apart on counts four and five can collide in between" with
     """
   with_tool(() => {
     write_file("swap", swap_places)
-    expect run_command("swap") == CommandResult { exit_code: 1, stdout: expected }
-    expect run_command("-", input: swap_places) == CommandResult { exit_code: 1, stdout: expected }
+    expect run_command("swap") == reported(expected)
   })
+
+  expect answer_to(swap_places) == reported(expected)
 }
 
 test "each time that a pair comes too close gets a line" with scenarios {
@@ -36,10 +51,7 @@ test "each time that a pair comes too close gets a line" with scenarios {
     Checked 2 dancers. 1 pair comes closer than 1.
 
     """
-  with_tool(() => {
-    expect run_command("-", input: "{swap_places}\nat 9 5.5 0")
-      == CommandResult { exit_code: 1, stdout: expected }
-  })
+  expect answer_to("{swap_places}\nat 9 5.5 0") == reported(expected)
 }
 
 test "precisely the spacing passes, and the least bit closer fails" with scenarios {
@@ -51,12 +63,9 @@ test "precisely the spacing passes, and the least bit closer fails" with scenari
     Checked 2 dancers. 1 pair comes closer than 1/3.
 
     """
-  with_tool(() => {
-    expect run_command("-", input: file.replace("Y", "1/3"))
-      == CommandResult { stdout: "Checked 2 dancers. No pair comes closer than 1/3.\n" }
-    expect run_command("-", input: file.replace("Y", "0.{"3".repeat(200)}"))
-      == CommandResult { exit_code: 1, stdout: expected }
-  })
+  expect answer_to(file.replace("Y", "1/3"))
+    == cleared("Checked 2 dancers. No pair comes closer than 1/3.")
+  expect answer_to(file.replace("Y", "0.{"3".repeat(200)}")) == reported(expected)
 }
 
 test "--exact rounds nothing" with scenarios {
@@ -68,20 +77,15 @@ test "--exact rounds nothing" with scenarios {
     Checked 2 dancers. 1 pair comes closer than 1.
 
     """
-  with_tool(() => {
-    expect run_command("--exact -", input: file) == CommandResult { exit_code: 1, stdout: expected }
-    expect run_command("--exact -", input: file.replace("at 1 1 1", "at 1/3 1 1")).stdout
-      == expected.replace("count 0.4", "count 2/15")
-  })
+  expect answer_to(file, "--exact") == reported(expected)
+  expect answer_to(file.replace("at 1 1 1", "at 1/3 1 1"), "--exact").stdout
+    == expected.replace("count 0.4", "count 2/15")
 }
 
 test "fewer than two dancers are clear" with scenarios {
-  with_tool(() => {
-    expect run_command("-", input: "spacing 2")
-      == CommandResult { stdout: "Checked 0 dancers. No pair comes closer than 2.\n" }
-    expect run_command("-", input: "spacing 2\ndancer A\nat 0 0 0")
-      == CommandResult { stdout: "Checked 1 dancer. No pair comes closer than 2.\n" }
-  })
+  expect answer_to("spacing 2") == cleared("Checked 0 dancers. No pair comes closer than 2.")
+  expect answer_to("spacing 2\ndancer A\nat 0 0 0")
+    == cleared("Checked 1 dancer. No pair comes closer than 2.")
 }
 
 test "two reaches add up, and a dancer's largest applies" with scenarios {
@@ -106,9 +110,7 @@ test "two reaches add up, and a dancer's largest applies" with scenarios {
     Checked 3 dancers. 1 pair comes too close.
 
     """
-  with_tool(() => {
-    expect run_command("-", input: file) == CommandResult { exit_code: 1, stdout: expected }
-  })
+  expect answer_to(file) == reported(expected)
 }
 
 test "a reach still applies on its last count" with scenarios {
@@ -128,9 +130,7 @@ test "a reach still applies on its last count" with scenarios {
     Checked 2 dancers. 1 pair comes too close.
 
     """
-  with_tool(() => {
-    expect run_command("--exact -", input: file) == CommandResult { exit_code: 1, stdout: expected }
-  })
+  expect answer_to(file, "--exact") == reported(expected)
 }
 
 test "an encounter has one line, even if the need changes during it" with scenarios {
@@ -151,9 +151,7 @@ test "an encounter has one line, even if the need changes during it" with scenar
     Checked 2 dancers. 1 pair comes too close.
 
     """
-  with_tool(() => {
-    expect run_command("-", input: file) == CommandResult { exit_code: 1, stdout: expected }
-  })
+  expect answer_to(file) == reported(expected)
 }
 
 test "a need is always given exactly, and a reach doesn't lengthen the piece" with scenarios {
@@ -165,11 +163,9 @@ test "a need is always given exactly, and a reach doesn't lengthen the piece" wi
     Checked 2 dancers. 1 pair comes too close.
 
     """
-  with_tool(() => {
-    expect run_command("-", input: file) == CommandResult { exit_code: 1, stdout: expected }
-    expect run_command("-", input: file.replace("1/3", "0"))
-      == CommandResult { stdout: "Checked 2 dancers. No pair comes too close.\n" }
-  })
+  expect answer_to(file) == reported(expected)
+  expect answer_to(file.replace("1/3", "0"))
+    == cleared("Checked 2 dancers. No pair comes too close.")
 }
 
 test "a lift is never reported" with scenarios {
@@ -185,13 +181,7 @@ test "a lift is never reported" with scenarios {
       at 12 0 0
       at 16 4 0
     """
-  expected = """
-    Checked 2 dancers. No pair comes too close.
-
-    """
-  with_tool(() => {
-    expect run_command("-", input: file) == CommandResult { exit_code: 0, stdout: expected }
-  })
+  expect answer_to(file) == cleared("Checked 2 dancers. No pair comes too close.")
 }
 
 test "an encounter can be closest just outside a with line" with scenarios {
@@ -215,9 +205,7 @@ test "an encounter can be closest just outside a with line" with scenarios {
     Checked 2 dancers. 1 pair comes too close.
 
     """
-  with_tool(() => {
-    expect run_command("-", input: file) == CommandResult { exit_code: 1, stdout: expected }
-  })
+  expect answer_to(file) == reported(expected)
 }
 
 test "a with line excuses nobody else, and no later count" with scenarios {
@@ -248,9 +236,7 @@ test "a with line excuses nobody else, and no later count" with scenarios {
     Checked 3 dancers. 3 pairs come too close.
 
     """
-  with_tool(() => {
-    expect run_command("-", input: file) == CommandResult { exit_code: 1, stdout: expected }
-  })
+  expect answer_to(file) == reported(expected)
 }
 
 test "the largest with line under either dancer applies, whatever the reach" with scenarios {
@@ -272,9 +258,7 @@ test "the largest with line under either dancer applies, whatever the reach" wit
     Checked 2 dancers. 1 pair comes too close.
 
     """
-  with_tool(() => {
-    expect run_command("-", input: file) == CommandResult { exit_code: 1, stdout: expected }
-  })
+  expect answer_to(file) == reported(expected)
 }
 
 // Ben passes Ana on counts 4, 20 and 36, and Chloe comes up to her on count 28.
@@ -304,10 +288,7 @@ test "a passage has only its own closest approach" with scenarios {
     Checked 3 dancers from count 16 to count 24. 1 pair comes closer than 1.
 
     """
-  with_tool(() => {
-    expect run_command("--from 16 --to 24 -", input: rehearsal)
-      == CommandResult { exit_code: 1, stdout: expected }
-  })
+  expect answer_to(rehearsal, "--from 16 --to 24") == reported(expected)
 }
 
 test "pairs are ordered by their closest lines in a passage that runs to the end" with scenarios {
@@ -322,10 +303,7 @@ test "pairs are ordered by their closest lines in a passage that runs to the end
     Checked 3 dancers from count 16. 2 pairs come closer than 1.
 
     """
-  with_tool(() => {
-    expect run_command("--from 16 -", input: rehearsal)
-      == CommandResult { exit_code: 1, stdout: expected }
-  })
+  expect answer_to(rehearsal, "--from 16") == reported(expected)
 }
 
 test "a passage can run from the start" with scenarios {
@@ -340,21 +318,12 @@ test "a passage can run from the start" with scenarios {
     Checked 3 dancers up to count 30. 2 pairs come closer than 1.
 
     """
-  with_tool(() => {
-    expect run_command("--to 30 -", input: rehearsal)
-      == CommandResult { exit_code: 1, stdout: expected }
-  })
+  expect answer_to(rehearsal, "--to 30") == reported(expected)
 }
 
 test "a passage can be clear when the rest of the piece isn't" with scenarios {
-  expected = """
-    Checked 3 dancers from count 8 to count 16.5. No pair comes closer than 1.
-
-    """
-  with_tool(() => {
-    expect run_command("--from 8 --to 16.5 -", input: rehearsal)
-      == CommandResult { exit_code: 0, stdout: expected }
-  })
+  expect answer_to(rehearsal, "--from 8 --to 16.5")
+    == cleared("Checked 3 dancers from count 8 to count 16.5. No pair comes closer than 1.")
 }
 
 test "a passage can have fractions, and reach beyond the piece" with scenarios {
@@ -381,10 +350,7 @@ test "a passage can have fractions, and reach beyond the piece" with scenarios {
     Checked 3 dancers from count 43/3 to count 100. 1 pair comes too close.
 
     """
-  with_tool(() => {
-    expect run_command("--exact --from 43/3 --to 100 -", input: file)
-      == CommandResult { exit_code: 1, stdout: expected }
-  })
+  expect answer_to(file, "--exact --from 43/3 --to 100") == reported(expected)
 }
 
 test "both of a passage's counts are included" with scenarios {
@@ -410,10 +376,7 @@ test "both of a passage's counts are included" with scenarios {
     Checked 3 dancers from count 4 to count 8. 1 pair comes closer than 1.
 
     """
-  with_tool(() => {
-    expect run_command("--from 4 --to 8 -", input: file)
-      == CommandResult { exit_code: 1, stdout: expected }
-  })
+  expect answer_to(file, "--from 4 --to 8") == reported(expected)
 }
 
 test "a passage's counts are written as in the file, and the summary gives them exactly"
@@ -424,19 +387,14 @@ test "a passage's counts are written as in the file, and the summary gives them 
     ("--from -6/3", "from count -2"),
     ("--to 2.", "up to count 2"),
   )
-  with_tool(() => {
-    expect run_command("{options} -", input: "spacing 1\ndancer A\nat -1 0 0\nat 9 0 0")
-      == CommandResult { stdout: "Checked 1 dancer {counts}. No pair comes closer than 1.\n" }
-  })
+  expect answer_to("spacing 1\ndancer A\nat -1 0 0\nat 9 0 0", options)
+    == cleared("Checked 1 dancer {counts}. No pair comes closer than 1.")
 }
 
 test "a passage in which nobody is on the floor is clear" with scenarios {
   file = "spacing 1\ndancer A\nexit 0 0 0\nenter 8 0 0\ndancer B\nexit 0 0 0\nreach 0 1 1"
-  with_tool(() => {
-    expect run_command("--from 2 --to 4 -", input: file) == CommandResult {
-      stdout: "Checked 2 dancers from count 2 to count 4. No pair comes too close.\n",
-    }
-  })
+  expect answer_to(file, "--from 2 --to 4")
+    == cleared("Checked 2 dancers from count 2 to count 4. No pair comes too close.")
 }
 
 test "a spacing and a passage that are given as decimals come back as decimals" with scenarios {
@@ -455,10 +413,7 @@ test "a spacing and a passage that are given as decimals come back as decimals" 
     Checked 2 dancers up to count 12.0625. 1 pair comes closer than 0.9144.
 
     """
-  with_tool(() => {
-    expect run_command("--to 12.0625 -", input: file)
-      == CommandResult { exit_code: 1, stdout: expected }
-  })
+  expect answer_to(file, "--to 12.0625") == reported(expected)
 }
 
 test "--exact only has a fraction or a square root where it has to" with scenarios {
@@ -484,22 +439,15 @@ test "--exact only has a fraction or a square root where it has to" with scenari
     Checked 3 dancers from count 1/1024 to count 16.001953125. 2 pairs come too close.
 
     """
-  with_tool(() => {
-    expect run_command("--exact --from 1/1024 --to 8193/512 -", input: file)
-      == CommandResult { exit_code: 1, stdout: expected }
-  })
-}
-
-fn refused(message: Str) -> CommandResult {
-  CommandResult { exit_code: 2, stderr: "formations: {message}\n" }
+  expect answer_to(file, "--exact --from 1/1024 --to 8193/512") == reported(expected)
 }
 
 test "bad input gets a message and no report" with scenarios {
+  expect answer_to("") == refused("the file needs a line such as 'spacing 1.5'")
+  expect answer_to("{swap_places}\nat 6 1,5 0")
+    == refused("line 8: '1,5' isn't a number such as 3, -2.5 or 13/3")
   with_tool(() => {
     expect run_command("x") == refused("\"x\": no such file or folder")
-    expect run_command("-", input: "") == refused("the file needs a line such as 'spacing 1.5'")
-    expect run_command("-", input: "{swap_places}\nat 6 1,5 0")
-      == refused("line 8: '1,5' isn't a number such as 3, -2.5 or 13/3")
     expect run_command("").exit_code == 2
   })
 }
@@ -533,10 +481,8 @@ test "each mistake is explained, with its line" with scenarios {
     ("reach 9 8 1", "the first count has to be earlier than the second"),
     ("reach 0 8 -0.5", "the distance can't be negative"),
   )
-  with_tool(() => {
-    expect run_command("-", input: "{swap_places.replace("\n", each("\n", "\r\n", "\r"))}\n{line}")
-      == refused("line 8: {message}")
-  })
+  expect answer_to("{swap_places.replace("\n", each("\n", "\r\n", "\r"))}\n{line}")
+    == refused("line 8: {message}")
 }
 
 test "a misspelled partner is refused, with the with line's number" with scenarios {
@@ -552,38 +498,29 @@ test "a misspelled partner is refused, with the with line's number" with scenari
       at 12 0 0
       at 16 4 0
     """
-  with_tool(() => {
-    expect run_command("-", input: file)
-      == refused("line 4: no dancer has the name at the end of this line")
-  })
+  expect answer_to(file) == refused("line 4: no dancer has the name at the end of this line")
 }
 
 test "a comment can't hide the line that has a collision" with scenarios {
   line_break = each("\u{b}", "\u{c}", "\u{85}", "\u{2028}", "\u{2029}")
   file = "spacing 1\ndancer A\nat 0 0 0\ndancer B\nat 0 -3 0 # start{line_break}at 1 3 0"
-  with_tool(() => {
-    expect run_command("-", input: file)
-      == refused("line 5: this comment holds an unusual line break, which could hide a line")
-  })
+  expect answer_to(file)
+    == refused("line 5: this comment holds an unusual line break, which could hide a line")
 }
 
 test "a name can't hide the position that has a collision" with scenarios {
   file = "spacing 1\ndancer Ana\nat 4 0 0\ndancer Ben at 4 -3 0\nat 5 3 0"
-  with_tool(() => {
-    expect run_command("-", input: file) == refused(
-      "line 4: a name can't hold three words with digits in a row: give a position its own line"
-    )
-  })
+  expect answer_to(file) == refused(
+    "line 4: a name can't hold three words with digits in a row: give a position its own line"
+  )
 }
 
 test "a name can't hide a position that was pasted or mistyped" with scenarios {
   position = each("0\u{a0}-3 0", "0 \u{2212}3 0", "0 -3,5 0", "0 \u{2212}3,5 0")
   file = "spacing 1\ndancer Ana\n  at 0 0 0\ndancer Ben at {position}\n  at 8 3 0\n"
-  with_tool(() => {
-    outcome = run_command("-", input: file)
-    expect_refusal(outcome)
-    expect outcome.stderr.contains("line 4: a name can't hold three")
-  })
+  outcome = answer_to(file)
+  expect_refusal(outcome)
+  expect outcome.stderr.contains("line 4: a name can't hold three")
 }
 
 test "a with line for Flag #2 can't excuse a collision with Flag #1" with scenarios {
@@ -598,10 +535,8 @@ test "a with line for Flag #2 can't excuse a collision with Flag #1" with scenar
     """
   reason = "'#' begins a comment, so the number after it isn't part of the name: "
     + "leave out the '#', or put a space after it for a comment"
-  with_tool(() => {
-    expect run_command("-", input: file) == refused("line 2: {reason}")
-    expect run_command("-", input: file.replace(" #1", "")) == refused("line 5: {reason}")
-  })
+  expect answer_to(file) == refused("line 2: {reason}")
+  expect answer_to(file.replace(" #1", "")) == refused("line 5: {reason}")
 }
 
 test "a doubled space can't make one dancer into two" with scenarios {
@@ -614,10 +549,7 @@ test "a doubled space can't make one dancer into two" with scenarios {
     dancer Ana  Maria
       at 8 3 0
     """
-  with_tool(() => {
-    expect run_command("-", input: file)
-      == refused("line 6: the dancer on line 2 already has this name")
-  })
+  expect answer_to(file) == refused("line 6: the dancer on line 2 already has this name")
 }
 
 test "a partner is found despite spaces and apostrophes, and shown as their own line has it"
@@ -641,9 +573,7 @@ test "a partner is found despite spaces and apostrophes, and shown as their own 
     Checked 3 dancers. 1 pair comes too close.
 
     """
-  with_tool(() => {
-    expect run_command("-", input: file) == CommandResult { exit_code: 1, stdout: expected }
-  })
+  expect answer_to(file) == reported(expected)
 }
 
 test "a passage that can't be checked is refused, with the reason" with scenarios {
@@ -658,9 +588,7 @@ test "a passage that can't be checked is refused, with the reason" with scenario
     ("--from 40.001", outside),
     ("--to -1/1000", outside),
   )
-  with_tool(() => {
-    expect run_command("{options} -", input: rehearsal) == refused(message)
-  })
+  expect answer_to(rehearsal, options) == refused(message)
 }
 
 test "a second passage can't take the place of one that has a collision" with scenarios {
@@ -701,17 +629,13 @@ test "--exact can be given twice" with scenarios {
 }
 
 test "a file with no dancers has no passage" with scenarios {
-  with_tool(() => {
-    expect run_command("--from 0 -", input: "spacing 1")
-      == refused("the passage shares no count with the piece, which has no dancers")
-  })
+  expect answer_to("spacing 1", "--from 0")
+    == refused("the passage shares no count with the piece, which has no dancers")
 }
 
 test "a mistake outside the passage is still refused" with scenarios {
-  with_tool(() => {
-    expect run_command("--from 8 --to 16 -", input: "{rehearsal}\nat 48 0")
-      == refused("line 16: expected 'at COUNT X Y'")
-  })
+  expect answer_to("{rehearsal}\nat 48 0", "--from 8 --to 16")
+    == refused("line 16: expected 'at COUNT X Y'")
 }
 
 test "a reader that goes away ends the tool with 141" with scenarios {
