@@ -26,6 +26,8 @@ const swap_places = """
     at 5 0 0
   """
 
+// ---- Which pairs are reported ----
+
 test "dancers who are apart on counts four and five can collide in between" with scenarios {
   expected = """
     Ana and Ben
@@ -68,6 +70,14 @@ test "precisely the spacing passes, and the least bit closer fails" with scenari
   expect answer_to(file.replace("Y", "0.{"3".repeat(200)}")) == reported(expected)
 }
 
+test "fewer than two dancers are clear" with scenarios {
+  expect answer_to("spacing 2") == cleared("Checked 0 dancers. No pair comes closer than 2.")
+  expect answer_to("spacing 2\ndancer A\nat 0 0 0")
+    == cleared("Checked 1 dancer. No pair comes closer than 2.")
+}
+
+// ---- How numbers are shown ----
+
 test "--exact rounds nothing" with scenarios {
   file = "spacing 1\ndancer A\nat 0 0 0\ndancer B\nat 0 -1 0\nat 1 1 1"
   expected = """
@@ -82,91 +92,52 @@ test "--exact rounds nothing" with scenarios {
     == expected.replace("count 0.4", "count 2/15")
 }
 
-test "fewer than two dancers are clear" with scenarios {
-  expect answer_to("spacing 2") == cleared("Checked 0 dancers. No pair comes closer than 2.")
-  expect answer_to("spacing 2\ndancer A\nat 0 0 0")
-    == cleared("Checked 1 dancer. No pair comes closer than 2.")
-}
-
-test "two reaches add up, and a dancer's largest applies" with scenarios {
+test "--exact only has a fraction or a square root where it has to" with scenarios {
   file = """
-    spacing 1
-    dancer Flag 1
-      reach 2 6 0.5
-      reach 0 8 1.5
+    spacing 0.9144
+    dancer Ana
+      reach 0 8 0.3048
       at 0 0 0
-    dancer Flag 2
-      at 0 -4 3
-      at 8 4 3
-      reach -4 20 1
+    dancer Ben
+      at 0 -4 1/3
+      at 8 4 1/3
     dancer Chloe
-      at 0 4 -2.5
-      at 8 -4 -2.5
-    """
-  expected = """
-    Flag 1 and Flag 2
-      closest on count 4, 3 apart (needs 3.5): Flag 1 at (0, 0), Flag 2 at (0, 3)
-
-    Checked 3 dancers. 1 pair comes too close.
-
-    """
-  expect answer_to(file) == reported(expected)
-}
-
-test "a reach still applies on its last count" with scenarios {
-  file = """
-    spacing 1
-    dancer Ana
-      at 0 0 0
-      reach 0 10/3 2/3
-    dancer Ben
-      at 0 -4 1
-      at 8 4 1
+      at 8 -0.25 -4
+      at 12.0625 -0.25 -0.5
     """
   expected = """
     Ana and Ben
-      closest on count 10/3, sqrt(13/9) apart (needs 5/3): Ana at (0, 0), Ben at (-2/3, 1)
+      closest on count 4, 1/3 apart (needs 1.2192): Ana at (0, 0), Ben at (0, 1/3)
 
-    Checked 2 dancers. 1 pair comes too close.
+    Ana and Chloe
+      closest on count 12.0625, sqrt(0.3125) apart: Ana at (0, 0), Chloe at (-0.25, -0.5)
+
+    Checked 3 dancers from count 1/1024 to count 16.001953125. 2 pairs come too close.
 
     """
-  expect answer_to(file, "--exact") == reported(expected)
+  expect answer_to(file, "--exact --from 1/1024 --to 8193/512") == reported(expected)
 }
 
-test "an encounter has one line, even if the need changes during it" with scenarios {
+test "a spacing and a passage that are given as decimals come back as decimals" with scenarios {
   file = """
-    spacing 1
+    spacing 0.9144
     dancer Ana
       at 0 0 0
-      reach 0 3 1
-      reach 9 16 5
     dancer Ben
-      at 0 -4 0
-      at 8 4 0
+      at 0 -4 0.0626
+      at 16 4 0.0626
     """
   expected = """
     Ana and Ben
-      closest on count 4, 0 apart: Ana at (0, 0), Ben at (0, 0)
+      closest on count 8, ~0.062 apart: Ana at (0, 0), Ben at (0, ~0.063)
 
-    Checked 2 dancers. 1 pair comes too close.
-
-    """
-  expect answer_to(file) == reported(expected)
-}
-
-test "a need is always given exactly, and a reach doesn't lengthen the piece" with scenarios {
-  file = "spacing 1\ndancer A\nat 0 0 0\nreach 1 9 5\nreach -1 0 1/3\ndancer B\nat 0 1 0"
-  expected = """
-    A and B
-      closest on count 0, 1 apart (needs 4/3): A at (0, 0), B at (1, 0)
-
-    Checked 2 dancers. 1 pair comes too close.
+    Checked 2 dancers up to count 12.0625. 1 pair comes closer than 0.9144.
 
     """
-  expect answer_to(file) == reported(expected)
-  expect answer_to(file.replace("1/3", "0"))
-    == cleared("Checked 2 dancers. No pair comes too close.")
+  expect answer_to(file, "--to 12.0625") == reported(expected)
 }
+
+// ---- Partners and props ----
 
 test "a lift is never reported" with scenarios {
   file = """
@@ -261,6 +232,88 @@ test "the largest with line under either dancer applies, whatever the reach" wit
   expect answer_to(file) == reported(expected)
 }
 
+test "two reaches add up, and a dancer's largest applies" with scenarios {
+  file = """
+    spacing 1
+    dancer Flag 1
+      reach 2 6 0.5
+      reach 0 8 1.5
+      at 0 0 0
+    dancer Flag 2
+      at 0 -4 3
+      at 8 4 3
+      reach -4 20 1
+    dancer Chloe
+      at 0 4 -2.5
+      at 8 -4 -2.5
+    """
+  expected = """
+    Flag 1 and Flag 2
+      closest on count 4, 3 apart (needs 3.5): Flag 1 at (0, 0), Flag 2 at (0, 3)
+
+    Checked 3 dancers. 1 pair comes too close.
+
+    """
+  expect answer_to(file) == reported(expected)
+}
+
+test "a reach still applies on its last count" with scenarios {
+  file = """
+    spacing 1
+    dancer Ana
+      at 0 0 0
+      reach 0 10/3 2/3
+    dancer Ben
+      at 0 -4 1
+      at 8 4 1
+    """
+  expected = """
+    Ana and Ben
+      closest on count 10/3, sqrt(13/9) apart (needs 5/3): Ana at (0, 0), Ben at (-2/3, 1)
+
+    Checked 2 dancers. 1 pair comes too close.
+
+    """
+  expect answer_to(file, "--exact") == reported(expected)
+}
+
+test "an encounter has one line, even if the need changes during it" with scenarios {
+  file = """
+    spacing 1
+    dancer Ana
+      at 0 0 0
+      reach 0 3 1
+      reach 9 16 5
+    dancer Ben
+      at 0 -4 0
+      at 8 4 0
+    """
+  expected = """
+    Ana and Ben
+      closest on count 4, 0 apart: Ana at (0, 0), Ben at (0, 0)
+
+    Checked 2 dancers. 1 pair comes too close.
+
+    """
+  expect answer_to(file) == reported(expected)
+}
+
+test "a need is always given exactly, and a reach doesn't lengthen the piece" with scenarios {
+  file = "spacing 1\ndancer A\nat 0 0 0\nreach 1 9 5\nreach -1 0 1/3\ndancer B\nat 0 1 0"
+  expected = """
+    A and B
+      closest on count 0, 1 apart (needs 4/3): A at (0, 0), B at (1, 0)
+
+    Checked 2 dancers. 1 pair comes too close.
+
+    """
+  expect answer_to(file) == reported(expected)
+  expect answer_to(file.replace("1/3", "0"))
+    == cleared("Checked 2 dancers. No pair comes too close.")
+}
+
+// ---- Passages ----
+
 // Ben passes Ana on counts 4, 20 and 36, and Chloe comes up to her on count 28.
 const rehearsal = """
   spacing 1
@@ -291,21 +344,6 @@ test "a passage has only its own closest approach" with scenarios {
   expect answer_to(rehearsal, "--from 16 --to 24") == reported(expected)
 }
 
-test "pairs are ordered by their closest lines in a passage that runs to the end" with scenarios {
-  expected = """
-    Ana and Chloe
-      closest on count 28, 0.75 apart: Ana at (0, 0), Chloe at (0, -0.75)
-
-    Ana and Ben
-      closest on count 36, 0.6 apart: Ana at (0, 0), Ben at (0, 0.6)
-      also on count 20, 0.8 apart: Ana at (0, 0), Ben at (0, 0.8)
-
-    Checked 3 dancers from count 16. 2 pairs come closer than 1.
-
-    """
-  expect answer_to(rehearsal, "--from 16") == reported(expected)
-}
-
 test "a passage can run from the start" with scenarios {
   expected = """
     Ana and Ben
@@ -321,9 +359,56 @@ test "a passage can run from the start" with scenarios {
   expect answer_to(rehearsal, "--to 30") == reported(expected)
 }
 
+test "pairs are ordered by their closest lines in a passage that runs to the end" with scenarios {
+  expected = """
+    Ana and Chloe
+      closest on count 28, 0.75 apart: Ana at (0, 0), Chloe at (0, -0.75)
+
+    Ana and Ben
+      closest on count 36, 0.6 apart: Ana at (0, 0), Ben at (0, 0.6)
+      also on count 20, 0.8 apart: Ana at (0, 0), Ben at (0, 0.8)
+
+    Checked 3 dancers from count 16. 2 pairs come closer than 1.
+
+    """
+  expect answer_to(rehearsal, "--from 16") == reported(expected)
+}
+
 test "a passage can be clear when the rest of the piece isn't" with scenarios {
   expect answer_to(rehearsal, "--from 8 --to 16.5")
     == cleared("Checked 3 dancers from count 8 to count 16.5. No pair comes closer than 1.")
+}
+
+test "both of a passage's counts are included" with scenarios {
+  file = """
+    spacing 1
+    dancer Ana
+      at -8 0 0
+      at 16 0 0
+    dancer Ben
+      enter 4 0.25 0
+      at 6 4 0
+      exit 8 0.5 0
+    dancer Chloe
+      at -8 -2 0
+      at -4 2 0
+      exit 0 2 -9
+    """
+  expected = """
+    Ana and Ben
+      closest on count 4, 0.25 apart: Ana at (0, 0), Ben at (0.25, 0)
+      also on count 8, 0.5 apart: Ana at (0, 0), Ben at (0.5, 0)
+
+    Checked 3 dancers from count 4 to count 8. 1 pair comes closer than 1.
+
+    """
+  expect answer_to(file, "--from 4 --to 8") == reported(expected)
+}
+
+test "a passage in which nobody is on the floor is clear" with scenarios {
+  file = "spacing 1\ndancer A\nexit 0 0 0\nenter 8 0 0\ndancer B\nexit 0 0 0\nreach 0 1 1"
+  expect answer_to(file, "--from 2 --to 4")
+    == cleared("Checked 2 dancers from count 2 to count 4. No pair comes too close.")
 }
 
 test "a passage can have fractions, and reach beyond the piece" with scenarios {
@@ -353,32 +438,6 @@ test "a passage can have fractions, and reach beyond the piece" with scenarios {
   expect answer_to(file, "--exact --from 43/3 --to 100") == reported(expected)
 }
 
-test "both of a passage's counts are included" with scenarios {
-  file = """
-    spacing 1
-    dancer Ana
-      at -8 0 0
-      at 16 0 0
-    dancer Ben
-      enter 4 0.25 0
-      at 6 4 0
-      exit 8 0.5 0
-    dancer Chloe
-      at -8 -2 0
-      at -4 2 0
-      exit 0 2 -9
-    """
-  expected = """
-    Ana and Ben
-      closest on count 4, 0.25 apart: Ana at (0, 0), Ben at (0.25, 0)
-      also on count 8, 0.5 apart: Ana at (0, 0), Ben at (0.5, 0)
-
-    Checked 3 dancers from count 4 to count 8. 1 pair comes closer than 1.
-
-    """
-  expect answer_to(file, "--from 4 --to 8") == reported(expected)
-}
-
 test "a passage's counts are written as in the file, and the summary gives them exactly"
     with scenarios {
   (options, counts) = each(
@@ -391,56 +450,118 @@ test "a passage's counts are written as in the file, and the summary gives them 
     == cleared("Checked 1 dancer {counts}. No pair comes closer than 1.")
 }
 
-test "a passage in which nobody is on the floor is clear" with scenarios {
-  file = "spacing 1\ndancer A\nexit 0 0 0\nenter 8 0 0\ndancer B\nexit 0 0 0\nreach 0 1 1"
-  expect answer_to(file, "--from 2 --to 4")
-    == cleared("Checked 2 dancers from count 2 to count 4. No pair comes too close.")
+test "a passage that can't be checked is refused, with the reason" with scenarios {
+  outside = "the passage shares no count with the piece, which runs from count 0 to count 40"
+  (options, message) = each(
+    ("--from eight", "--from: 'eight' isn't a number such as 3, -2.5 or 13/3"),
+    ("--from 8 --to 1/0", "--to: '1/0' isn't a number such as 3, -2.5 or 13/3"),
+    ("--to=", "--to: '' isn't a number such as 3, -2.5 or 13/3"),
+    ("--from 24 --to 16", "--from has to be an earlier count than --to"),
+    ("--from 8 --to 16/2", "--from has to be an earlier count than --to"),
+    ("--from 41 --to 48", outside),
+    ("--from 40.001", outside),
+    ("--to -1/1000", outside),
+  )
+  expect answer_to(rehearsal, options) == refused(message)
 }
 
-test "a spacing and a passage that are given as decimals come back as decimals" with scenarios {
+test "a file with no dancers has no passage" with scenarios {
+  expect answer_to("spacing 1", "--from 0")
+    == refused("the passage shares no count with the piece, which has no dancers")
+}
+
+test "a mistake outside the passage is still refused" with scenarios {
+  expect answer_to("{rehearsal}\nat 48 0", "--from 8 --to 16")
+    == refused("line 16: expected 'at COUNT X Y'")
+}
+
+// ---- Names ----
+
+test "a partner is found despite spaces and apostrophes, and shown as their own line has it"
+    with scenarios {
   file = """
-    spacing 0.9144
-    dancer Ana
-      at 0 0 0
-    dancer Ben
-      at 0 -4 0.0626
-      at 16 4 0.0626
+    spacing 1
+    dancer Ana  D\u{2019}Arcy
+      at 0 0 0 #1
+    dancer Ben # 2nd row
+      with 0 8 0 ana\u{a0}d'arcy # lift #2
+      at 0 -4 0
+      at 8 4 0
+    dancer Rank 3 12
+      at 8 0 4
+      at 12 0 0.5
     """
   expected = """
-    Ana and Ben
-      closest on count 8, ~0.062 apart: Ana at (0, 0), Ben at (0, ~0.063)
+    Ana  D\u{2019}Arcy and Rank 3 12
+      closest on count 12, 0.5 apart: Ana  D\u{2019}Arcy at (0, 0), Rank 3 12 at (0, 0.5)
 
-    Checked 2 dancers up to count 12.0625. 1 pair comes closer than 0.9144.
+    Checked 3 dancers. 1 pair comes too close.
 
     """
-  expect answer_to(file, "--to 12.0625") == reported(expected)
+  expect answer_to(file) == reported(expected)
 }
 
-test "--exact only has a fraction or a square root where it has to" with scenarios {
+test "a doubled space can't make one dancer into two" with scenarios {
   file = """
-    spacing 0.9144
+    spacing 1
+    dancer Ana Maria
+      at 0 -3 0
+    dancer Ben
+      at 0 0 0
+    dancer Ana  Maria
+      at 8 3 0
+    """
+  expect answer_to(file) == refused("line 6: the dancer on line 2 already has this name")
+}
+
+test "a misspelled partner is refused, with the with line's number" with scenarios {
+  file = """
+    spacing 1
     dancer Ana
-      reach 0 8 0.3048
+      at 0 0 0
+      with 3 13 0 Benn
+      at 16 0 0
+    dancer Ben
+      at 0 4 0
+      at 4 0 0
+      at 12 0 0
+      at 16 4 0
+    """
+  expect answer_to(file) == refused("line 4: no dancer has the name at the end of this line")
+}
+
+test "a with line for Flag #2 can't excuse a collision with Flag #1" with scenarios {
+  file = """
+    spacing 1
+    dancer Flag #1
       at 0 0 0
     dancer Ben
-      at 0 -4 1/3
-      at 8 4 1/3
-    dancer Chloe
-      at 8 -0.25 -4
-      at 12.0625 -0.25 -0.5
+      with 0 8 0 Flag #2
+      at 0 -3 0
+      at 8 3 0
     """
-  expected = """
-    Ana and Ben
-      closest on count 4, 1/3 apart (needs 1.2192): Ana at (0, 0), Ben at (0, 1/3)
-
-    Ana and Chloe
-      closest on count 12.0625, sqrt(0.3125) apart: Ana at (0, 0), Chloe at (-0.25, -0.5)
-
-    Checked 3 dancers from count 1/1024 to count 16.001953125. 2 pairs come too close.
-
-    """
-  expect answer_to(file, "--exact --from 1/1024 --to 8193/512") == reported(expected)
+  reason = "'#' begins a comment, so the number after it isn't part of the name: "
+    + "leave out the '#', or put a space after it for a comment"
+  expect answer_to(file) == refused("line 2: {reason}")
+  expect answer_to(file.replace(" #1", "")) == refused("line 5: {reason}")
 }
+
+test "a name can't hide the position that has a collision" with scenarios {
+  file = "spacing 1\ndancer Ana\nat 4 0 0\ndancer Ben at 4 -3 0\nat 5 3 0"
+  expect answer_to(file) == refused(
+    "line 4: a name can't hold three words with digits in a row: give a position its own line"
+  )
+}
+
+test "a name can't hide a position that was pasted or mistyped" with scenarios {
+  position = each("0\u{a0}-3 0", "0 \u{2212}3 0", "0 -3,5 0", "0 \u{2212}3,5 0")
+  file = "spacing 1\ndancer Ana\n  at 0 0 0\ndancer Ben at {position}\n  at 8 3 0\n"
+  outcome = answer_to(file)
+  expect_refusal(outcome)
+  expect outcome.stderr.contains("line 4: a name can't hold three")
+}
+
+// ---- Other mistakes in a file ----
 
 test "bad input gets a message and no report" with scenarios {
   expect answer_to("") == refused("the file needs a line such as 'spacing 1.5'")
@@ -485,22 +606,6 @@ test "each mistake is explained, with its line" with scenarios {
     == refused("line 8: {message}")
 }
 
-test "a misspelled partner is refused, with the with line's number" with scenarios {
-  file = """
-    spacing 1
-    dancer Ana
-      at 0 0 0
-      with 3 13 0 Benn
-      at 16 0 0
-    dancer Ben
-      at 0 4 0
-      at 4 0 0
-      at 12 0 0
-      at 16 4 0
-    """
-  expect answer_to(file) == refused("line 4: no dancer has the name at the end of this line")
-}
-
 test "a comment can't hide the line that has a collision" with scenarios {
   line_break = each("\u{b}", "\u{c}", "\u{85}", "\u{2028}", "\u{2029}")
   file = "spacing 1\ndancer A\nat 0 0 0\ndancer B\nat 0 -3 0 # start{line_break}at 1 3 0"
@@ -508,88 +613,7 @@ test "a comment can't hide the line that has a collision" with scenarios {
     == refused("line 5: this comment holds an unusual line break, which could hide a line")
 }
 
-test "a name can't hide the position that has a collision" with scenarios {
-  file = "spacing 1\ndancer Ana\nat 4 0 0\ndancer Ben at 4 -3 0\nat 5 3 0"
-  expect answer_to(file) == refused(
-    "line 4: a name can't hold three words with digits in a row: give a position its own line"
-  )
-}
-
-test "a name can't hide a position that was pasted or mistyped" with scenarios {
-  position = each("0\u{a0}-3 0", "0 \u{2212}3 0", "0 -3,5 0", "0 \u{2212}3,5 0")
-  file = "spacing 1\ndancer Ana\n  at 0 0 0\ndancer Ben at {position}\n  at 8 3 0\n"
-  outcome = answer_to(file)
-  expect_refusal(outcome)
-  expect outcome.stderr.contains("line 4: a name can't hold three")
-}
-
-test "a with line for Flag #2 can't excuse a collision with Flag #1" with scenarios {
-  file = """
-    spacing 1
-    dancer Flag #1
-      at 0 0 0
-    dancer Ben
-      with 0 8 0 Flag #2
-      at 0 -3 0
-      at 8 3 0
-    """
-  reason = "'#' begins a comment, so the number after it isn't part of the name: "
-    + "leave out the '#', or put a space after it for a comment"
-  expect answer_to(file) == refused("line 2: {reason}")
-  expect answer_to(file.replace(" #1", "")) == refused("line 5: {reason}")
-}
-
-test "a doubled space can't make one dancer into two" with scenarios {
-  file = """
-    spacing 1
-    dancer Ana Maria
-      at 0 -3 0
-    dancer Ben
-      at 0 0 0
-    dancer Ana  Maria
-      at 8 3 0
-    """
-  expect answer_to(file) == refused("line 6: the dancer on line 2 already has this name")
-}
-
-test "a partner is found despite spaces and apostrophes, and shown as their own line has it"
-    with scenarios {
-  file = """
-    spacing 1
-    dancer Ana  D\u{2019}Arcy
-      at 0 0 0 #1
-    dancer Ben # 2nd row
-      with 0 8 0 ana\u{a0}d'arcy # lift #2
-      at 0 -4 0
-      at 8 4 0
-    dancer Rank 3 12
-      at 8 0 4
-      at 12 0 0.5
-    """
-  expected = """
-    Ana  D\u{2019}Arcy and Rank 3 12
-      closest on count 12, 0.5 apart: Ana  D\u{2019}Arcy at (0, 0), Rank 3 12 at (0, 0.5)
-
-    Checked 3 dancers. 1 pair comes too close.
-
-    """
-  expect answer_to(file) == reported(expected)
-}
-
-test "a passage that can't be checked is refused, with the reason" with scenarios {
-  outside = "the passage shares no count with the piece, which runs from count 0 to count 40"
-  (options, message) = each(
-    ("--from eight", "--from: 'eight' isn't a number such as 3, -2.5 or 13/3"),
-    ("--from 8 --to 1/0", "--to: '1/0' isn't a number such as 3, -2.5 or 13/3"),
-    ("--to=", "--to: '' isn't a number such as 3, -2.5 or 13/3"),
-    ("--from 24 --to 16", "--from has to be an earlier count than --to"),
-    ("--from 8 --to 16/2", "--from has to be an earlier count than --to"),
-    ("--from 41 --to 48", outside),
-    ("--from 40.001", outside),
-    ("--to -1/1000", outside),
-  )
-  expect answer_to(rehearsal, options) == refused(message)
-}
+// ---- The command line and the output ----
 
 test "a second passage can't take the place of one that has a collision" with scenarios {
   file = """
@@ -626,16 +650,6 @@ test "--exact can be given twice" with scenarios {
     write_file("swap", swap_places)
     expect run_command("--exact --exact swap") == run_command("--exact swap")
   })
-}
-
-test "a file with no dancers has no passage" with scenarios {
-  expect answer_to("spacing 1", "--from 0")
-    == refused("the passage shares no count with the piece, which has no dancers")
-}
-
-test "a mistake outside the passage is still refused" with scenarios {
-  expect answer_to("{rehearsal}\nat 48 0", "--from 8 --to 16")
-    == refused("line 16: expected 'at COUNT X Y'")
 }
 
 test "a reader that goes away ends the tool with 141" with scenarios {
