@@ -1,12 +1,12 @@
 // These tests damage a file, which then has to be refused, or checked for just what it now says.
 import server/scenarios { run_command }
 import ./command { expect_answer_of_model, expect_refusal, with_tool }
-import ./drawn_pieces { Cast, Clauses, Stretch, file_of, piece_of, with_clauses }
+import ./drawn_pieces { Cast, DrawnRules, Stretch, file_of, piece_of, with_rules }
 import ./model { Number }
 import ./model_file
 
 // This has every kind of position and of number. Two pairs come too close, each by a single move.
-const trio = """
+const sample_of_positions = """
   dancer Zoë # red
   at 4 0 0
   at 5 6 +.5
@@ -21,7 +21,7 @@ const trio = """
   """
 
 // This has both kinds of rule, and each changes the report.
-const duet = """
+const sample_of_rules = """
   spacing 1
   dancer Al B
   with -1 9/2 .5 zoë # lift
@@ -54,8 +54,10 @@ const slips: List<Text> = [
 test "no one slip makes a file pass that can't be understood" with scenarios {
   slip = each(slips)
   replaced = each(0, 1)
-  (file, summary) =
-    each((trio, "2 pairs come closer than 1.5.\n"), (duet, "1 pair comes too close.\n"))
+  (file, summary) = each(
+    (sample_of_positions, "2 pairs come closer than 1.5.\n"),
+    (sample_of_rules, "1 pair comes too close.\n"),
+  )
   with_tool(() => {
     expect run_command("-", input: file).stdout.ends_with(summary)
     for at in 0..=file.size - replaced {
@@ -66,14 +68,15 @@ test "no one slip makes a file pass that can't be understood" with scenarios {
 }
 
 test "a comment changes nothing, unless it may be a name's number" with scenarios {
-  lines = duet.lines()
+  lines = sample_of_rules.lines()
   (at, gap) = (each(0..lines.size), each("", " "))
   has_name = lines[at].starts_with("dancer") or lines[at].starts_with("with")
   line = each(lines[at], lines[at].cut('#').0)
   with_tool(() => {
-    intended = run_command("-", input: duet)
+    intended = run_command("-", input: sample_of_rules)
     for first in "0123456789 \t\u{a0}#/:-.x²٣".chars {
-      outcome = run_command("-", input: duet.replace(lines[at], "{line}{gap}#{first}2nd #3"))
+      outcome =
+        run_command("-", input: sample_of_rules.replace(lines[at], "{line}{gap}#{first}2nd #3"))
       if has_name and not line.has('#') and first is '0'..='9' {
         expect_refusal(outcome)
         expect outcome.stderr.contains("line {at + 1}: '#' begins a comment")
@@ -82,7 +85,7 @@ test "a comment changes nothing, unless it may be a name's number" with scenario
       }
     }
 
-    expect run_command("-", input: duet.replace(lines[at], "{line}{gap}#")) == intended
+    expect run_command("-", input: sample_of_rules.replace(lines[at], "{line}{gap}#")) == intended
   })
 }
 
@@ -140,7 +143,7 @@ fn damaged(file: [u8], damage: Damage) -> List<u8> {
 
 test "a damaged file is refused, or checked for just what it now says" (damages: Damages)
     with scenarios {
-  var file = copy each(trio, duet).bytes
+  var file = copy each(sample_of_positions, sample_of_rules).bytes
   for damage in damages { file = damaged(file, damage) }
   with_tool(() => expect_answer_of_model(file, model_file.read(file)))
 }
@@ -159,11 +162,11 @@ table Gap        | text: Str {
 // This asks no reader what the damaged file says, since two readers can share a mistake.
 test "two lines that run together are refused, or else checked as if they hadn't" (
   cast: Cast,
-  clauses: Clauses?,
+  rules: DrawnRules?,
   gap: Gap,
 ) with scenarios {
   piece = piece_of(cast, Number(1), Stretch {}, Stretch {})
-  file = file_of(with_clauses(piece, clauses else [], Stretch {}, Number(1)))
+  file = file_of(with_rules(piece, rules else [], Stretch {}, Number(1)))
   with_tool(() => {
     intended = run_command("-", input: file)
     for at, byte in file.bytes {

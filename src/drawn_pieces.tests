@@ -2,7 +2,7 @@
 import big { Integer }
 import server/scenarios
 import ./command { expect_answer_of_model, with_tool }
-import ./model { Dancer, Extra, Limits, Line, Number, Spot }
+import ./model { Dancer, Limits, Line, Number, Rule, Spot }
 import ./model_file
 
 // A small floor and few counts, so that ties, shared counts and near misses are common.
@@ -48,10 +48,9 @@ pub fn file_of(piece: model.Piece) -> Text {
       file.add("{line.keyword} {numbers.join(" ")}\n")
     }
 
-    for extra in dancer.extras {
-      numbers =
-        [extra.from, extra.to, extra.distance].map(number => number.fraction_text()).join(" ")
-      file.add(match extra.partner {
+    for rule in dancer.rules {
+      numbers = [rule.from, rule.to, rule.distance].map(number => number.fraction_text()).join(" ")
+      file.add(match rule.partner {
         some(partner) => "with {numbers} {piece.dancers[partner].name.lower_ascii()}\n"
         none => "reach {numbers}\n"
       })
@@ -109,10 +108,10 @@ test "the report matches a plain model's on huge and tiny numbers" (
   expect_both_styles(piece_of(cast, spacing, time.stretch(), floor.stretch()))
 }
 
-// A `with` or `reach` line. Its counts are thirds, as the dancers' are, or halfway between two.
 type Thirds = Int where 0 <= it <= 8
 
-type Clause {
+// A `with` or `reach` line. Its counts are thirds, as the dancers' are, or halfway between two.
+type DrawnRule {
   dancer: Small,
   partner: Small,
   from: Thirds,
@@ -121,22 +120,22 @@ type Clause {
   bottom: Bottom,
 }
 
-pub type Clauses = List<Clause> where 1 <= it.size <= 8
+pub type DrawnRules = List<DrawnRule> where 1 <= it.size <= 8
 
-pub fn with_clauses(
+pub fn with_rules(
   take piece: model.Piece,
-  clauses: [Clause],
+  rules: [DrawnRule],
   time: Stretch,
   unit: Number,
 ) -> model.Piece {
   size = piece.dancers.size
-  for clause in clauses {
-    (dancer, partner) = (clause.dancer % size, clause.partner % size)
-    from = Number(clause.from - 3, 3)
-    piece.dancers[dancer].extras.push(Extra {
+  for rule in rules {
+    (dancer, partner) = (rule.dancer % size, rule.partner % size)
+    from = Number(rule.from - 3, 3)
+    piece.dancers[dancer].rules.push(Rule {
       from: time.of(from),
-      to: time.of(from.add(Number(clause.length + 1, 3 * clause.bottom))),
-      distance: Number(clause.halves, 2).mul(unit),
+      to: time.of(from.add(Number(rule.length + 1, 3 * rule.bottom))),
+      distance: Number(rule.halves, 2).mul(unit),
       partner: if partner == dancer { none } else { partner },
     })
   }
@@ -147,22 +146,22 @@ pub fn with_clauses(
 test "the report matches a plain model's with partners and props" (
   cast: Cast,
   halves: Small,
-  clauses: Clauses,
+  rules: DrawnRules,
 ) with scenarios {
   piece = piece_of(cast, Number(halves, 2), Stretch {}, Stretch {})
-  expect_both_styles(with_clauses(piece, clauses, Stretch {}, Number(1)))
+  expect_both_styles(with_rules(piece, rules, Stretch {}, Number(1)))
 }
 
 test "the report matches a plain model's with partners and props, on huge and tiny numbers" (
   cast: Cast,
-  clauses: Clauses,
+  rules: DrawnRules,
   time: Scale,
   floor: Scale,
   nudge: Sign,
 ) with scenarios {
   unit = Number(1).add(Magnitude.tiny.number().mul(Number(nudge))).mul(floor.factor.number())
   piece = piece_of(cast, unit, time.stretch(), floor.stretch())
-  expect_both_styles(with_clauses(piece, clauses, time.stretch(), unit))
+  expect_both_styles(with_rules(piece, rules, time.stretch(), unit))
 }
 
 // Generated pieces seldom put a pair at precisely a need on the count where it changes. Here B is a
@@ -194,12 +193,12 @@ fn limits_of(start: Sixths, length: Sixths, time: Stretch) -> List<Limits> {
 test "a passage's report matches a plain model's" (
   cast: Cast,
   halves: Small,
-  clauses: Clauses?,
+  rules: DrawnRules?,
   start: Sixths,
   length: Sixths,
 ) with scenarios {
   plain = piece_of(cast, Number(halves + 1, 2), Stretch {}, Stretch {})
-  piece = with_clauses(plain, clauses else [], Stretch {}, Number(1))
+  piece = with_rules(plain, rules else [], Stretch {}, Number(1))
   with_tool(() => {
     for limits in limits_of(start, length, Stretch {}) {
       expect_answer_of_model(file_of(piece), piece, limits)
@@ -209,13 +208,13 @@ test "a passage's report matches a plain model's" (
 
 test "a passage's exact report matches a plain model's on huge and tiny counts" (
   cast: Cast,
-  clauses: Clauses?,
+  rules: DrawnRules?,
   time: Scale,
   start: Sixths,
   length: Sixths,
 ) with scenarios {
   plain = piece_of(cast, Number(2), time.stretch(), Stretch {})
-  piece = with_clauses(plain, clauses else [], time.stretch(), Number(1))
+  piece = with_rules(plain, rules else [], time.stretch(), Number(1))
   with_tool(() => {
     for limits in limits_of(start, length, time.stretch()) {
       expect_answer_of_model(file_of(piece), piece, limits, is_exact: true)

@@ -16,6 +16,8 @@ fn refused(message: Str) -> CommandResult {
   CommandResult { exit_code: 2, stderr: "formations: {message}\n" }
 }
 
+const trio = embed "../examples/trio.txt"
+
 const swap_places = """
   spacing 1
   dancer Ana
@@ -616,24 +618,6 @@ test "a comment can't hide the line that has a collision" with scenarios {
 // ---- The command line and the output ----
 
 test "a second passage can't take the place of one that has a collision" with scenarios {
-  file = """
-    # Distances are in meters.
-    spacing 1
-
-    dancer Ana
-      at     4     0    0     # count, x, y
-      at     5     6    0
-      at     12    6    4
-
-    dancer Ben
-      at     4     6    0.5
-      at     5     0    0.5
-      exit   8     -3   0.5
-
-    dancer Chloe
-      enter  19/3  9    2
-      at     9     6.5  2
-    """
   (options, repeated) = each(
     ("--from 4 --to 5 --from 11 --to 12 -", "--from"),
     ("--to 5 --to 4 -", "--to"),
@@ -641,7 +625,7 @@ test "a second passage can't take the place of one that has a collision" with sc
     ("--to=5 - --exact --to 5", "--to"),
   )
   with_tool(() => {
-    expect run_command(options, input: file) == refused("{repeated} was given twice (see --help)")
+    expect run_command(options, input: trio) == refused("{repeated} was given twice (see --help)")
   })
 }
 

@@ -87,8 +87,8 @@ fn Spot.text(self, is_exact: Bool) -> Text { "({@x.text(is_exact)}, {@y.text(is_
 pub data Line { keyword: Text, count: Number, spot: Spot }
 
 // A `with` line has its partner's position in the cast, and a `reach` line has none.
-pub data Extra { from: Number, to: Number, distance: Number, partner: Int? }
-pub data Dancer { name: Text, lines: List<Line>, extras: List<Extra> = [] }
+pub data Rule { from: Number, to: Number, distance: Number, partner: Int? }
+pub data Dancer { name: Text, lines: List<Line>, rules: List<Rule> = [] }
 pub data Piece { spacing: Number, dancers: List<Dancer> }
 
 // The values of `--from` and `--to`.
@@ -145,10 +145,10 @@ fn count_between(a: [Line], b: [Line], from: Number, to: Number) -> Number {
 
 // The distances of a dancer's lines that name this partner, or nobody, and cover this count.
 fn distances_on(dancer: Dancer, partner: Int?, count: Number) -> List<Number> {
-  dancer.extras
-    .filter(extra => extra.partner == partner)
-    .filter(extra => not count.is_below(extra.from) and not extra.to.is_below(count))
-    .map(extra => extra.distance)
+  dancer.rules
+    .filter(rule => rule.partner == partner)
+    .filter(rule => not count.is_below(rule.from) and not rule.to.is_below(count))
+    .map(rule => rule.distance)
 }
 
 fn greatest(distances: [Number]) -> Number {
@@ -173,7 +173,7 @@ fn instants_of(piece: Piece, limits: Limits, a: Dancer, b: Dancer) -> List<Insta
   var counts = piece.dancers.flat_map(dancer => dancer.lines.map(line => line.count))
   counts.sort_with((x, y) => x.is_below(y))
   (start, end) = (counts[0], counts[counts.size - 1])
-  edges = (a.extras + b.extras).flat_map(extra => [extra.from, extra.to]) + limits.counts()
+  edges = (a.rules + b.rules).flat_map(rule => [rule.from, rule.to]) + limits.counts()
   counts += edges.filter(edge => start.is_below(edge) and edge.is_below(end))
   counts.sort_with((x, y) => x.is_below(y))
   counts.dedup()
@@ -274,7 +274,7 @@ pub fn check(piece: Piece, limits: Limits, is_exact: Bool) -> (u8, Text) {
     else => "{pairs.size} pairs come"
   }
 
-  is_plain = piece.dancers.all(dancer => dancer.extras.is_empty())
+  is_plain = piece.dancers.all(dancer => dancer.rules.is_empty())
   ending = if is_plain { "closer than {piece.spacing.text(true)}" } else { "too close" }
   var summary = "Checked {dancers}"
   if limits.from is some(from) { summary.add(" from count {from.text(true)}") }

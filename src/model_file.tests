@@ -2,7 +2,7 @@
 // first and judges it afterward, and only says whether it can be understood.
 import big { Integer }
 import unicode
-import ./model { Dancer, Extra, Line, Number, Piece, Spot }
+import ./model { Dancer, Line, Number, Piece, Rule, Spot }
 
 fn whole(digits: Str) -> Integer? {
   if digits.is_empty() { return none }
@@ -95,7 +95,7 @@ fn partner_in(statement: Str, dancers: [Dancer]) -> Int? {
   dancers.find_where(dancer => spelling_of(dancer.name) == spelling_of(name))
 }
 
-fn extra_in(statement: Str, owner: Int, dancers: [Dancer]) -> Extra? {
+fn rule_in(statement: Str, owner: Int, dancers: [Dancer]) -> Rule? {
   words = statement.words().list()
   partner: Int? = match words {
     ["reach", _, _, _] => none
@@ -105,12 +105,12 @@ fn extra_in(statement: Str, owner: Int, dancers: [Dancer]) -> Extra? {
 
   (from, to, distance) = (try number(words[1]), try number(words[2]), try number(words[3]))
   if partner == owner or not from.is_below(to) or distance.is_below(Number(0)) { return none }
-  Extra { from, to, distance, partner }
+  Rule { from, to, distance, partner }
 }
 
 // Returns none if the file has to be refused.
 pub fn read(file: [u8]) -> Piece? {
-  var spacings = List<Number>(), dancers = List<Dancer>(), extras = List<(Int, Text)>()
+  var spacings = List<Number>(), dancers = List<Dancer>(), rules = List<(Int, Text)>()
   for statement in try statements((try file.utf8()).trim_prefix("\u{feff}")) {
     match statement.words().list() {
       [] => {}
@@ -119,7 +119,7 @@ pub fn read(file: [u8]) -> Piece? {
         name = unicode.trim(statement.cut_text("dancer").1 else "")
         dancers.push(Dancer { name, lines: [] })
       }
-      ["with" | "reach", ..] if dancers.size > 0 => extras.push((dancers.size - 1, statement))
+      ["with" | "reach", ..] if dancers.size > 0 => rules.push((dancers.size - 1, statement))
       [keyword, count, x, y] if ["at", "enter", "exit"].has(keyword) and dancers.size > 0 => {
         spot = Spot { x: try number(x), y: try number(y) }
         dancers[dancers.size - 1].lines.push(Line { keyword, count: try number(count), spot })
@@ -128,9 +128,9 @@ pub fn read(file: [u8]) -> Piece? {
     }
   }
 
-  for (owner, statement) in extras {
-    extra = try extra_in(statement, owner, dancers)
-    dancers[owner].extras.push(extra)
+  for (owner, statement) in rules {
+    rule = try rule_in(statement, owner, dancers)
+    dancers[owner].rules.push(rule)
   }
 
   [spacing] = spacings else return none
