@@ -72,6 +72,80 @@ test "precisely the spacing passes, and the least bit closer fails" with scenari
   expect answer_to(file.replace("Y", "0.{"3".repeat(200)}")) == reported(expected)
 }
 
+test "precisely the spacing passes on a slanting path" with scenarios {
+  file = "spacing 0.5\ndancer Ana\n  at 0 0 0\ndancer Ben\n  at 0 0.7 0.1\n  at 10 -0.5 1\n"
+  expect answer_to(file) == cleared("Checked 2 dancers. No pair comes closer than 0.5.")
+}
+
+test "a near miss is found on a move of any length" with scenarios {
+  file = """
+    spacing 1
+    dancer Ana
+      at 4 0 0
+    dancer Ben
+      at 4 -1000000000000000000000000000000 0.999999999999999999999999999999
+      at 5 1000000000000000000000000000000 0.999999999999999999999999999999
+    """
+  expected = """
+    Ana and Ben
+      closest on count 4.5, ~0.999 apart: Ana at (0, 0), Ben at (0, ~1)
+
+    Checked 2 dancers. 1 pair comes closer than 1.
+
+    """
+  expect answer_to(file) == reported(expected)
+}
+
+test "a dancer is on the floor at the very moment of an exit or an entrance" with scenarios {
+  file = """
+    spacing 1
+    dancer Ana
+      at 0 9 0
+      exit 4 0 0
+      enter 8 0.25 0
+    dancer Ben
+      enter 4 0.5 0
+      at 12 0.5 0
+    """
+  expected = """
+    Ana and Ben
+      closest on count 8, 0.25 apart: Ana at (0.25, 0), Ben at (0.5, 0)
+      also on count 4, 0.5 apart: Ana at (0, 0), Ben at (0.5, 0)
+
+    Checked 2 dancers. 1 pair comes closer than 1.
+
+    """
+  expect answer_to(file) == reported(expected)
+}
+
+test "ties go to the earliest count and the file's order, in a file from Windows" with scenarios {
+  file = """
+    \u{feff}dancer Chloe
+      at -8 0 0.5
+    dancer Ben
+      at -8 0 -0.5
+    dancer Ana
+      at -8 -4 0
+      at 0 4 0
+      at 8 -4 0
+    spacing 1
+
+    """
+  expected = """
+    Chloe and Ana
+      closest on count -4, 0.5 apart: Chloe at (0, 0.5), Ana at (0, 0)
+      also on count 4, 0.5 apart: Chloe at (0, 0.5), Ana at (0, 0)
+
+    Ben and Ana
+      closest on count -4, 0.5 apart: Ben at (0, -0.5), Ana at (0, 0)
+      also on count 4, 0.5 apart: Ben at (0, -0.5), Ana at (0, 0)
+
+    Checked 3 dancers. 2 pairs come closer than 1.
+
+    """
+  expect answer_to(file.replace("\n", "\r\n")) == reported(expected)
+}
+
 test "fewer than two dancers are clear" with scenarios {
   expect answer_to("spacing 2") == cleared("Checked 0 dancers. No pair comes closer than 2.")
   expect answer_to("spacing 2\ndancer A\nat 0 0 0")
@@ -407,6 +481,34 @@ test "both of a passage's counts are included" with scenarios {
   expect answer_to(file, "--from 4 --to 8") == reported(expected)
 }
 
+test "a line for a passage's first count is rounded as usual" with scenarios {
+  file = "spacing 1\ndancer Ana\n  at 0 0 0\ndancer Ben\n  at 0 -4 0\n  at 8 4 0\n"
+  expected = """
+    Ana and Ben
+      closest on count ~4.333, ~0.333 apart: Ana at (0, 0), Ben at (~0.333, 0)
+
+    Checked 2 dancers from count 13/3. 1 pair comes closer than 1.
+
+    """
+  expect answer_to(file, "--from 13/3") == reported(expected)
+}
+
+test "a passage of just a lift's counts is clear" with scenarios {
+  file = """
+    spacing 1
+    dancer Ana
+      at 0 0 0
+      with 3.5 12 0 Ben
+    dancer Ben
+      at 0 4 0
+      at 4 0 0
+      at 12 0 0
+      at 16 4 0
+    """
+  expect answer_to(file, "--from 3.5 --to 12")
+    == cleared("Checked 2 dancers from count 3.5 to count 12. No pair comes too close.")
+}
+
 test "a passage in which nobody is on the floor is clear" with scenarios {
   file = "spacing 1\ndancer A\nexit 0 0 0\nenter 8 0 0\ndancer B\nexit 0 0 0\nreach 0 1 1"
   expect answer_to(file, "--from 2 --to 4")
@@ -475,6 +577,10 @@ test "a file with no dancers has no passage" with scenarios {
 test "a mistake outside the passage is still refused" with scenarios {
   expect answer_to("{rehearsal}\nat 48 0", "--from 8 --to 16")
     == refused("line 16: expected 'at COUNT X Y'")
+
+  file = "spacing 1\ndancer Ana\n  at 0 0 0\ndancer Ben\n  at 0 4 0\n  exit 8 9 0\n  at 16 4 0\n"
+  expect answer_to(file, "--to 4")
+    == refused("line 7: this dancer has left the floor, so has to come back with 'enter'")
 }
 
 // ---- Names ----
@@ -514,6 +620,19 @@ test "a doubled space can't make one dancer into two" with scenarios {
       at 8 3 0
     """
   expect answer_to(file) == refused("line 6: the dancer on line 2 already has this name")
+}
+
+test "a missing space or a zero-width one makes a different name" with scenarios {
+  file = """
+    spacing 1
+    dancer Ana Maria
+      at 0 0 0
+    dancer AnaMaria
+      at 0 2 0
+    dancer Ana \u{200b}Maria
+      at 0 4 0
+    """
+  expect answer_to(file) == cleared("Checked 3 dancers. No pair comes closer than 1.")
 }
 
 test "a misspelled partner is refused, with the with line's number" with scenarios {
