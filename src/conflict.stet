@@ -4,8 +4,8 @@ part proofs/conflict, proofs/passage
 import ./encounter { Pair, closest_of_each_encounter }
 import ./motion
 import ./need { Terms }
-import ./passage { Passage }
-import ./piece { Dancer, Piece }
+import ./passage { Passage, every_count }
+import ./piece { Piece }
 import ./rational { Rational, order_is_transitive }
 import ./route { Leg, Route }
 import ./violation { Violation, find_violations, is_too_close }
@@ -18,60 +18,69 @@ pub data Conflict {
   others: List<Violation>,  // The closest moment of each other time that the pair is too close.
 }
 
-spec fn pair_in(piece: Piece, first: Dancer, second: Dancer) -> Pair {
+// The program's main promise, which `check_file` in main.stet claims of every report that it
+// prints. README.md gives it as "The pairs", "A pair's lines" and "A passage".
+pub spec fn is_true_report(conflicts: [Conflict], piece: Piece, passage: Passage) -> Bool {
   opaque
-  Pair { a: first.route, b: second.route, terms: piece.terms_of(first, second) }
+  size = piece.dancers.size
+  misses_no_pair = every first in 0..size {
+    every second in first + 1..size { is_listed_or_apart(conflicts, piece, first, second, passage) }
+  }
+
+  lists_only_true_conflicts = every conflict in conflicts {
+    conflict.is_true_of_its_pair(piece, passage)
+  }
+
+  // So the size of the list is the number of pairs.
+  lists_no_pair_twice = conflicts.all_distinct(conflict => (conflict.first, conflict.second))
+
+  misses_no_pair and lists_only_true_conflicts and lists_no_pair_twice
 }
 
-// The two dancers keep what they need on every count, whole or not, that both are on the floor.
-spec fn always_apart(pair: Pair) -> Bool {
-  opaque
-  every count: Rational { not pair.is_too_close(count) }
+spec fn is_listed_or_apart(
+  conflicts: [Conflict],
+  piece: Piece,
+  first: Int,
+  second: Int,
+  passage: Passage,
+) -> Bool {
+  require 0 <= first < second < piece.dancers.size
+
+  (any conflict in conflicts { conflict.first == first and conflict.second == second })
+    or stay_apart(pair_in(piece, first, second), passage)
 }
 
-// The dancers are too close at this moment, in these places, at this distance and with this need.
-spec fn really_happens(violation: Violation, pair: Pair) -> Bool {
-  any leg in pair.a.legs {
-    any other in pair.b.legs { violation.happens(leg, other, pair.terms) }
+spec fn Conflict.is_true_of_its_pair(self, piece: Piece, passage: Passage) -> Bool {
+  @first < @second < piece.dancers.size and @is_true_of(pair_in(piece, @first, @second), passage)
+}
+
+spec fn pair_in(piece: Piece, first: Int, second: Int) -> Pair {
+  opaque
+
+  require 0 <= first < second < piece.dancers.size
+
+  (a, b) = (piece.dancers[first], piece.dancers[second])
+  Pair { a: a.route, b: b.route, terms: piece.terms_of(a, b) }
+}
+
+// The two dancers keep what they need on every count of the passage, whole or not, that both are on
+// the floor.
+spec fn stay_apart(pair: Pair, passage: Passage) -> Bool {
+  opaque
+  every count: Rational {
+    if passage.covers(count) { not pair.is_too_close(count) }
   }
 }
 
-// The violation really happens, and whenever the two dancers are too close, they're no closer.
-spec fn is_worst(violation: Violation, pair: Pair) -> Bool {
-  opaque
-  really_happens(violation, pair) and every count: Rational {
-    if pair.is_too_close(count) { pair.is_no_closer(count, violation) }
-  }
-}
-
-// Each line really happens, and each encounter has just one line.
-spec fn Conflict.is_true_of(self, pair: Pair) -> Bool {
-  opaque
-  is_worst(@closest, pair)
-    and (every other in @others { really_happens(other, pair) })
-    and pair.has_every_encounter_in([@closest] + @others)
-    and pair.has_no_encounter_twice_in(@others)
-    and every other in @others {
-      pair.parts_between(other, @closest) or pair.parts_between(@closest, other)
-    }
-}
-
-// Each line is for a count in the passage, and so is the time just before or after it that it
-// speaks of. It really happens, and each encounter in the passage has just one line, for its
-// closest approach there.
-spec fn Conflict.is_true_during(self, passage: Passage, pair: Pair) -> Bool {
+// Each line really happens, and each encounter in the passage has just one line, for its closest
+// approach there. The `closest` line is the closest of all.
+spec fn Conflict.is_true_of(self, pair: Pair, passage: Passage) -> Bool {
   opaque
   lines = [@closest] + @others
-  (every line in lines {
-    passage.covers(line.count.value())
-      and passage.covers(line.witness)
-      and really_happens(line, pair)
-  })
+  (every line in lines { really_happens(line, pair, passage) })
     and (every count: Rational {
       if passage.covers(count) and pair.is_too_close(count) {
-        pair.is_no_closer(count, @closest) and any line in lines {
-          pair.is_one_encounter(line.witness, count) and pair.is_no_closer(count, line)
-        }
+        pair.has_line_for(count, lines) and pair.is_no_closer(count, @closest)
       }
     })
     and pair.has_no_encounter_twice_in(@others)
@@ -80,59 +89,33 @@ spec fn Conflict.is_true_during(self, passage: Passage, pair: Pair) -> Bool {
     }
 }
 
-spec fn apart_during(passage: Passage, pair: Pair) -> Bool {
-  opaque
-  every count: Rational {
-    if passage.covers(count) { not pair.is_too_close(count) }
+// The dancers are too close at this moment, in these places, at this distance and with this need.
+// Its count is in the passage, and so is the time just before or after it that it speaks of.
+spec fn really_happens(line: Violation, pair: Pair, passage: Passage) -> Bool {
+  passage.covers(line.count.value()) and passage.covers(line.witness) and any leg in pair.a.legs {
+    any other in pair.b.legs { line.happens(leg, other, pair.terms) }
   }
-}
-
-// No pair that's too close in this passage of the whole piece is missed, and all that's listed is
-// true of the passage.
-pub spec fn tell_of_passage(conflicts: [Conflict], whole: Piece, passage: Passage) -> Bool {
-  opaque
-  dancers = whole.dancers
-  (every first in 0..dancers.size {
-    every second in first + 1..dancers.size {
-      apart_during(passage, pair_in(whole, dancers[first], dancers[second]))
-        or any conflict in conflicts { conflict.first == first and conflict.second == second }
-    }
-  })
-    and every conflict in conflicts {
-      conflict.first < conflict.second < dancers.size
-        and conflict.is_true_during(
-          passage,
-          pair_in(whole, dancers[conflict.first], dancers[conflict.second]),
-        )
-    }
 }
 
 // Returns the pairs in the order of their closest approach, with ties in the dancers' order.
+// For a passage, cut the piece to it first, which `passage_is_checked` proves is enough.
 pub fn find_conflicts(piece: Piece) -> List<Conflict> {
-  spec dancers = piece.dancers
+  claim is_true_report(result, piece, every_count())
 
-  // No pair is missed.
-  claim every first in 0..dancers.size {
-    every second in first + 1..dancers.size {
-      always_apart(pair_in(piece, dancers[first], dancers[second]))
-        or any conflict in result { conflict.first == first and conflict.second == second }
-    }
-  }
-
-  // Each pair that's listed does come too close, and is when and where each of its lines says.
-  claim every conflict in result {
-    conflict.first < conflict.second < dancers.size
-      and conflict.is_true_of(pair_in(piece, dancers[conflict.first], dancers[conflict.second]))
-  }
-
-  // No pair is listed twice, so the size of the list is the number of pairs.
-  claim result.all_distinct(conflict => (conflict.first, conflict.second))
-
+  size = piece.dancers.size
   var conflicts = List<Conflict>()
-  for first in 0..piece.dancers.size {
+  for first in 0..size {
     invariant conflicts.all_distinct(conflict => (conflict.first, conflict.second))
+    invariant every conflict in conflicts { conflict.is_true_of_its_pair(piece, every_count()) }
+    invariant every i in 0..first {
+      every j in i + 1..size { is_listed_or_apart(conflicts, piece, i, j, every_count()) }
+    }
 
-    for second in first + 1..piece.dancers.size {
+    for second in first + 1..size {
+      invariant every j in first + 1..second {
+        is_listed_or_apart(conflicts, piece, first, j, every_count())
+      }
+
       invariant every conflict in conflicts {
         conflict.first < first or (conflict.first == first and conflict.second < second)
       }
@@ -147,22 +130,23 @@ pub fn find_conflicts(piece: Piece) -> List<Conflict> {
 
 fn check_pair(piece: Piece, first: Size, second: Size) -> Conflict? {
   require first < second < piece.dancers.size
-  spec pair = pair_in(piece, piece.dancers[first], piece.dancers[second])
+  spec pair = pair_in(piece, first, second)
   claim match result {
-    some(conflict) =>
-      conflict.first == first and conflict.second == second and conflict.is_true_of(pair)
-    none => always_apart(pair)
+    some(conflict) => conflict.first == first
+      and conflict.second == second
+      and conflict.is_true_of(pair, every_count())
+    none => stay_apart(pair, every_count())
   }
 
   (a, b) = (piece.dancers[first], piece.dancers[second])
   violations = find_violations(a.route, b.route, piece.needs_of(a, b))
   if violations.is_empty() { return none }
   var lines = closest_of_each_encounter(violations, proof_only(pair))
-  prove every line in lines { really_happens(line, pair) }
+  prove every line in lines { really_happens(line, pair, every_count()) }
   position = find_closest(lines)
   proof closest_set_apart(lines, position, pair)  // The others are still in order without it.
   closest = lines.remove(position)
-  proof closest_is_worst(closest, lines, pair)
+  proof closest_stands_for_all(closest, lines, pair)
   Conflict { first, second, closest, others: lines }
 }
 

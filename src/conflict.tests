@@ -2,6 +2,7 @@ import ./display
 import ./helpers { cue, is_point, number, rule }
 import ./need { Rule }
 import ./passage { Passage, Span }
+import ./piece { Dancer }
 import ./route { Cue, Route }
 import ./violation { Side }
 

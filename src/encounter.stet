@@ -38,15 +38,17 @@ pub spec fn Pair.is_no_closer(self, count: Rational, violation: Violation) -> Bo
   }
 }
 
-// Whenever the pair is too close, that encounter has a line, for a moment that's at least as close.
+// One of the lines is in this count's encounter, and is for a moment that's at least as close.
+pub spec fn Pair.has_line_for(self, count: Rational, lines: [Violation]) -> Bool {
+  any line in lines {
+    @is_one_encounter(line.witness, count) and @is_no_closer(count, line)
+  }
+}
+
 pub spec fn Pair.has_every_encounter_in(self, lines: [Violation]) -> Bool {
   opaque
   every count: Rational {
-    if @is_too_close(count) {
-      any line in lines {
-        @is_one_encounter(line.witness, count) and @is_no_closer(count, line)
-      }
-    }
+    if @is_too_close(count) { @has_line_for(count, lines) }
   }
 }
 

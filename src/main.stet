@@ -1,7 +1,7 @@
 import cli
 import io
 import system
-import ./conflict { Conflict, find_conflicts, passage_is_checked, tell_of_passage }
+import ./conflict { Conflict, find_conflicts, is_true_report, passage_is_checked }
 import ./display { Style }
 import ./passage { Passage }
 import ./piece { Piece }
@@ -76,9 +76,9 @@ fn check_file(file: [u8], passage: Passage, style: Style) -> u8 {
     }
   }
 
-  // So the report is about just that passage of the file's own piece.
+  // The main promise: the report is true of just that passage of the file's own piece.
   claim before print_report(_, _, listed, _) {
-    any piece_file.parse(_) returned read { tell_of_passage(listed, read, passage) }
+    any piece_file.parse(_) returned read { is_true_report(listed, read, passage) }
   }
 
   // A verdict is only given for a whole report, so a file that's refused never passes as clear.

@@ -18,6 +18,9 @@ pub spec fn Passage.covers(self, count: Rational) -> Bool {
     and if @until is some(until) { count.is_at_most(until.value()) }
 }
 
+// The passage that's checked when neither option is given.
+pub spec fn every_count() -> Passage { Passage { from: none, until: none } }
+
 pub type Problem = not_a_number(option: Text, word: Text) | from_not_below_to
 
 pub fn Problem.message(self) -> Text {

@@ -259,11 +259,7 @@ proof fn no_encounter_is_left_out(pair: Pair, lines: [Violation], violations: [V
   claim pair.has_every_encounter_in(lines)
 
   prove every count: Rational {
-    if pair.is_too_close(count) {
-      any line in lines {
-        pair.is_one_encounter(line.witness, count) and pair.is_no_closer(count, line)
-      }
-    }
+    if pair.is_too_close(count) { pair.has_line_for(count, lines) }
   } by {
     is_in_a_window(pair, violations, count)
     if violations.first_where(violation => pair.is_taken_in(count, violation)) is some(violation) {

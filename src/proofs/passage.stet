@@ -131,19 +131,13 @@ proof fn happens_on_sources(
   }
 }
 
-spec fn happens_during(line: Violation, passage: Passage, whole: Pair) -> Bool {
-  passage.covers(line.count.value())
-    and passage.covers(line.witness)
-    and really_happens(line, whole)
-}
-
 proof fn happens_in_whole(cut: Pair, whole: Pair, passage: Passage, line: Violation) {
-  require is_cut_pair(cut, whole, passage), really_happens(line, cut)
-  claim happens_during(line, passage, whole)
+  require is_cut_pair(cut, whole, passage), really_happens(line, cut, every_count())
+  claim really_happens(line, whole, passage)
 
   prove every a in cut.a.legs {
     every b in cut.b.legs {
-      if line.happens(a, b, cut.terms) { happens_during(line, passage, whole) }
+      if line.happens(a, b, cut.terms) { really_happens(line, whole, passage) }
     }
   } by {
     has_source(a, cut.a, whole.a, passage)
@@ -161,19 +155,17 @@ proof fn happens_in_whole(cut: Pair, whole: Pair, passage: Passage, line: Violat
 }
 
 proof fn true_of_whole(cut: Pair, whole: Pair, passage: Passage, conflict: Conflict) {
-  require is_cut_pair(cut, whole, passage), conflict.is_true_of(cut)
-  claim conflict.is_true_during(passage, whole)
+  require is_cut_pair(cut, whole, passage), conflict.is_true_of(cut, every_count())
+  claim conflict.is_true_of(whole, passage)
 
   lines = [conflict.closest] + conflict.others
-  prove every line in lines { happens_during(line, passage, whole) } by {
+  prove every line in lines { really_happens(line, whole, passage) } by {
     happens_in_whole(cut, whole, passage, line)
   }
 
   prove every count: Rational {
     if passage.covers(count) and whole.is_too_close(count) {
-      whole.is_no_closer(count, conflict.closest) and any line in lines {
-        whole.is_one_encounter(line.witness, count) and whole.is_no_closer(count, line)
-      }
+      whole.has_line_for(count, lines) and whole.is_no_closer(count, conflict.closest)
     }
   } by {
     close_in_passage(cut, whole, passage, count)
@@ -189,41 +181,20 @@ proof fn true_of_whole(cut: Pair, whole: Pair, passage: Passage, conflict: Confl
   }
 }
 
-spec fn pair_at(piece: Piece, first: Int, second: Int) -> Pair {
-  require 0 <= first < second < piece.dancers.size
-
-  pair_in(piece, piece.dancers[first], piece.dancers[second])
-}
-
 proof fn pair_is_cut(cut: Piece, whole: Piece, passage: Passage, first: Int, second: Int) {
   require cut.is_cut_from(whole, passage), 0 <= first < second < whole.dancers.size
-  claim is_cut_pair(pair_at(cut, first, second), pair_at(whole, first, second), passage)
+  claim is_cut_pair(pair_in(cut, first, second), pair_in(whole, first, second), passage)
 }
 
 pub proof fn passage_is_checked(conflicts: [Conflict], cut: Piece, whole: Piece, passage: Passage) {
-  spec size = cut.dancers.size
+  require cut.is_cut_from(whole, passage), is_true_report(conflicts, cut, every_count())
+  claim is_true_report(conflicts, whole, passage)
 
-  require cut.is_cut_from(whole, passage)
-
-  // These are what `find_conflicts` claims of the cut piece.
-  require every first in 0..size {
-    every second in first + 1..size {
-      always_apart(pair_at(cut, first, second))
-        or any conflict in conflicts { conflict.first == first and conflict.second == second }
-    }
-  }
-
-  require every conflict in conflicts {
-    conflict.first < conflict.second < size
-      and conflict.is_true_of(pair_at(cut, conflict.first, conflict.second))
-  }
-
-  claim tell_of_passage(conflicts, whole, passage)
-
+  size = cut.dancers.size
   prove every first in 0..size {
     every second in first + 1..size {
-      if always_apart(pair_at(cut, first, second)) {
-        apart_during(passage, pair_at(whole, first, second))
+      if stay_apart(pair_in(cut, first, second), every_count()) {
+        stay_apart(pair_in(whole, first, second), passage)
       }
     }
   } by {
@@ -231,9 +202,9 @@ pub proof fn passage_is_checked(conflicts: [Conflict], cut: Piece, whole: Piece,
   }
 
   prove every conflict in conflicts {
-    conflict.is_true_during(passage, pair_at(whole, conflict.first, conflict.second))
+    conflict.is_true_of(pair_in(whole, conflict.first, conflict.second), passage)
   } by {
     (first, second) = (conflict.first, conflict.second)
-    true_of_whole(pair_at(cut, first, second), pair_at(whole, first, second), passage, conflict)
+    true_of_whole(pair_in(cut, first, second), pair_in(whole, first, second), passage, conflict)
   }
 }
