@@ -162,3 +162,13 @@ pub proof fn one_more_line(lines: [[u8]], done: Int) {
   claim choreography_in(lines[..done + 1])
     == choreography_in(lines[..done]) + choreography_in([lines[done]])
 }
+
+// Which of the three lists a line goes in.
+pub proof fn one_line(line: [u8]) {
+  spec statement = statement_in(line)
+  spec is_rule = statement is :reach(_, _, _) | :partnering(_, _, _)
+  claim spacings_in([line]) == if statement is :spacing(_) { [statement] } else { [] }
+  claim rules_in([line]) == if is_rule or statement is :dancer { [statement] } else { [] }
+  claim choreography_in([line])
+    == if is_rule or statement is :blank | :spacing(_) { [] } else { [statement] }
+}

@@ -1,4 +1,6 @@
 // Reads a piece from a file, whose layout README.md describes.
+part names
+
 import unicode
 import ./fraction { Fraction }
 import ./layout {
@@ -92,14 +94,6 @@ spec fn Draft.spacings(self) -> [Statement] {
   if @spacing is some(spacing) { [:spacing(spacing.value())] } else { [] }
 }
 
-spec fn has_distinct_names(piece: Piece) -> Bool {
-  every j in 0..piece.dancers.size {
-    every i in 0..j {
-      wording_of(piece.dancers[i].name) != wording_of(piece.dancers[j].name)
-    }
-  }
-}
-
 pub fn parse(file: [u8]) -> Piece {
   spec all_lines = lines_in(file)
 
@@ -135,53 +129,44 @@ pub fn parse(file: [u8]) -> Piece {
   draft.finish()
 }
 
-fn Draft.add_line(edit self, line: [u8], number: Int) {
-  claim if succeeds { @spacings() == (old self).spacings() + spacings_in([line]) }
+fn Draft.add_line(edit self, bytes: [u8], number: Int) {
+  claim if succeeds { @spacings() == (old self).spacings() + spacings_in([bytes]) }
   claim if succeeds {
-    written(@parts) == written(old @parts) + choreography_in([line])
+    written(@parts) == written(old @parts) + choreography_in([bytes])
   }
 
   claim if succeeds {
-    written_rules(@parts) == written_rules(old @parts) + rules_in([line])
+    written_rules(@parts) == written_rules(old @parts) + rules_in([bytes])
   }
 
-  text = line.utf8() else fail Problem.not_utf8
-  (statement, comment) = text.cut('#')
-  if hides_a_line(comment else "") { fail Problem.line_break_in_comment }
-  words = statement.words().list()
-  keyword = words.first() else return
-  if cuts_off_a_number(keyword, comment else "") { fail Problem.number_in_comment }
-  if keyword == "spacing" {
-    @set_spacing(words[1..])
-  } else if keyword == "dancer" {
-    if words.size == 1 { fail Problem.no_name }
-    @add_dancer(name_after(words[..1], statement), number)
-  } else if keyword == "with" {
-    if words.size < 5 { fail Problem.malformed_with }
-    @add_rule(parse_with(words[1..], name_after(words[..4], statement), number))
-  } else if keyword == "reach" {
-    @add_rule(parse_reach(words[1..], number))
-  } else {
-    @add_cue(parse_cue(keyword, words[1..]))
+  proof layout.one_line(bytes)  // Without this, the proof takes most of a minute.
+  line = Line.read(bytes, number)
+  keyword = line.words.first() else return
+  match keyword {
+    "spacing" => @set_spacing(line.words[1..])
+    "dancer" => @add_dancer(line.dancer_name(), number)
+    "with" => @add_rule(parse_with(line))
+    "reach" => @add_rule(parse_reach(line))
+    else => @add_cue(parse_cue(keyword, line.words[1..]))
   }
 }
 
-// Returns the rest of a statement that begins with these words.
-fn name_after(words: [Str], statement: Str) -> Str {
-  var rest = statement
-  for word in words { rest = rest.trim_start()[word.size..] }
-  unicode.trim(rest)
+// `words` are those of `statement`, which is all that comes before the line's first `#`.
+type Line { number: Int, statement: Str, words: List<Str>, comment: Str }
+
+// Only ASCII spaces part a line's words. So `1 000` with a no-break space is one word that's
+// refused, and not two numbers. A name has its own idea of a space, in names.stet.
+fn Line.read(bytes: [u8], number: Int) -> Line {
+  text = bytes.utf8() else fail Problem.not_utf8
+  (statement, comment) = text.cut('#')
+  if hides_a_line(comment else "") { fail Problem.line_break_in_comment }
+  Line { number, statement, words: statement.words().list(), comment: comment else "" }
 }
 
 // Some editors end a line at each of these characters. What follows one would look like a line of
 // its own there, and would be skipped here as a part of the comment.
 fn hides_a_line(comment: Str) -> Bool {
   comment.chars.any(char => char is '\u{b}' | '\u{c}' | '\u{85}' | '\u{2028}' | '\u{2029}')
-}
-
-// `Flag #1` and `Flag #2` would both be read as the name `Flag`.
-fn cuts_off_a_number(keyword: Str, comment: Str) -> Bool {
-  (keyword == "dancer" or keyword == "with") and comment.get(0) is some('0'..='9')
 }
 
 fn Draft.set_spacing(edit self, words: [Str]) {
@@ -204,31 +189,10 @@ fn Draft.add_dancer(edit self, name: Str, line: Int) {
     written_rules(@parts) == written_rules(old @parts) + [:dancer]
   }
 
-  if name.is_empty() { fail Problem.no_name }
-  if name.chars.any(char => char.is_unsafe_to_print() or char == '\t') {
-    fail Problem.unprintable_name
-  }
-
-  if hides_a_position(name) { fail Problem.position_in_name }
   key = key_of(name)
   if @line_by_name.get(key) is some(earlier) { fail Problem.name_taken(earlier) }
   @line_by_name[key] = line
   @parts.push(Part { name, key, line })
-}
-
-// Names are compared by this key, both for a repeat and on a `with` line.
-fn key_of(name: Str) -> Text {
-  unicode.name_key(unicode.words(name.replace("\u{2019}", "'")).join(" "))
-}
-
-// A name is the rest of its line, so it would swallow the position in `dancer Ben at 4 -3 0`. The
-// numbers give that away even if the keyword is missing, or has run into the name. They may be
-// mistyped too, so any word with a digit counts as one.
-fn hides_a_position(name: Str) -> Bool {
-  words = unicode.words(name)
-  any end in 3..=words.size {
-    words[end - 3..end].all(word => word.bytes.any(byte => byte.is_digit()))
-  }
 }
 
 fn parse_cue(keyword: Str, words: [Str]) -> Cue {
@@ -265,18 +229,22 @@ fn Draft.add_cue(edit self, take cue: Cue) {
   cues.push(cue)
 }
 
-fn parse_with(words: [Str], name: Str, line: Int) -> Rule {
-  require words.size > 3
-  claim if succeeds { layout.partnering_in(words) == written_rule(result) }
+fn parse_with(line: Line) -> Rule {
+  require line.words.size > 0
+  claim if succeeds {
+    not line.cuts_off_a_number() and layout.partnering_in(line.words[1..]) == written_rule(result)
+  }
 
-  parse_rule(words[..3], key_of(name), line)
+  name = line.name_after(4) else fail Problem.malformed_with
+  parse_rule(line.words[1..4], key_of(name), line.number)
 }
 
-fn parse_reach(words: [Str], line: Int) -> Rule {
-  claim if succeeds { layout.reach_in(words) == written_rule(result) }
+fn parse_reach(line: Line) -> Rule {
+  require line.words.size > 0
+  claim if succeeds { layout.reach_in(line.words[1..]) == written_rule(result) }
 
-  if words.size != 3 { fail Problem.malformed_reach }
-  parse_rule(words, none, line)
+  if line.words.size != 4 { fail Problem.malformed_reach }
+  parse_rule(line.words[1..], none, line.number)
 }
 
 fn parse_rule(numbers: [Str], take partner: Text?, line: Int) -> Rule {
