@@ -4,6 +4,7 @@ part proofs/conflict, proofs/passage
 import ./encounter { Pair, closest_of_each_encounter }
 import ./motion
 import ./need { Terms }
+import ./pair_rules { needs_of, terms_of }
 import ./passage { Passage, every_count }
 import ./piece { Piece }
 import ./rational { Rational, order_is_transitive }
@@ -60,7 +61,7 @@ spec fn pair_in(piece: Piece, first: Int, second: Int) -> Pair {
   require 0 <= first < second < piece.dancers.size
 
   (a, b) = (piece.dancers[first], piece.dancers[second])
-  Pair { a: a.route, b: b.route, terms: piece.terms_of(a, b) }
+  Pair { a: a.route, b: b.route, terms: terms_of(piece, a, b) }
 }
 
 // The two dancers keep what they need on every count of the passage, whole or not, that both are on
@@ -139,7 +140,7 @@ fn check_pair(piece: Piece, first: Size, second: Size) -> Conflict? {
   }
 
   (a, b) = (piece.dancers[first], piece.dancers[second])
-  violations = find_violations(a.route, b.route, piece.needs_of(a, b))
+  violations = find_violations(a.route, b.route, needs_of(piece, a, b))
   if violations.is_empty() { return none }
   var lines = closest_of_each_encounter(violations, proof_only(pair))
   prove every line in lines { really_happens(line, pair, every_count()) }

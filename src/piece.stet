@@ -1,7 +1,7 @@
 // The choreography that's checked.
 import ./display
 import ./fraction { Fraction }
-import ./need { Needs, Rule, Terms, largest_on }
+import ./need { Rule }
 import ./passage { Passage, Span }
 import ./rational { Rational, order_is_transitive }
 import ./route { Cue, Route, are_in_order }
@@ -14,78 +14,6 @@ pub data Dancer { name: Text, key: Text, route: Route, rules: List<Rule> }
 
 // A piece with no dancers has no counts, and so no `span`.
 pub data Piece { spacing: Fraction, span: Span?, dancers: List<Dancer> }
-
-// Only the `with` lines that name the other dancer count, under either of the two.
-pub spec fn Piece.terms_of(self, first: Dancer, second: Dancer) -> Terms {
-  Terms {
-    spacing: @spacing.value(),
-    withs: first.rules.filter(rule => rule.partner == second.key)
-      + second.rules.filter(rule => rule.partner == first.key),
-    first_reaches: first.rules.filter(rule => rule.partner is none),
-    second_reaches: second.rules.filter(rule => rule.partner is none),
-  }
-}
-
-spec fn Dancer.is_with(self, other: Dancer, count: Rational) -> Bool {
-  any rule in @rules { rule.partner == other.key and rule.covers(count) }
-}
-
-// No line about another pair or other counts can take away the spacing, or anyone's reach.
-pub proof fn nobody_else_is_excused(piece: Piece, a: Dancer, b: Dancer, count: Rational) {
-  spec (spacing, need) = (piece.spacing.value(), piece.terms_of(a, b).need_on(count))
-
-  require not a.is_with(b, count), not b.is_with(a, count)
-
-  claim spacing.is_at_most(need)
-  claim every rule in a.rules + b.rules {
-    if rule.partner is none and rule.covers(count) {
-      spacing.plus(rule.distance.value()).is_at_most(need)
-    }
-  }
-
-  terms = piece.terms_of(a, b)
-  zero = Rational { top: 0, bottom: 1 }
-  (first, second) = (
-    largest_on(terms.first_reaches, count) else zero,
-    largest_on(terms.second_reaches, count) else zero,
-  )
-  prove largest_on(terms.withs, count) is none
-  rational.sum_has_room(spacing, zero, first, second)
-  prove every rule in a.rules + b.rules {
-    if rule.partner is none and rule.covers(count) {
-      spacing.plus(rule.distance.value()).is_at_most(need)
-    }
-  } by {
-    rational.sum_has_room(spacing, rule.distance.value(), first, second)
-  }
-}
-
-// Partners need just the largest distance of their own lines, whatever the spacing or any reach.
-pub proof fn partners_need_their_distance(piece: Piece, a: Dancer, b: Dancer, count: Rational) {
-  spec need = piece.terms_of(a, b).need_on(count)
-  spec theirs =
-    a.rules.filter(rule => rule.partner == b.key) + b.rules.filter(rule => rule.partner == a.key)
-
-  require a.is_with(b, count) or b.is_with(a, count)
-
-  claim any rule in theirs { rule.covers(count) and rule.distance.value() == need }
-  claim every rule in theirs {
-    if rule.covers(count) { rule.distance.value().is_at_most(need) }
-  }
-}
-
-pub fn Piece.needs_of(self, first: Dancer, second: Dancer) -> Needs {
-  claim result.terms == @terms_of(first, second)
-
-  withs = first.rules_with(second) + second.rules_with(first)
-  Needs.of(@spacing, withs, first.reaches(), second.reaches())
-}
-
-fn Dancer.rules_with(self, other: Dancer) -> List<Rule> {
-  @rules.filter(rule => rule.partner == other.key)
-}
-
-fn Dancer.reaches(self) -> List<Rule> { @rules.filter(rule => rule.partner is none) }
 
 spec fn Dancer.plays(self, part: Part) -> Bool {
   @name == part.name and @key == part.key and @rules == part.rules
