@@ -2,6 +2,7 @@
 part proofs/conflict, proofs/passage
 
 import ./encounter { Pair, closest_of_each_encounter }
+import ./excerpt { is_cut_piece }
 import ./motion
 import ./need { Terms }
 import ./pair_rules { needs_of, terms_of }

@@ -20,7 +20,7 @@ fn conflicts_of(
     dancers.push(Dancer { name: "", key: "{i}", route, rules: if i == 0 { rules } else { [] } })
   }
 
-  find_conflicts(Piece { spacing: number("1"), span, dancers }.cut_to(passage))
+  find_conflicts(excerpt.cut_piece(Piece { spacing: number("1"), span, dancers }, passage))
 }
 
 fn standing(x: Str, y: Str) -> List<Cue> { [cue(:at, "0", x, y)] }
@@ -163,5 +163,5 @@ test "a passage has to share a count with the piece, and one is enough" {
     near,
     [],
     each(from_count("10.001"), up_to_count("-0.001")),
-  ) fails piece.OutsidePiece { .. }
+  ) fails :outside_piece(_)
 }

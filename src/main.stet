@@ -3,6 +3,7 @@ import io
 import system
 import ./conflict { Conflict, find_conflicts, is_true_report, passage_is_checked }
 import ./display { Style }
+import ./excerpt { cut_piece }
 import ./passage { Passage }
 import ./piece { Piece }
 import ./piece_file
@@ -61,13 +62,13 @@ pub fn main() -> u8 {
 fn check_file(file: [u8], passage: Passage, style: Style) -> u8 {
   // What's checked is this passage of the piece that was read, and what's printed is what was found
   // in it.
-  claim before Piece.cut_to(whole, counts) {
+  claim before cut_piece(whole, counts) {
     counts == passage
       and any piece_file.parse(bytes) returned read { bytes == file and identical(read, whole) }
   }
 
   claim before find_conflicts(checked) {
-    any Piece.cut_to(_, _) returned cut { identical(cut, checked) }
+    any cut_piece(_, _) returned cut { identical(cut, checked) }
   }
 
   claim before print_report(shown, counts, listed, _) {
@@ -94,7 +95,10 @@ fn check_file(file: [u8], passage: Passage, style: Style) -> u8 {
   }
 
   spec uncut = whole_piece
-  piece = whole_piece.cut_to(passage) catch outside { return stop(bad_input, outside.message()) }
+  piece = cut_piece(whole_piece, passage) catch problem {
+    return stop(bad_input, problem.message())
+  }
+
   conflicts = find_conflicts(piece)
   proof passage_is_checked(conflicts, piece, uncut, passage)
   print_report(piece, passage, conflicts, style) catch e {

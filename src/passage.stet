@@ -1,4 +1,5 @@
 // The counts that are to be checked.
+import ./display
 import ./fraction { Fraction }
 import ./layout { number_in }
 import ./rational { Rational, order_is_transitive }
@@ -21,12 +22,19 @@ pub spec fn Passage.covers(self, count: Rational) -> Bool {
 // The passage that's checked when neither option is given.
 pub spec fn every_count() -> Passage { Passage { from: none, until: none } }
 
-pub type Problem = not_a_number(option: Text, word: Text) | from_not_below_to
+pub type Problem =
+  | not_a_number(option: Text, word: Text)
+  | from_not_below_to
+  | outside_piece(Span)  // The span is the piece's.
+  | no_dancers
 
 pub fn Problem.message(self) -> Text {
   match self {
     :not_a_number(option, word) => "{option}: '{word}' isn't a number such as 3, -2.5 or 13/3"
     :from_not_below_to => "--from has to be an earlier count than --to"
+    :outside_piece(span) => "the passage shares no count with the piece, which runs "
+      + "from count {display.exact(span.from)} to count {display.exact(span.until)}"
+    :no_dancers => "the passage shares no count with the piece, which has no dancers"
   }
 }
 

@@ -1,8 +1,7 @@
 // The choreography that's checked.
-import ./display
 import ./fraction { Fraction }
 import ./need { Rule }
-import ./passage { Passage, Span }
+import ./passage { Span }
 import ./rational { Rational, order_is_transitive }
 import ./route { Cue, Route, are_in_order }
 
@@ -61,52 +60,6 @@ pub fn Piece.of(spacing: Fraction, parts: [Part]) -> Piece {
   }
 
   Piece { spacing, span, dancers }
-}
-
-// The passage shares no count with a piece that has this span.
-pub data OutsidePiece { span: Span? }
-
-pub fn OutsidePiece.message(self) -> Text {
-  span = @span else return "the passage shares no count with the piece, which has no dancers"
-  counts = "from count {display.exact(span.from)} to count {display.exact(span.until)}"
-  "the passage shares no count with the piece, which runs {counts}"
-}
-
-// The dancers, their rules and the spacing are the same, and so are their moves in the passage.
-pub spec fn Piece.is_cut_from(self, whole: Piece, passage: Passage) -> Bool {
-  @spacing == whole.spacing
-    and @dancers.size == whole.dancers.size
-    and every i, dancer in whole.dancers { @dancers[i].is_cut_from(dancer, passage) }
-}
-
-pub spec fn Dancer.is_cut_from(self, whole: Dancer, passage: Passage) -> Bool {
-  @name == whole.name
-    and @key == whole.key
-    and @rules == whole.rules
-    and @route.is_cut_from(whole.route, passage)
-}
-
-spec fn Piece.shares_count_with(self, passage: Passage) -> Bool {
-  @span is some(span) and any count: Rational { span.covers(count) and passage.covers(count) }
-}
-
-// Returns the piece with nobody on the floor outside the passage. The rules are kept whole.
-pub fn Piece.cut_to(take self, passage: Passage) -> Piece {
-  claim if succeeds { result.is_cut_from(old self, passage) }
-  claim succeeds == (passage.is_whole_piece() or (old self).shares_count_with(passage))
-  claim if passage.is_whole_piece() { succeeds and identical(result, old self) }
-
-  if passage.is_whole_piece() { return self }
-  whole = @span else fail OutsidePiece { span: none }
-  span = passage.part_of(whole) else fail OutsidePiece { span: whole }
-  dancers = @dancers.map(dancer => dancer.cut_to(passage))
-  Piece { spacing: @spacing, span, dancers }
-}
-
-fn Dancer.cut_to(self, passage: Passage) -> Dancer {
-  claim result.is_cut_from(self, passage)
-
-  Dancer { name: @name, key: @key, route: @route.cut_to(passage), rules: @rules }
 }
 
 fn first_and_last_count(parts: [Part]) -> Span {

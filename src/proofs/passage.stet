@@ -182,12 +182,12 @@ proof fn true_of_whole(cut: Pair, whole: Pair, passage: Passage, conflict: Confl
 }
 
 proof fn pair_is_cut(cut: Piece, whole: Piece, passage: Passage, first: Int, second: Int) {
-  require cut.is_cut_from(whole, passage), 0 <= first < second < whole.dancers.size
+  require is_cut_piece(cut, whole, passage), 0 <= first < second < whole.dancers.size
   claim is_cut_pair(pair_in(cut, first, second), pair_in(whole, first, second), passage)
 }
 
 pub proof fn passage_is_checked(conflicts: [Conflict], cut: Piece, whole: Piece, passage: Passage) {
-  require cut.is_cut_from(whole, passage), is_true_report(conflicts, cut, every_count())
+  require is_cut_piece(cut, whole, passage), is_true_report(conflicts, cut, every_count())
   claim is_true_report(conflicts, whole, passage)
 
   size = cut.dancers.size
