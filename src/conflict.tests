@@ -1,7 +1,7 @@
 import ./display
-import ./helpers { cue, is_point, number, rule }
+import ./helpers { cue, is_point, number, rule, span_of }
 import ./need { Rule }
-import ./passage { Passage, Span }
+import ./passage { Passage }
 import ./piece { Dancer }
 import ./route { Cue, Route }
 import ./violation { Side }
@@ -13,10 +13,10 @@ fn conflicts_of(
   rules: [Rule] = [],
   passage: Passage = Passage {},
 ) -> List<Conflict> {
-  span = Span { from: number("0"), until: number("10") }
+  span = span_of("0", "10")
   var dancers = List<Dancer>()
   for i, cues in cast {
-    route = Route.of(cues, span.from, span.until)
+    route = Route.of(cues, span)
     dancers.push(Dancer { name: "", key: "{i}", route, rules: if i == 0 { rules } else { [] } })
   }
 

@@ -30,7 +30,7 @@ pub spec fn Pair.is_no_closer(self, count: Rational, violation: Violation) -> Bo
   opaque
   every leg in @a.legs {
     every other in @b.legs {
-      if leg.covers(count) and other.covers(count) {
+      if leg.span.covers(count) and other.span.covers(count) {
         violation.squared_distance.value()
           .is_at_most(squared_distance(leg.motion, other.motion, count))
       }

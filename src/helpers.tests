@@ -4,6 +4,7 @@ import ./fraction { Fraction }
 import ./motion { Mark, Point }
 import ./need { Rule }
 import ./route { Action, Cue }
+import ./span { Span }
 
 // All of Unicode's spaces, apart from the tab and the line breaks, which a dancer's name can't
 // hold.
@@ -22,6 +23,8 @@ pub fn number(text: Str) -> Fraction { Fraction.parse(text) else panic("not a nu
 pub fn ratio(top: Int, bottom: Int) -> Fraction {
   Fraction { numerator: Integer.from_int(top), denominator: Integer.from_int(bottom) }
 }
+
+pub fn span_of(from: Str, until: Str) -> Span { Span { from: number(from), until: number(until) } }
 
 pub fn mark(count: Str, x: Str, y: Str) -> Mark {
   Mark { count: number(count), place: Point { x: number(x), y: number(y) } }

@@ -3,13 +3,7 @@ import ./display
 import ./fraction { Fraction }
 import ./layout { number_in }
 import ./rational { Rational, order_is_transitive }
-
-// From one count until another, including both.
-pub data Span { from: Fraction, until: Fraction }
-
-pub spec fn Span.covers(self, count: Rational) -> Bool {
-  count.is_within(@from.value(), @until.value())
-}
+import ./span { Span }
 
 // Both counts are included. With one left out, the passage has no limit on that side.
 pub data Passage { from: Fraction? = none, until: Fraction? = none }

@@ -1,9 +1,9 @@
 // The choreography that's checked.
 import ./fraction { Fraction }
 import ./need { Rule }
-import ./passage { Span }
 import ./rational { Rational, order_is_transitive }
 import ./route { Cue, Route, are_in_order }
+import ./span { Span }
 
 // A dancer's lines. They can't become a route until the piece's first and last counts are known.
 pub data Part { name: Text, key: Text, line: Int, cues: List<Cue> = [], rules: List<Rule> = [] }
@@ -39,7 +39,7 @@ pub spec fn Piece.is_made_of(self, parts: [Part]) -> Bool {
   @dancers.size == parts.size and is_span(parts, span) and every i, part in parts {
     are_in_order(part.cues)
       and @dancers[i].plays(part)
-      and @dancers[i].route.follows(part.cues, span.from, span.until)
+      and @dancers[i].route.follows(part.cues, span)
   }
 }
 
@@ -52,10 +52,10 @@ pub fn Piece.of(spacing: Fraction, parts: [Part]) -> Piece {
   var dancers = List<Dancer>()
   for i, part in parts {
     invariant dancers.size == i and every k in 0..i {
-      dancers[k].plays(parts[k]) and dancers[k].route.follows(parts[k].cues, span.from, span.until)
+      dancers[k].plays(parts[k]) and dancers[k].route.follows(parts[k].cues, span)
     }
 
-    route = Route.of(part.cues, span.from, span.until)
+    route = Route.of(part.cues, span)
     dancers.push(Dancer { name: part.name, key: part.key, route, rules: part.rules })
   }
 

@@ -17,8 +17,8 @@ test "a file gives the spacing, and each dancer's route through the whole piece"
   expect piece.spacing.equals(number("3/4"))
   expect piece.dancers.map(dancer => dancer.name) == ["Mary Ann", "José"]
   [hold, move] = piece.dancers[0].route.legs else panic("expected two legs")
-  expect hold.from.equals(number("-1")) and move.until.equals(number("4.5"))
-  expect is_point(move.motion.place_at(move.until), "1.5", "-3")
+  expect hold.span.from.equals(number("-1")) and move.span.until.equals(number("4.5"))
+  expect is_point(move.motion.place_at(move.span.until), "1.5", "-3")
 }
 
 fn refusal(file: [u8]) -> Invalid? {

@@ -3,16 +3,17 @@ part proofs/route
 
 import ./fraction { Fraction }
 import ./motion { Mark, Motion, Point }
-import ./passage { Passage, Span }
+import ./passage { Passage }
 import ./rational { Rational, equal_is_transitive, order_is_transitive }
+import ./span { Span }
 
 // Each puts the dancer on a mark. They're off the floor before an `enter`, and after an `exit`.
 pub type Action = at | enter | exit
 
 pub data Cue { action: Action, mark: Mark }
 
-// One steady motion, from one count until another, including both.
-pub data Leg { from: Fraction, until: Fraction, motion: Motion } where not until.is_below(from)
+// One steady motion, and the counts that it lasts for.
+pub data Leg { span: Span, motion: Motion } where not span.until.is_below(span.from)
 
 // The dancer is off the floor on any count that no leg covers.
 pub type Route { pub readonly legs: List<Leg> }
@@ -23,13 +24,13 @@ pub type Route { pub readonly legs: List<Leg> }
 
 // This leg is over when the later one begins. If they share that instant, they agree on the place.
 pub spec fn Leg.leads_to(self, later: Leg) -> Bool {
-  @until.value().is_at_most(later.from.value()) and @agrees_with(later)
+  @span.until.value().is_at_most(later.span.from.value()) and @agrees_with(later)
 }
 
 pub spec fn Leg.agrees_with(self, other: Leg) -> Bool {
   opaque
   every count: Rational {
-    if @covers(count) and other.covers(count) { @motion.meets(other.motion, count) }
+    if @span.covers(count) and other.span.covers(count) { @motion.meets(other.motion, count) }
   }
 }
 
@@ -41,33 +42,31 @@ pub spec fn are_in_order(cues: [Cue]) -> Bool {
   }
 }
 
-pub spec fn Leg.covers(self, count: Rational) -> Bool {
-  count.is_within(@from.value(), @until.value())
-}
-
 spec fn Leg.is_move(self, start: Mark, end: Mark) -> Bool {
   opaque
-  @from == start.count
+  @span.from == start.count
     and @motion.is_at(start.place, start.count.value())
-    and @until == end.count
+    and @span.until == end.count
     and @motion.is_at(end.place, end.count.value())
 }
 
-spec fn Leg.is_hold(self, place: Point, from: Fraction, until: Fraction) -> Bool {
+spec fn Leg.is_hold(self, place: Point, span: Span) -> Bool {
   opaque
-  @from == from and @until == until and every count: Rational { @motion.is_at(place, count) }
+  @span == span and every count: Rational { @motion.is_at(place, count) }
 }
 
 // Unless the cues say that the dancer enters or exits, they stand on their first mark from the
 // start of the piece, and on their last mark to the end.
-spec fn Leg.is_opening_hold(self, cues: [Cue], start: Fraction) -> Bool {
+spec fn Leg.is_opening_hold(self, cues: [Cue], piece: Span) -> Bool {
   cues.first() is some(cue)
     and cue.action != :enter
-    and @is_hold(cue.mark.place, start, cue.mark.count)
+    and @is_hold(cue.mark.place, Span { from: piece.from, until: cue.mark.count })
 }
 
-spec fn Leg.is_closing_hold(self, cues: [Cue], end: Fraction) -> Bool {
-  cues.last() is some(cue) and cue.action != :exit and @is_hold(cue.mark.place, cue.mark.count, end)
+spec fn Leg.is_closing_hold(self, cues: [Cue], piece: Span) -> Bool {
+  cues.last() is some(cue)
+    and cue.action != :exit
+    and @is_hold(cue.mark.place, Span { from: cue.mark.count, until: piece.until })
 }
 
 spec fn Leg.is_one_of_the_moves(self, cues: [Cue]) -> Bool {
@@ -76,16 +75,16 @@ spec fn Leg.is_one_of_the_moves(self, cues: [Cue]) -> Bool {
   }
 }
 
-// The route is made of just the moves and holds that these cues call for, in a piece that runs from
-// `start` to `end`.
-pub spec fn Route.follows(self, cues: [Cue], start: Fraction, end: Fraction) -> Bool {
+// The route is made of just the moves and holds that these cues call for, in a piece with this
+// span.
+pub spec fn Route.follows(self, cues: [Cue], piece: Span) -> Bool {
   opaque
   opening = cues.first() else return false
   closing = cues[cues.size - 1]
 
   // The dancer is on the floor whenever they should be.
-  has_opening = opening.action == :enter or any leg in @legs { leg.is_opening_hold(cues, start) }
-  has_closing = closing.action == :exit or any leg in @legs { leg.is_closing_hold(cues, end) }
+  has_opening = opening.action == :enter or any leg in @legs { leg.is_opening_hold(cues, piece) }
+  has_closing = closing.action == :exit or any leg in @legs { leg.is_closing_hold(cues, piece) }
   has_moves = every i in 1..cues.size {
     if cues[i - 1].action != :exit {
       any leg in @legs { leg.is_move(cues[i - 1].mark, cues[i].mark) }
@@ -94,35 +93,35 @@ pub spec fn Route.follows(self, cues: [Cue], start: Fraction, end: Fraction) -> 
 
   // They're never anywhere else.
   has_nothing_else = every leg in @legs {
-    leg.is_opening_hold(cues, start)
+    leg.is_opening_hold(cues, piece)
       or leg.is_one_of_the_moves(cues)
-      or leg.is_closing_hold(cues, end)
+      or leg.is_closing_hold(cues, piece)
   }
 
   has_opening and has_moves and has_closing and has_nothing_else
 }
 
-// Joins a dancer's cues, in a piece that runs from `start` to `end`.
-pub fn Route.of(cues: [Cue], start: Fraction, end: Fraction) -> Route {
+// Joins a dancer's cues, in a piece with this span.
+pub fn Route.of(cues: [Cue], piece: Span) -> Route {
   require cues.size > 0
   proved require are_in_order(cues)
-  claim result.follows(cues, start, end)
+  claim result.follows(cues, piece)
 
   // A hold is kept even if it takes no time. It's all that there is of a dancer who enters on the
   // piece's last count, or exits on its first.
   (first, last) = (cues[0], cues[cues.size - 1])
   var route = Route { legs: [] }
   if first.action != :enter {
-    route.legs.push(Leg.hold(first.mark.place, start, first.mark.count))
+    route.legs.push(Leg.hold(first.mark.place, Span { from: piece.from, until: first.mark.count }))
   }
 
   for i in 1..cues.size {
     invariant every leg in route.legs { leg.ends_by(cues[i - 1].mark) }
     invariant every leg in route.legs {
-      leg.is_opening_hold(cues, start) or leg.is_one_of_the_moves(cues)
+      leg.is_opening_hold(cues, piece) or leg.is_one_of_the_moves(cues)
     }
 
-    invariant first.action == :enter or any leg in route.legs { leg.is_opening_hold(cues, start) }
+    invariant first.action == :enter or any leg in route.legs { leg.is_opening_hold(cues, piece) }
     invariant every k in 1..i {
       if cues[k - 1].action != :exit {
         any leg in route.legs { leg.is_move(cues[k - 1].mark, cues[k].mark) }
@@ -135,7 +134,8 @@ pub fn Route.of(cues: [Cue], start: Fraction, end: Fraction) -> Route {
   }
 
   if last.action != :exit {
-    route.add(Leg.hold(last.mark.place, last.mark.count, end), proof_only(last.mark))
+    hold = Leg.hold(last.mark.place, Span { from: last.mark.count, until: piece.until })
+    route.add(hold, proof_only(last.mark))
   }
 
   route
@@ -145,13 +145,13 @@ pub fn Route.of(cues: [Cue], start: Fraction, end: Fraction) -> Route {
 pub spec fn Leg.is_cut_from(self, whole: Leg, passage: Passage) -> Bool {
   opaque
   @motion == whole.motion and every count: Rational {
-    @covers(count) == (passage.covers(count) and whole.covers(count))
+    @span.covers(count) == (passage.covers(count) and whole.span.covers(count))
   }
 }
 
 pub spec fn Leg.is_outside(self, passage: Passage) -> Bool {
   opaque
-  every count: Rational { not (passage.covers(count) and @covers(count)) }
+  every count: Rational { not (passage.covers(count) and @span.covers(count)) }
 }
 
 // This has all of the whole route that's in the passage, and nothing else.
@@ -203,8 +203,7 @@ fn Leg.cut_to(self, passage: Passage) -> Leg? {
     none => @is_outside(passage)
   }
 
-  Span { from, until } = try passage.part_of(Span { from: @from, until: @until })
-  Leg { from, until, motion: @motion }
+  Leg { span: try passage.part_of(@span), motion: @motion }
 }
 
 fn Route.add(edit self, take leg: Leg, joint: ProofOnly<Mark>) {
@@ -219,13 +218,13 @@ fn Leg.move(start: Mark, end: Mark) -> Leg {
   claim result.is_move(start, end)
   claim result.starts_on(start) and result.ends_by(end)
 
-  Leg { from: start.count, until: end.count, motion: Motion.between(start, end) }
+  Leg { span: Span { from: start.count, until: end.count }, motion: Motion.between(start, end) }
 }
 
-fn Leg.hold(place: Point, from: Fraction, until: Fraction) -> Leg {
-  claim result.is_hold(place, from, until)
-  claim result.starts_on(Mark { count: from, place })
-    and result.ends_by(Mark { count: until, place })
+fn Leg.hold(place: Point, take span: Span) -> Leg {
+  claim result.is_hold(place, old span)
+  claim result.starts_on(Mark { count: old span.from, place })
+    and result.ends_by(Mark { count: old span.until, place })
 
-  Leg { from, until, motion: Motion.standing(place) }
+  Leg { span, motion: Motion.standing(place) }
 }

@@ -1,12 +1,12 @@
-import ./helpers { cue, is_point, number }
+import ./helpers { cue, is_point, number, span_of }
 
 // The piece runs from count 0 to count 10.
-fn route_of(cues: [Cue]) -> Route { Route.of(cues, number("0"), number("10")) }
+fn route_of(cues: [Cue]) -> Route { Route.of(cues, span_of("0", "10")) }
 
 fn Route.places_on(self, text: Str) -> List<Point> {
   count = number(text)
   @legs
-    .filter(leg => not count.is_below(leg.from) and not leg.until.is_below(count))
+    .filter(leg => not count.is_below(leg.span.from) and not leg.span.until.is_below(count))
     .map(leg => leg.motion.place_at(count))
 }
 

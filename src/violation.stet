@@ -38,8 +38,8 @@ pub fn Violation.continues(self, previous: Violation) -> Bool {
 
 // The rule. Precisely what the pair needs isn't too close.
 pub spec fn is_too_close(a: Leg, b: Leg, count: Rational, terms: Terms) -> Bool {
-  a.covers(count)
-    and b.covers(count)
+  a.span.covers(count)
+    and b.span.covers(count)
     and squared_distance(a.motion, b.motion, count).is_below(terms.need_on(count).squared())
 }
 
@@ -56,8 +56,8 @@ pub spec fn stay_too_close(a: Leg, b: Leg, s: Rational, t: Rational, terms: Term
 pub spec fn Violation.happens(self, a: Leg, b: Leg, terms: Terms) -> Bool {
   opaque
   count = @count.value()
-  a.covers(count)
-    and b.covers(count)
+  a.span.covers(count)
+    and b.span.covers(count)
     and a.motion.is_at(@first_place, count)
     and b.motion.is_at(@second_place, count)
     and @squared_distance.value().equals(squared_distance(a.motion, b.motion, count))
@@ -106,7 +106,7 @@ pub spec fn Violation.is_found_on(self, a: Leg, b: Leg, terms: Terms) -> Bool {
     and @spans(@witness)
     and stay_too_close(a, b, @witness, @witness, terms)
     and (every count: Rational {
-      if @spans(count) { a.covers(count) and b.covers(count) }
+      if @spans(count) { a.span.covers(count) and b.span.covers(count) }
     })
     and @window.starts_too_close == stay_too_close(a, b, @witness, from, terms)
     and @window.ends_too_close == stay_too_close(a, b, @witness, until, terms)
@@ -175,7 +175,7 @@ pub fn find_violations(a: Route, b: Route, needs: Needs) -> List<Violation> {
       any k in 0..i { violation.is_on(a.legs[k]) }
     }
 
-    while passed < b.legs.size and b.legs[passed].until.is_below(leg.from) { passed += 1 }
+    while passed < b.legs.size and b.legs[passed].span.until.is_below(leg.span.from) { passed += 1 }
 
     on_leg = violations_on_leg(leg, b, passed, needs)
     proof appended_in_order(found, on_leg, a, i)
@@ -198,7 +198,7 @@ fn violations_on_leg(leg: Leg, route: Route, passed: Int, needs: Needs) -> List<
   claim are_in_time_order(result) and every violation in result { violation.is_on(leg) }
 
   var found = List<Violation>(), next = passed
-  while next < route.legs.size and not leg.until.is_below(route.legs[next].from) {
+  while next < route.legs.size and not leg.span.until.is_below(route.legs[next].span.from) {
     // Each leg that has been looked at is accounted for.
     invariant every j in passed..next { is_accounted_for(found, leg, route.legs[j], needs.terms) }
 
@@ -238,10 +238,10 @@ fn check_legs(a: Leg, b: Leg, needs: Needs) -> List<Violation> {
   claim is_accounted_for(result, a, b, needs.terms) and are_in_time_order(result)
   claim every violation in result { violation.is_found_on(a, b, needs.terms) }
 
-  from = if a.from.is_below(b.from) { b.from } else { a.from }
-  until = if a.until.is_below(b.until) { a.until } else { b.until }
+  from = if a.span.from.is_below(b.span.from) { b.span.from } else { a.span.from }
+  until = if a.span.until.is_below(b.span.until) { a.span.until } else { b.span.until }
   prove every count: Rational {
-    (a.covers(count) and b.covers(count)) == count.is_within(from.value(), until.value())
+    (a.span.covers(count) and b.span.covers(count)) == count.is_within(from.value(), until.value())
   } by {
     shared_time(a, b, from.value(), until.value(), count)
   }

@@ -1,14 +1,10 @@
-import ./helpers { cue, is_point, number }
+import ./helpers { cue, is_point, number, span_of }
 import ./route { Cue }
 
 // The piece runs from count 0 to count 10.
 fn check(a: [Cue], b: [Cue], spacing: Str) -> List<Violation> {
-  (start, end) = (number("0"), number("10"))
-  find_violations(
-    Route.of(a, start, end),
-    Route.of(b, start, end),
-    Needs.of(number(spacing), [], [], []),
-  )
+  span = span_of("0", "10")
+  find_violations(Route.of(a, span), Route.of(b, span), Needs.of(number(spacing), [], [], []))
 }
 
 test "dancers with different timing cross between counts" {

@@ -17,7 +17,10 @@ spec fn Pair.stand_for(self, lines: [Violation], violations: [Violation]) -> Boo
 }
 
 proof fn legs_agree(route: Route, leg: Leg, other: Leg, count: Rational) {
-  require route.legs.has(leg), route.legs.has(other), leg.covers(count), other.covers(count)
+  require route.legs.has(leg),
+    route.legs.has(other),
+    leg.span.covers(count),
+    other.span.covers(count)
   claim leg.motion.meets(other.motion, count)
 
   (i, j) = (route.legs.find(leg) else 0, route.legs.find(other) else 0)
@@ -29,12 +32,12 @@ proof fn legs_agree(route: Route, leg: Leg, other: Leg, count: Rational) {
 proof fn any_legs_will_do(pair: Pair, a: Leg, b: Leg, count: Rational) {
   spec distance = squared_distance(a.motion, b.motion, count)
 
-  require pair.a.legs.has(a), pair.b.legs.has(b), a.covers(count), b.covers(count)
+  require pair.a.legs.has(a), pair.b.legs.has(b), a.span.covers(count), b.span.covers(count)
 
   claim pair.is_too_close(count) == is_too_close(a, b, count, pair.terms)
   claim every leg in pair.a.legs {
     every other in pair.b.legs {
-      if leg.covers(count) and other.covers(count) {
+      if leg.span.covers(count) and other.span.covers(count) {
         distance.equals(squared_distance(leg.motion, other.motion, count))
       }
     }
@@ -42,7 +45,7 @@ proof fn any_legs_will_do(pair: Pair, a: Leg, b: Leg, count: Rational) {
 
   prove every leg in pair.a.legs {
     every other in pair.b.legs {
-      if leg.covers(count) and other.covers(count) {
+      if leg.span.covers(count) and other.span.covers(count) {
         distance.equals(squared_distance(leg.motion, other.motion, count))
           and is_too_close(leg, other, count, pair.terms) == is_too_close(a, b, count, pair.terms)
       }
@@ -70,7 +73,7 @@ proof fn only_these_legs(pair: Pair, violation: Violation, a: Leg, b: Leg, end: 
 
   require pair.a.legs.has(a), pair.b.legs.has(b), violation.spans(witness), violation.spans(end)
   require every count: Rational {
-    if violation.spans(count) { a.covers(count) and b.covers(count) }
+    if violation.spans(count) { a.span.covers(count) and b.span.covers(count) }
   }
 
   claim pair.is_one_encounter(witness, end) == stay_too_close(a, b, witness, end, pair.terms)
@@ -131,7 +134,7 @@ spec fn Pair.is_taken_in(self, count: Rational, violation: Violation) -> Bool {
 }
 
 proof fn legs_take_in(pair: Pair, violation: Violation, a: Leg, b: Leg, count: Rational) {
-  require pair.a.legs.has(a), pair.b.legs.has(b), a.covers(count), b.covers(count)
+  require pair.a.legs.has(a), pair.b.legs.has(b), a.span.covers(count), b.span.covers(count)
   require violation.takes_in(count, a, b, pair.terms)
   claim pair.is_taken_in(count, violation)
 
@@ -140,7 +143,7 @@ proof fn legs_take_in(pair: Pair, violation: Violation, a: Leg, b: Leg, count: R
   least = violation.squared_distance.value()
   prove every leg in pair.a.legs {
     every other in pair.b.legs {
-      if leg.covers(count) and other.covers(count) {
+      if leg.span.covers(count) and other.span.covers(count) {
         least.is_at_most(squared_distance(leg.motion, other.motion, count))
       }
     }
@@ -234,7 +237,7 @@ pub proof fn closer_is_no_closer(pair: Pair, closer: Violation, other: Violation
   least = closer.squared_distance.value()
   prove every a in pair.a.legs {
     every b in pair.b.legs {
-      if a.covers(count) and b.covers(count) {
+      if a.span.covers(count) and b.span.covers(count) {
         least.is_at_most(squared_distance(a.motion, b.motion, count))
       }
     }

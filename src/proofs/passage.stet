@@ -27,11 +27,11 @@ proof fn has_source(leg: Leg, cut: Route, whole: Route, passage: Passage) {
 proof fn has_rest(source: Leg, cut: Route, whole: Route, passage: Passage, count: Rational) {
   require cut.is_cut_from(whole, passage),
     whole.legs.has(source),
-    source.covers(count),
+    source.span.covers(count),
     passage.covers(count)
 
   spec rest = rest_of(source, cut, passage)
-  claim cut.legs.has(rest) and rest.covers(count) and rest.motion == source.motion
+  claim cut.legs.has(rest) and rest.span.covers(count) and rest.motion == source.motion
 
   prove not source.is_outside(passage)
 }
@@ -65,7 +65,7 @@ proof fn no_closer_in_whole(
 
   prove every a in whole.a.legs {
     every b in whole.b.legs {
-      if a.covers(count) and b.covers(count) {
+      if a.span.covers(count) and b.span.covers(count) {
         line.squared_distance.value().is_at_most(motion.squared_distance(a.motion, b.motion, count))
       }
     }

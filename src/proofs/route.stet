@@ -3,14 +3,14 @@ part of route
 
 spec fn Leg.starts_on(self, mark: Mark) -> Bool {
   opaque
-  @from == mark.count and @motion.is_at(mark.place, mark.count.value())
+  @span.from == mark.count and @motion.is_at(mark.place, mark.count.value())
 }
 
 // The leg is over before this mark, or else ends on it.
 spec fn Leg.ends_by(self, mark: Mark) -> Bool {
   opaque
-  @until.value().is_below(mark.count.value())
-    or (@until == mark.count and @motion.is_at(mark.place, mark.count.value()))
+  @span.until.value().is_below(mark.count.value())
+    or (@span.until == mark.count and @motion.is_at(mark.place, mark.count.value()))
 }
 
 proof fn still_over(leg: Leg, mark: Mark, later: Mark) {
@@ -23,7 +23,9 @@ proof fn legs_join(earlier: Leg, joint: Mark, later: Leg) {
   claim earlier.leads_to(later)
 
   prove every count: Rational {
-    if earlier.covers(count) and later.covers(count) { earlier.motion.meets(later.motion, count) }
+    if earlier.span.covers(count) and later.span.covers(count) {
+      earlier.motion.meets(later.motion, count)
+    }
   } by {
     motion.meet_on_mark(earlier.motion, later.motion, joint, count)
   }
@@ -36,9 +38,9 @@ proof fn cut_legs_join(earlier: Leg, later: Leg, first: Leg, second: Leg, passag
     first.leads_to(second)
   claim earlier.leads_to(later)
 
-  (end, start) = (earlier.until.value(), later.from.value())
-  prove earlier.covers(end) and later.covers(start)
-  prove first.covers(end) and second.covers(start)
-  order_is_transitive(end, first.until.value(), second.from.value())
-  order_is_transitive(end, second.from.value(), start)
+  (end, start) = (earlier.span.until.value(), later.span.from.value())
+  prove earlier.span.covers(end) and later.span.covers(start)
+  prove first.span.covers(end) and second.span.covers(start)
+  order_is_transitive(end, first.span.until.value(), second.span.from.value())
+  order_is_transitive(end, second.span.from.value(), start)
 }

@@ -1,7 +1,7 @@
 // Why the legs that violation.stet skips can't hide a violation, and why what it finds is in order.
 part of violation
 
-spec fn ends_before(a: Leg, b: Leg) -> Bool { a.until.value().is_below(b.from.value()) }
+spec fn ends_before(a: Leg, b: Leg) -> Bool { a.span.until.value().is_below(b.span.from.value()) }
 
 proof fn never_together(a: Leg, b: Leg, terms: Terms) {
   require ends_before(a, b) or ends_before(b, a)
@@ -10,24 +10,34 @@ proof fn never_together(a: Leg, b: Leg, terms: Terms) {
 
 proof fn starts_later(route: Route, i: Int, j: Int) {
   require 0 <= i <= j < route.legs.size
-  claim route.legs[i].from.value().is_at_most(route.legs[j].from.value())
+  claim route.legs[i].span.from.value().is_at_most(route.legs[j].span.from.value())
 }
 
 // Two legs share the time from the later of their starts until the earlier of their ends.
 proof fn shared_time(a: Leg, b: Leg, from: Rational, until: Rational, count: Rational) {
   require from
-    == if a.from.value().is_below(b.from.value()) { b.from.value() } else { a.from.value() }
-  require until
-    == if a.until.value().is_below(b.until.value()) { a.until.value() } else { b.until.value() }
-  claim (a.covers(count) and b.covers(count)) == count.is_within(from, until)
+    == if a.span.from.value().is_below(b.span.from.value()) {
+      b.span.from.value()
+    } else {
+      a.span.from.value()
+    }
 
-  if count.is_within(from, until) { order_is_transitive(a.from.value(), from, count) }
+  require until
+    == if a.span.until.value().is_below(b.span.until.value()) {
+      a.span.until.value()
+    } else {
+      b.span.until.value()
+    }
+
+  claim (a.span.covers(count) and b.span.covers(count)) == count.is_within(from, until)
+
+  if count.is_within(from, until) { order_is_transitive(a.span.from.value(), from, count) }
 }
 
 spec fn Violation.is_on(self, leg: Leg) -> Bool {
   opaque
-  leg.from.value().is_at_most(@window.from.value())
-    and @window.until.value().is_at_most(leg.until.value())
+  leg.span.from.value().is_at_most(@window.from.value())
+    and @window.until.value().is_at_most(leg.span.until.value())
 }
 
 proof fn is_on_both(violation: Violation, a: Leg, b: Leg, terms: Terms) {
@@ -59,8 +69,9 @@ proof fn appended_in_order(found: [Violation], more: [Violation], route: Route, 
 }
 
 spec fn Scene.is_all_shared_time(self) -> Bool {
-  @from.is_at_most(@until)
-    and every count: Rational { (@a.covers(count) and @b.covers(count)) == @spans(count) }
+  @from.is_at_most(@until) and every count: Rational {
+    (@a.span.covers(count) and @b.span.covers(count)) == @spans(count)
+  }
 }
 
 proof fn too_far_for_any_need(shared: Scene, overall: Approach, largest: Need) {
@@ -143,7 +154,7 @@ proof fn period_is_window(shared: Scene, period: Int, need: Need) {
 
   window_is_inside(needs, period, shared.from, shared.until)
   prove every count: Rational {
-    if scene.spans(count) { shared.a.covers(count) and shared.b.covers(count) }
+    if scene.spans(count) { shared.a.span.covers(count) and shared.b.span.covers(count) }
   } by {
     order_is_transitive(shared.from, scene.from, count)
     order_is_transitive(count, scene.until, shared.until)

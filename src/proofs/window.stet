@@ -18,7 +18,7 @@ spec fn Scene.is_too_close(self, count: Rational) -> Bool {
 spec fn Scene.is_window(self, need: Need) -> Bool {
   opaque
   need.is_needed_between(@from, @until, @needs.terms) and every count: Rational {
-    if @spans(count) { @a.covers(count) and @b.covers(count) }
+    if @spans(count) { @a.span.covers(count) and @b.span.covers(count) }
   }
 }
 
@@ -81,7 +81,7 @@ spec fn Violation.describes(self, closest: Approach, scene: Scene, need: Need) -
 proof fn inside_window(scene: Scene, need: Need, s: Rational, count: Rational, t: Rational) {
   require scene.is_window(need), scene.spans(s), scene.spans(t)
   require count.is_between(s, t) or count.is_between(t, s)
-  claim scene.spans(count) and scene.a.covers(count) and scene.b.covers(count)
+  claim scene.spans(count) and scene.a.span.covers(count) and scene.b.span.covers(count)
   claim need.is_needed_on(count, scene.needs.terms)
 
   (low, high) = if count.is_between(s, t) { (s, t) } else { (t, s) }
@@ -95,10 +95,10 @@ proof fn still_too_close(scene: Scene, count: Rational, same: Rational) {
 
   same_need(scene.needs, count, same)
   motion.same_count(scene.a.motion, scene.b.motion, count, same)
-  order_is_transitive(scene.a.from.value(), count, same)
-  order_is_transitive(scene.b.from.value(), count, same)
-  order_is_transitive(same, count, scene.a.until.value())
-  order_is_transitive(same, count, scene.b.until.value())
+  order_is_transitive(scene.a.span.from.value(), count, same)
+  order_is_transitive(scene.b.span.from.value(), count, same)
+  order_is_transitive(same, count, scene.a.span.until.value())
+  order_is_transitive(same, count, scene.b.span.until.value())
 }
 
 proof fn close_on_the_way(scene: Scene, need: Need, witness: Rational, end: Rational) {
@@ -204,7 +204,7 @@ proof fn violation_happens(scene: Scene, need: Need, closest: Approach, violatio
   equals_compare_alike(least, scene.distance(count), need.squared.value())
   equals_compare_alike(least, scene.distance(count), scene.needs.terms.need_on(count).squared())
   order_is_transitive(scene.from, count, scene.until)
-  prove scene.a.covers(count) and scene.b.covers(count)
+  prove scene.a.span.covers(count) and scene.b.span.covers(count)
   prove scene.is_too_close(count) == (violation.side == :on)
   if violation.side == :just_before {
     broken_beside(scene, need, violation, scene.from)
