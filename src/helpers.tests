@@ -39,11 +39,5 @@ pub fn cue(action: Action, count: Str, x: Str, y: Str) -> Cue {
 }
 
 pub fn rule(from: Str, until: Str, distance: Str) -> Rule {
-  Rule {
-    from: number(from),
-    until: number(until),
-    distance: number(distance),
-    partner: none,
-    line: 1,
-  }
+  Rule { span: span_of(from, until), distance: number(distance), partner: none, line: 1 }
 }

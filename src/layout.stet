@@ -122,7 +122,7 @@ pub spec fn written_rules(parts: [Part]) -> [Statement] {
 }
 
 pub spec fn written_rule(rule: Rule) -> Statement {
-  (from, until, distance) = (rule.from.value(), rule.until.value(), rule.distance.value())
+  (from, until, distance) = (rule.span.from.value(), rule.span.until.value(), rule.distance.value())
   if rule.partner is none {
     :reach(from, until, distance)
   } else {

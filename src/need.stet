@@ -3,19 +3,15 @@ part proofs/need
 
 import ./fraction { Fraction }
 import ./rational { Rational, order_is_transitive }
+import ./span { Span }
 
 // A `with` line, or a `reach` line if it has no partner.
 pub data Rule {
-  from: Fraction,
-  until: Fraction,
+  span: Span,
   distance: Fraction,
   partner: Text?,  // The key of their name.
   line: Int,
 } where distance.numerator.sign() >= 0
-
-pub spec fn Rule.covers(self, count: Rational) -> Bool {
-  count.is_within(@from.value(), @until.value())
-}
 
 // All that bears on one pair.
 pub spec data Terms {
@@ -37,16 +33,18 @@ pub spec fn Terms.need_on(self, count: Rational) -> Rational {
 // The largest distance of the rules that cover a count.
 pub spec fn largest_on(rules: [Rule], count: Rational) -> Rational? {
   claim match result {
-    some(largest) => (any rule in rules { rule.covers(count) and rule.distance.value() == largest })
+    some(largest) => (any rule in rules {
+      rule.span.covers(count) and rule.distance.value() == largest
+    })
       and every rule in rules {
-        if rule.covers(count) { rule.distance.value().is_at_most(largest) }
+        if rule.span.covers(count) { rule.distance.value().is_at_most(largest) }
       }
-    none => every rule in rules { not rule.covers(count) }
+    none => every rule in rules { not rule.span.covers(count) }
   }
 
   last = rules.last() else return none
   earlier = largest_on(rules[..rules.size - 1], count)
-  if last.covers(count) { larger(earlier, last.distance.value()) } else { earlier }
+  if last.span.covers(count) { larger(earlier, last.distance.value()) } else { earlier }
 }
 
 pub spec fn larger(earlier: Rational?, distance: Rational) -> Rational {
@@ -202,8 +200,8 @@ fn period_of(cuts: [Cut], count: Fraction) -> Int {
 fn cuts_of(rules: [Rule]) -> List<Cut> {
   claim every rule in rules { has_edges(result, rule) }
 
-  rules.map(rule => Cut { count: rule.from, is_after: false })
-    + rules.map(rule => Cut { count: rule.until, is_after: true })
+  rules.map(rule => Cut { count: rule.span.from, is_after: false })
+    + rules.map(rule => Cut { count: rule.span.until, is_after: true })
 }
 
 // Leaves out repeats, so that no period is empty. The sort isn't proved for a comparison of big
@@ -241,9 +239,9 @@ fn largest_by_period(rules: [Rule], cuts: [Cut]) -> List<Fraction?> {
       value_of(largest[period_at(cuts, count)]) == largest_on(rules[..i], count)
     }
 
-    (first, last) = (period_of(cuts, rule.from), period_of(cuts, rule.until))
+    (first, last) = (period_of(cuts, rule.span.from), period_of(cuts, rule.span.until))
     prove every count: Rational {
-      rule.covers(count) == (first <= period_at(cuts, count) <= last)
+      rule.span.covers(count) == (first <= period_at(cuts, count) <= last)
     } by {
       covers_its_periods(cuts, rule, count)
     }

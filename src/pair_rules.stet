@@ -31,7 +31,7 @@ fn reaches_of(dancer: Dancer) -> List<Rule> { dancer.rules.filter(rule => rule.p
 // proved of "The need", by saying what `terms_of` comes to in terms of the dancers' own lines.
 
 spec fn is_with(dancer: Dancer, other: Dancer, count: Rational) -> Bool {
-  any rule in dancer.rules { rule.partner == other.key and rule.covers(count) }
+  any rule in dancer.rules { rule.partner == other.key and rule.span.covers(count) }
 }
 
 // No line about another pair or other counts can take away the spacing, or anyone's reach.
@@ -42,7 +42,7 @@ pub proof fn nobody_else_is_excused(piece: Piece, a: Dancer, b: Dancer, count: R
 
   claim spacing.is_at_most(need)
   claim every rule in a.rules + b.rules {
-    if rule.partner is none and rule.covers(count) {
+    if rule.partner is none and rule.span.covers(count) {
       spacing.plus(rule.distance.value()).is_at_most(need)
     }
   }
@@ -56,7 +56,7 @@ pub proof fn nobody_else_is_excused(piece: Piece, a: Dancer, b: Dancer, count: R
   prove largest_on(terms.withs, count) is none
   rational.sum_has_room(spacing, zero, first, second)
   prove every rule in a.rules + b.rules {
-    if rule.partner is none and rule.covers(count) {
+    if rule.partner is none and rule.span.covers(count) {
       spacing.plus(rule.distance.value()).is_at_most(need)
     }
   } by {
@@ -72,8 +72,8 @@ pub proof fn partners_need_their_distance(piece: Piece, a: Dancer, b: Dancer, co
 
   require is_with(a, b, count) or is_with(b, a, count)
 
-  claim any rule in theirs { rule.covers(count) and rule.distance.value() == need }
+  claim any rule in theirs { rule.span.covers(count) and rule.distance.value() == need }
   claim every rule in theirs {
-    if rule.covers(count) { rule.distance.value().is_at_most(need) }
+    if rule.span.covers(count) { rule.distance.value().is_at_most(need) }
   }
 }

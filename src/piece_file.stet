@@ -11,6 +11,7 @@ import ./motion { Mark, Point }
 import ./need { Rule }
 import ./piece { Part, Piece }
 import ./route { Action, Cue, are_in_order }
+import ./span { Span }
 
 pub type Problem =
   | not_utf8
@@ -252,14 +253,14 @@ fn parse_rule(numbers: [Str], take partner: Text?, line: Int) -> Rule {
   claim if succeeds {
     result.partner == old partner
       and layout.rule_numbers_in(numbers)
-        == (result.from.value(), result.until.value(), result.distance.value())
+        == (result.span.from.value(), result.span.until.value(), result.distance.value())
   }
 
-  (from, until) = (parse_number(numbers[0]), parse_number(numbers[1]))
+  span = Span { from: parse_number(numbers[0]), until: parse_number(numbers[1]) }
   distance = parse_number(numbers[2])
-  if not from.is_below(until) { fail Problem.from_not_below_to }
+  if not span.from.is_below(span.until) { fail Problem.from_not_below_to }
   if distance.numerator.sign() < 0 { fail Problem.negative_distance }
-  Rule { from, until, distance, partner, line }
+  Rule { span, distance, partner, line }
 }
 
 fn Draft.add_rule(edit self, take rule: Rule) {

@@ -8,6 +8,7 @@ import ./need {
 }
 import ./rational { Rational, equals_compare_alike, order_is_transitive }
 import ./route { Leg, Route }
+import ./span { Span }
 
 // A pair that's too close right up to the edge of a `with` line may be allowed on its count.
 pub type Side = on | just_before | just_after
@@ -27,13 +28,13 @@ pub data Violation {
 // A time that two legs share, in which the need stays the same, though it may differ on the two end
 // counts. Between those, a pair can't part and then come too close again. The flags say whether the
 // pair is too close all the way from the window's violation to that end, including its count.
-pub data Window { from: Fraction, until: Fraction, starts_too_close: Bool, ends_too_close: Bool }
+pub data Window { span: Span, starts_too_close: Bool, ends_too_close: Bool }
 
 // Returns true if the pair stays too close all the way from `previous` to this violation.
 pub fn Violation.continues(self, previous: Violation) -> Bool {
   previous.window.ends_too_close
     and @window.starts_too_close
-    and @window.from.equals(previous.window.until)
+    and @window.span.from.equals(previous.window.span.until)
 }
 
 // The rule. Precisely what the pair needs isn't too close.
@@ -93,20 +94,16 @@ pub spec fn Violation.is_as_close_as(self, other: Violation) -> Bool {
   @squared_distance.value().is_at_most(other.squared_distance.value())
 }
 
-pub spec fn Violation.spans(self, count: Rational) -> Bool {
-  count.is_within(@window.from.value(), @window.until.value())
-}
-
 // This happens on these legs, and what its window says of them is true.
 pub spec fn Violation.is_found_on(self, a: Leg, b: Leg, terms: Terms) -> Bool {
   opaque
-  (from, until) = (@window.from.value(), @window.until.value())
+  (from, until) = (@window.span.from.value(), @window.span.until.value())
   @happens(a, b, terms)
-    and @spans(@count.value())
-    and @spans(@witness)
+    and @window.span.covers(@count.value())
+    and @window.span.covers(@witness)
     and stay_too_close(a, b, @witness, @witness, terms)
     and (every count: Rational {
-      if @spans(count) { a.span.covers(count) and b.span.covers(count) }
+      if @window.span.covers(count) { a.span.covers(count) and b.span.covers(count) }
     })
     and @window.starts_too_close == stay_too_close(a, b, @witness, from, terms)
     and @window.ends_too_close == stay_too_close(a, b, @witness, until, terms)
@@ -115,7 +112,7 @@ pub spec fn Violation.is_found_on(self, a: Leg, b: Leg, terms: Terms) -> Bool {
 // This count is in the violation's window and in its encounter, and the dancers are no closer then.
 pub spec fn Violation.takes_in(self, count: Rational, a: Leg, b: Leg, terms: Terms) -> Bool {
   opaque
-  @spans(count)
+  @window.span.covers(count)
     and stay_too_close(a, b, @witness, count, terms)
     and @squared_distance.value().is_at_most(squared_distance(a.motion, b.motion, count))
 }
@@ -136,7 +133,7 @@ pub spec fn keep_apart(a: Leg, b: Leg, terms: Terms) -> Bool {
 
 pub spec fn Violation.is_over_by(self, later: Violation) -> Bool {
   opaque
-  @window.until.value().is_at_most(later.window.from.value())
+  @window.span.until.value().is_at_most(later.window.span.from.value())
 }
 
 pub spec fn are_in_time_order(found: [Violation]) -> Bool {
@@ -326,7 +323,7 @@ fn violation_at(
   proved require scene.is_window(need) and scene.has_closest(closest)
   proved require closest.squared_distance.value().is_below(need.squared.value())
   claim result.is_found_on(a, b, needs.terms) and scene.is_taken_in_by(result, need)
-  claim result.window.from == from and result.window.until == until
+  claim result.window.span == Span { from, until }
 
   // At an end of the window, the count itself may have another need.
   need_on_count = needs.on(closest.count)
@@ -346,8 +343,7 @@ fn violation_at(
     first_place: a.motion.place_at(closest.count),
     second_place: b.motion.place_at(closest.count),
     window: Window {
-      from,
-      until,
+      span: Span { from, until },
       starts_too_close: is_too_close_up_to(from, closest, a, b, need, needs),
       ends_too_close: is_too_close_up_to(until, closest, a, b, need, needs),
     },

@@ -71,9 +71,12 @@ proof fn one_encounter_on_legs(pair: Pair, a: Leg, b: Leg, s: Rational, t: Ratio
 proof fn only_these_legs(pair: Pair, violation: Violation, a: Leg, b: Leg, end: Rational) {
   spec witness = violation.witness
 
-  require pair.a.legs.has(a), pair.b.legs.has(b), violation.spans(witness), violation.spans(end)
+  require pair.a.legs.has(a),
+    pair.b.legs.has(b),
+    violation.window.span.covers(witness),
+    violation.window.span.covers(end)
   require every count: Rational {
-    if violation.spans(count) { a.span.covers(count) and b.span.covers(count) }
+    if violation.window.span.covers(count) { a.span.covers(count) and b.span.covers(count) }
   }
 
   claim pair.is_one_encounter(witness, end) == stay_too_close(a, b, witness, end, pair.terms)
@@ -85,8 +88,8 @@ proof fn only_these_legs(pair: Pair, violation: Violation, a: Leg, b: Leg, end: 
       }
     } by {
       (low, high) = if count.is_within(witness, end) { (witness, end) } else { (end, witness) }
-      order_is_transitive(violation.window.from.value(), low, count)
-      order_is_transitive(count, high, violation.window.until.value())
+      order_is_transitive(violation.window.span.from.value(), low, count)
+      order_is_transitive(count, high, violation.window.span.until.value())
       any_legs_will_do(pair, a, b, count)
     }
   }
@@ -95,15 +98,15 @@ proof fn only_these_legs(pair: Pair, violation: Violation, a: Leg, b: Leg, end: 
 // All that's needed of a violation, with no more talk of legs.
 spec fn Pair.is_summed_up_by(self, violation: Violation) -> Bool {
   (window, witness) = (violation.window, violation.witness)
-  violation.spans(violation.count.value())
-    and violation.spans(witness)
+  violation.window.span.covers(violation.count.value())
+    and violation.window.span.covers(witness)
     and @is_one_encounter(witness, witness)
-    and window.starts_too_close == @is_one_encounter(witness, window.from.value())
-    and window.ends_too_close == @is_one_encounter(witness, window.until.value())
+    and window.starts_too_close == @is_one_encounter(witness, window.span.from.value())
+    and window.ends_too_close == @is_one_encounter(witness, window.span.until.value())
 }
 
 proof fn legs_sum_up(pair: Pair, violation: Violation, a: Leg, b: Leg) {
-  spec (from, until) = (violation.window.from.value(), violation.window.until.value())
+  spec (from, until) = (violation.window.span.from.value(), violation.window.span.until.value())
 
   require pair.a.legs.has(a), pair.b.legs.has(b), violation.is_found_on(a, b, pair.terms)
 
@@ -128,7 +131,7 @@ proof fn sums_up(pair: Pair, violation: Violation) {
 
 spec fn Pair.is_taken_in(self, count: Rational, violation: Violation) -> Bool {
   opaque
-  violation.spans(count)
+  violation.window.span.covers(count)
     and @is_one_encounter(violation.witness, count)
     and @is_no_closer(count, violation)
 }
@@ -193,7 +196,7 @@ proof fn joined_to_itself(pair: Pair, violation: Violation) {
 spec fn carries_on(next: Violation, previous: Violation) -> Bool {
   previous.window.ends_too_close
     and next.window.starts_too_close
-    and next.window.from.value().equals(previous.window.until.value())
+    and next.window.span.from.value().equals(previous.window.span.until.value())
 }
 
 // The instant that the two windows share is in the same encounter as both violations.
@@ -201,7 +204,7 @@ proof fn continuing_is_joined(pair: Pair, previous: Violation, next: Violation) 
   require pair.has_violation(previous), pair.has_violation(next), carries_on(next, previous)
   claim pair.is_joined(previous, next)
 
-  (end, joint) = (previous.window.until.value(), next.window.from.value())
+  (end, joint) = (previous.window.span.until.value(), next.window.span.from.value())
   sums_up(pair, previous)
   sums_up(pair, next)
   part_of_encounter(pair, previous.witness, end, joint)
@@ -290,7 +293,7 @@ proof fn stays_no_later(pair: Pair, lines: [Violation], violations: [Violation],
 
   if i > 0 {
     (previous, next) = (violations[i - 1], violations[i])
-    (end, start) = (previous.window.until.value(), next.window.from.value())
+    (end, start) = (previous.window.span.until.value(), next.window.span.from.value())
     sums_up(pair, previous)
     prove previous.is_over_by(next)
     order_is_transitive(previous.count.value(), start, next.count.value())
@@ -303,17 +306,17 @@ proof fn stays_no_later(pair: Pair, lines: [Violation], violations: [Violation],
 // No window has a count that's strictly between two neighboring ones.
 proof fn outside_window(pair: Pair, violations: [Violation], i: Int, k: Int, count: Rational) {
   require pair.has_violations(violations), 0 < i < violations.size, 0 <= k < violations.size
-  require violations[i - 1].window.until.value().is_below(count),
-    count.is_below(violations[i].window.from.value())
-  claim not violations[k].spans(count)
+  require violations[i - 1].window.span.until.value().is_below(count),
+    count.is_below(violations[i].window.span.from.value())
+  claim not violations[k].window.span.covers(count)
 
   near = if k < i { violations[i - 1] } else { violations[i] }
-  (from, until) = (near.window.from.value(), near.window.until.value())
+  (from, until) = (near.window.span.from.value(), near.window.span.until.value())
   order_is_transitive(from, near.count.value(), until)
   if k < i - 1 {
     prove violations[k].is_over_by(near)
-    order_is_transitive(violations[k].window.until.value(), from, until)
-    order_is_transitive(violations[k].window.until.value(), until, count)
+    order_is_transitive(violations[k].window.span.until.value(), from, until)
+    order_is_transitive(violations[k].window.span.until.value(), until, count)
   } else if k > i {
     prove near.is_over_by(violations[k])
     order_is_transitive(count, from, until)
@@ -324,13 +327,14 @@ proof fn outside_window(pair: Pair, violations: [Violation], i: Int, k: Int, cou
 proof fn gap_parts(pair: Pair, violations: [Violation], i: Int) {
   require pair.has_violations(violations), 0 < i < violations.size
 
-  spec (end, start) = (violations[i - 1].window.until.value(), violations[i].window.from.value())
+  spec (end, start) =
+    (violations[i - 1].window.span.until.value(), violations[i].window.span.from.value())
   claim if end.is_below(start) { not pair.is_one_encounter(end, start) }
 
   if end.is_below(start) {
     count = end.plus(start).times(Rational { top: 1, bottom: 2 })
     prove end.is_below(count) and count.is_below(start)
-    prove every k in 0..violations.size { not violations[k].spans(count) } by {
+    prove every k in 0..violations.size { not violations[k].window.span.covers(count) } by {
       outside_window(pair, violations, i, k, count)
     }
 
@@ -345,7 +349,7 @@ proof fn joined_carries_on(pair: Pair, violations: [Violation], i: Int) {
   claim carries_on(violations[i], violations[i - 1])
 
   (previous, next) = (violations[i - 1], violations[i])
-  (end, start) = (previous.window.until.value(), next.window.from.value())
+  (end, start) = (previous.window.span.until.value(), next.window.span.from.value())
   sums_up(pair, previous)
   sums_up(pair, next)
   order_is_transitive(end, start, next.witness)

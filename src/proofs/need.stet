@@ -40,7 +40,7 @@ spec fn has_cut(cuts: [Cut], count: Rational, is_after: Bool) -> Bool {
 }
 
 spec fn has_edges(cuts: [Cut], rule: Rule) -> Bool {
-  has_cut(cuts, rule.from.value(), false) and has_cut(cuts, rule.until.value(), true)
+  has_cut(cuts, rule.span.from.value(), false) and has_cut(cuts, rule.span.until.value(), true)
 }
 
 proof fn one_more_cut(cuts: [Cut], next: Cut) {
@@ -87,11 +87,11 @@ proof fn cut_divides(cuts: [Cut], edge: Rational, is_after: Bool, count: Rationa
 }
 
 proof fn covers_its_periods(cuts: [Cut], rule: Rule, count: Rational) {
-  spec (from, until) = (rule.from.value(), rule.until.value())
+  spec (from, until) = (rule.span.from.value(), rule.span.until.value())
 
   require are_rising(cuts), has_edges(cuts, rule)
 
-  claim rule.covers(count)
+  claim rule.span.covers(count)
     == (period_at(cuts, from) <= period_at(cuts, count) <= period_at(cuts, until))
 
   if count.is_below(from) {

@@ -36,17 +36,17 @@ proof fn shared_time(a: Leg, b: Leg, from: Rational, until: Rational, count: Rat
 
 spec fn Violation.is_on(self, leg: Leg) -> Bool {
   opaque
-  leg.span.from.value().is_at_most(@window.from.value())
-    and @window.until.value().is_at_most(leg.span.until.value())
+  leg.span.from.value().is_at_most(@window.span.from.value())
+    and @window.span.until.value().is_at_most(leg.span.until.value())
 }
 
 proof fn is_on_both(violation: Violation, a: Leg, b: Leg, terms: Terms) {
   require violation.is_found_on(a, b, terms)
   claim violation.is_on(a) and violation.is_on(b)
 
-  (from, until) = (violation.window.from.value(), violation.window.until.value())
+  (from, until) = (violation.window.span.from.value(), violation.window.span.until.value())
   order_is_transitive(from, violation.witness, until)
-  prove violation.spans(from) and violation.spans(until)
+  prove violation.window.span.covers(from) and violation.window.span.covers(until)
 }
 
 // Violations on a route's next leg come after those on its earlier legs.
@@ -175,7 +175,7 @@ proof fn period_is_window(shared: Scene, period: Int, need: Need) {
 }
 
 spec fn end_by(found: [Violation], count: Rational) -> Bool {
-  every violation in found { violation.window.until.value().is_at_most(count) }
+  every violation in found { violation.window.span.until.value().is_at_most(count) }
 }
 
 proof fn still_end_by(found: [Violation], count: Rational, later: Rational) {
@@ -192,7 +192,7 @@ proof fn period_has_violation(
 ) {
   require shared.is_accounted_for_before(period, found), shared.has_period(period, need)
   require shared.during(period).is_taken_in_by(next, need)
-  require are_in_time_order(found), end_by(found, next.window.from.value())
+  require are_in_time_order(found), end_by(found, next.window.span.from.value())
   claim shared.is_accounted_for_before(period + 1, found + [next])
     and are_in_time_order(found + [next])
 }

@@ -72,8 +72,8 @@ spec fn Violation.describes(self, closest: Approach, scene: Scene, need: Need) -
     and (@side == :on or (@side == :just_before) == scene.from.is_below(count))
     and @need.value() == (if @side == :on { terms.need_on(count) } else { need.distance.value() })
     and @witness == scene.witness_for(@side, count, need)
-    and @window.from.value() == scene.from
-    and @window.until.value() == scene.until
+    and @window.span.from.value() == scene.from
+    and @window.span.until.value() == scene.until
     and @window.starts_too_close == is_close_at_end(scene.from, scene.a, scene.b, need, terms)
     and @window.ends_too_close == is_close_at_end(scene.until, scene.a, scene.b, need, terms)
 }
