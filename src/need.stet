@@ -74,11 +74,12 @@ pub spec fn Need.is_needed_on(self, count: Rational, terms: Terms) -> Bool {
   @distance.value() == terms.need_on(count) and @squared.value() == @distance.value().squared()
 }
 
-// This is the need on each count between these two, or on the count itself if they're the same.
-pub spec fn Need.is_needed_between(self, from: Rational, until: Rational, terms: Terms) -> Bool {
+// This is the need on each count between the span's ends, or on its one count if they're the same.
+pub spec fn Need.is_needed_inside(self, span: Span, terms: Terms) -> Bool {
   opaque
+  (from, until) = (span.from.value(), span.until.value())
   every count: Rational {
-    if count.is_between(from, until) or (from.equals(until) and count.is_within(from, until)) {
+    if count.is_between(from, until) or (from.equals(until) and span.covers(count)) {
       @is_needed_on(count, terms)
     }
   }
@@ -102,20 +103,12 @@ pub type Needs {
 
 pub spec fn Needs.period_at(self, count: Rational) -> Int { period_at(@cuts, count) }
 
-// The two ends of the part of a time that's in this period.
-pub spec fn Needs.window_start(self, period: Int, from: Rational) -> Rational {
-  if period > @period_at(from) and @cuts.get(period - 1) is some(cut) {
-    cut.count.value()
-  } else {
-    from
-  }
-}
-
-pub spec fn Needs.window_end(self, period: Int, until: Rational) -> Rational {
-  if period < @period_at(until) and @cuts.get(period) is some(cut) {
-    cut.count.value()
-  } else {
-    until
+// The part of a span that's in this period, with both its ends.
+pub spec fn Needs.window_in(self, period: Int, span: Span) -> Span {
+  (first, last) = (@period_at(span.from.value()), @period_at(span.until.value()))
+  Span {
+    from: if period > first and @cuts.get(period - 1) is some(cut) { cut.count } else { span.from },
+    until: if period < last and @cuts.get(period) is some(cut) { cut.count } else { span.until },
   }
 }
 

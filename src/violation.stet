@@ -249,7 +249,7 @@ fn check_legs(a: Leg, b: Leg, needs: Needs) -> List<Violation> {
     return []
   }
 
-  spec shared = Scene { a, b, from: from.value(), until: until.value(), needs }
+  spec shared = Scene { a, b, span: Span { from, until }, needs }
 
   // Most legs are too far apart for any of the pair's needs, and don't have to be cut up.
   overall = closest_approach(a.motion, b.motion, from, until)
@@ -270,7 +270,7 @@ fn check_periods(
   overall: Approach,
   needs: Needs,
 ) -> List<Violation> {
-  spec shared = Scene { a, b, from: from.value(), until: until.value(), needs }
+  spec shared = Scene { a, b, span: Span { from, until }, needs }
   proved require shared.is_all_shared_time() and shared.has_closest(overall)
   claim is_accounted_for(result, a, b, needs.terms) and are_in_time_order(result)
   claim every violation in result { violation.is_found_on(a, b, needs.terms) }
@@ -281,15 +281,15 @@ fn check_periods(
   for period in first..last + 1 {
     // Each earlier period has been checked, and what was found ends before this one's window.
     invariant shared.is_accounted_for_before(period, found) and are_in_time_order(found)
-    invariant if period <= last { end_by(found, shared.during(period).from) }
+    invariant if period <= last { end_by(found, shared.during(period).span.from.value()) }
 
     start = if period == first { from } else { needs.end_of(period - 1) }
     end = if period == last { until } else { needs.end_of(period) }
     need = needs.during(period)
-    spec scene = Scene { ..shared, from: start.value(), until: end.value() }
+    spec scene = Scene { ..shared, span: Span { from: start, until: end } }
     prove scene == shared.during(period)
     proof period_is_window(shared, period, need)
-    proof still_end_by(found, scene.from, scene.until)
+    proof still_end_by(found, scene.span.from.value(), scene.span.until.value())
 
     closest = if first == last {
       copy overall
@@ -319,11 +319,11 @@ fn violation_at(
   need: Need,
   needs: Needs,
 ) -> Violation {
-  spec scene = Scene { a, b, from: from.value(), until: until.value(), needs }
+  spec scene = Scene { a, b, span: Span { from, until }, needs }
   proved require scene.is_window(need) and scene.has_closest(closest)
   proved require closest.squared_distance.value().is_below(need.squared.value())
   claim result.is_found_on(a, b, needs.terms) and scene.is_taken_in_by(result, need)
-  claim result.window.span == Span { from, until }
+  claim result.window.span == scene.span
 
   // At an end of the window, the count itself may have another need.
   need_on_count = needs.on(closest.count)

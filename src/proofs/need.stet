@@ -118,8 +118,10 @@ pub proof fn same_need(needs: Needs, s: Rational, t: Rational) {
   periods_rise(needs.cuts, t, s)
 }
 
-pub proof fn window_is_inside(needs: Needs, period: Int, from: Rational, until: Rational) {
-  spec (start, end) = (needs.window_start(period, from), needs.window_end(period, until))
+pub proof fn window_is_inside(needs: Needs, period: Int, span: Span) {
+  spec window = needs.window_in(period, span)
+  spec (from, until) = (span.from.value(), span.until.value())
+  spec (start, end) = (window.from.value(), window.until.value())
 
   require from.is_at_most(until), needs.period_at(from) <= period <= needs.period_at(until)
 
@@ -138,22 +140,16 @@ pub proof fn window_is_inside(needs: Needs, period: Int, from: Rational, until: 
 }
 
 // A window has the counts of its period, and perhaps its two ends besides.
-pub proof fn window_is_period(
-  needs: Needs,
-  period: Int,
-  from: Rational,
-  until: Rational,
-  count: Rational,
-) {
-  spec (start, end) = (needs.window_start(period, from), needs.window_end(period, until))
+pub proof fn window_is_period(needs: Needs, period: Int, span: Span, count: Rational) {
+  spec window = needs.window_in(period, span)
+  spec (from, until) = (span.from.value(), span.until.value())
+  spec (start, end) = (window.from.value(), window.until.value())
 
   require from.is_at_most(until), needs.period_at(from) <= period <= needs.period_at(until)
 
-  claim if count.is_within(from, until) and needs.period_at(count) == period {
-    count.is_within(start, end)
-  }
+  claim if span.covers(count) and needs.period_at(count) == period { window.covers(count) }
 
-  claim if count.is_between(start, end) or (start.equals(end) and count.is_within(start, end)) {
+  claim if count.is_between(start, end) or (start.equals(end) and window.covers(count)) {
     needs.period_at(count) == period
   }
 

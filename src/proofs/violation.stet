@@ -69,8 +69,8 @@ proof fn appended_in_order(found: [Violation], more: [Violation], route: Route, 
 }
 
 spec fn Scene.is_all_shared_time(self) -> Bool {
-  @from.is_at_most(@until) and every count: Rational {
-    (@a.span.covers(count) and @b.span.covers(count)) == @spans(count)
+  @span.from.value().is_at_most(@span.until.value()) and every count: Rational {
+    (@a.span.covers(count) and @b.span.covers(count)) == @span.covers(count)
   }
 }
 
@@ -86,7 +86,7 @@ proof fn too_far_for_any_need(shared: Scene, overall: Approach, largest: Need) {
   claim is_accounted_for([], shared.a, shared.b, terms)
 
   prove every count: Rational {
-    if shared.spans(count) { not shared.is_too_close(count) }
+    if shared.span.covers(count) { not shared.is_too_close(count) }
   } by {
     order_is_transitive(
       terms.need_on(count).squared(),
@@ -97,11 +97,7 @@ proof fn too_far_for_any_need(shared: Scene, overall: Approach, largest: Need) {
 }
 
 spec fn Scene.during(self, period: Int) -> Scene {
-  Scene {
-    ..self,
-    from: @needs.window_start(period, @from),
-    until: @needs.window_end(period, @until),
-  }
+  Scene { ..self, span: @needs.window_in(period, @span) }
 }
 
 spec fn Scene.is_accounted_for_before(self, period: Int, found: [Violation]) -> Bool {
@@ -114,7 +110,10 @@ spec fn Scene.is_accounted_for_before(self, period: Int, found: [Violation]) -> 
 }
 
 proof fn periods_of_legs(shared: Scene) {
-  spec (first, last) = (shared.needs.period_at(shared.from), shared.needs.period_at(shared.until))
+  spec (first, last) = (
+    shared.needs.period_at(shared.span.from.value()),
+    shared.needs.period_at(shared.span.until.value()),
+  )
 
   require shared.is_all_shared_time()
 
@@ -123,9 +122,9 @@ proof fn periods_of_legs(shared: Scene) {
     if shared.is_too_close(count) { shared.needs.period_at(count) <= last }
   }
 
-  periods_keep_order(shared.needs, shared.from, shared.until)
+  periods_keep_order(shared.needs, shared.span.from.value(), shared.span.until.value())
   prove every count: Rational {
-    if shared.spans(count) { first <= shared.needs.period_at(count) <= last }
+    if shared.span.covers(count) { first <= shared.needs.period_at(count) <= last }
   }
 }
 
@@ -134,7 +133,7 @@ spec fn Scene.has_period(self, period: Int, need: Need) -> Bool {
   opaque
   every count: Rational {
     if @is_too_close(count) and @needs.period_at(count) == period {
-      @during(period).spans(count) and need.is_needed_on(count, @needs.terms)
+      @during(period).span.covers(count) and need.is_needed_on(count, @needs.terms)
     }
   }
 }
@@ -143,34 +142,36 @@ proof fn period_is_window(shared: Scene, period: Int, need: Need) {
   spec (needs, scene) = (shared.needs, shared.during(period))
 
   require shared.is_all_shared_time(),
-    needs.period_at(shared.from) <= period <= needs.period_at(shared.until)
+    needs.period_at(shared.span.from.value())
+      <= period
+      <= needs.period_at(shared.span.until.value())
   require every count: Rational {
     if needs.period_at(count) == period { need.is_needed_on(count, needs.terms) }
   }
 
-  claim scene.from.is_at_most(scene.until)
+  claim scene.span.from.value().is_at_most(scene.span.until.value())
     and scene.is_window(need)
     and shared.has_period(period, need)
 
-  window_is_inside(needs, period, shared.from, shared.until)
+  window_is_inside(needs, period, shared.span)
   prove every count: Rational {
-    if scene.spans(count) { shared.a.span.covers(count) and shared.b.span.covers(count) }
+    if scene.span.covers(count) { shared.a.span.covers(count) and shared.b.span.covers(count) }
   } by {
-    order_is_transitive(shared.from, scene.from, count)
-    order_is_transitive(count, scene.until, shared.until)
+    order_is_transitive(shared.span.from.value(), scene.span.from.value(), count)
+    order_is_transitive(count, scene.span.until.value(), shared.span.until.value())
   }
 
   prove every count: Rational {
-    if count.is_between(scene.from, scene.until)
-        or (scene.from.equals(scene.until) and scene.spans(count)) {
+    if count.is_between(scene.span.from.value(), scene.span.until.value())
+        or (scene.span.from.value().equals(scene.span.until.value()) and scene.span.covers(count)) {
       need.is_needed_on(count, needs.terms)
     }
   } by {
-    window_is_period(needs, period, shared.from, shared.until, count)
+    window_is_period(needs, period, shared.span, count)
   }
 
   prove every count: Rational {
-    if shared.spans(count) and needs.period_at(count) == period { scene.spans(count) }
+    if shared.span.covers(count) and needs.period_at(count) == period { scene.span.covers(count) }
   }
 }
 

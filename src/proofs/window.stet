@@ -1,10 +1,8 @@
 // Why a window's closest approach stands for all of the window in which the pair is too close.
 part of violation
 
-// Two dancers on one leg each, from one count until another.
-spec data Scene { a: Leg, b: Leg, from: Rational, until: Rational, needs: Needs }
-
-spec fn Scene.spans(self, count: Rational) -> Bool { count.is_within(@from, @until) }
+// Two dancers on one leg each, during a span.
+spec data Scene { a: Leg, b: Leg, span: Span, needs: Needs }
 
 spec fn Scene.distance(self, count: Rational) -> Rational {
   squared_distance(@a.motion, @b.motion, count)
@@ -17,23 +15,23 @@ spec fn Scene.is_too_close(self, count: Rational) -> Bool {
 // Both legs cover this time, and this is the need in it, except perhaps on its two end counts.
 spec fn Scene.is_window(self, need: Need) -> Bool {
   opaque
-  need.is_needed_between(@from, @until, @needs.terms) and every count: Rational {
-    if @spans(count) { @a.span.covers(count) and @b.span.covers(count) }
+  need.is_needed_inside(@span, @needs.terms) and every count: Rational {
+    if @span.covers(count) { @a.span.covers(count) and @b.span.covers(count) }
   }
 }
 
 // What `closest_approach` claims of its result.
 spec fn Scene.has_closest(self, closest: Approach) -> Bool {
   (best, least) = (closest.count.value(), closest.squared_distance.value())
-  @spans(best) and least.equals(@distance(best)) and every count: Rational {
-    if @spans(count) { least.is_at_most(@distance(count)) }
+  @span.covers(best) and least.equals(@distance(best)) and every count: Rational {
+    if @span.covers(count) { least.is_at_most(@distance(count)) }
   }
 }
 
 spec fn Scene.is_taken_in_by(self, violation: Violation, need: Need) -> Bool {
   opaque
   every count: Rational {
-    if @spans(count) and need.is_needed_on(count, @needs.terms) and @is_too_close(count) {
+    if @span.covers(count) and need.is_needed_on(count, @needs.terms) and @is_too_close(count) {
       violation.takes_in(count, @a, @b, @needs.terms)
     }
   }
@@ -51,14 +49,14 @@ spec fn Scene.beside(self, count: Rational, toward: Rational, need: Need) -> Rat
 spec fn Scene.witness_for(self, side: Side, count: Rational, need: Need) -> Rational {
   match side {
     :on => count
-    :just_before => @beside(count, @from, need)
-    :just_after => @beside(count, @until, need)
+    :just_before => @beside(count, @span.from.value(), need)
+    :just_after => @beside(count, @span.until.value(), need)
   }
 }
 
 // The pair is too close on this count, both for the count's own need and for the window's.
 spec fn Scene.is_witness(self, count: Rational, need: Need) -> Bool {
-  @spans(count) and @is_too_close(count) and @distance(count).is_below(need.squared.value())
+  @span.covers(count) and @is_too_close(count) and @distance(count).is_below(need.squared.value())
 }
 
 // What `violation_at` fills in.
@@ -69,24 +67,25 @@ spec fn Violation.describes(self, closest: Approach, scene: Scene, need: Need) -
     and scene.a.motion.is_at(@first_place, count)
     and scene.b.motion.is_at(@second_place, count)
     and (@side == :on) == @squared_distance.value().is_below(terms.need_on(count).squared())
-    and (@side == :on or (@side == :just_before) == scene.from.is_below(count))
+    and (@side == :on or (@side == :just_before) == scene.span.from.value().is_below(count))
     and @need.value() == (if @side == :on { terms.need_on(count) } else { need.distance.value() })
     and @witness == scene.witness_for(@side, count, need)
-    and @window.span.from.value() == scene.from
-    and @window.span.until.value() == scene.until
-    and @window.starts_too_close == is_close_at_end(scene.from, scene.a, scene.b, need, terms)
-    and @window.ends_too_close == is_close_at_end(scene.until, scene.a, scene.b, need, terms)
+    and @window.span == scene.span
+    and @window.starts_too_close
+      == is_close_at_end(scene.span.from.value(), scene.a, scene.b, need, terms)
+    and @window.ends_too_close
+      == is_close_at_end(scene.span.until.value(), scene.a, scene.b, need, terms)
 }
 
 proof fn inside_window(scene: Scene, need: Need, s: Rational, count: Rational, t: Rational) {
-  require scene.is_window(need), scene.spans(s), scene.spans(t)
+  require scene.is_window(need), scene.span.covers(s), scene.span.covers(t)
   require count.is_between(s, t) or count.is_between(t, s)
-  claim scene.spans(count) and scene.a.span.covers(count) and scene.b.span.covers(count)
+  claim scene.span.covers(count) and scene.a.span.covers(count) and scene.b.span.covers(count)
   claim need.is_needed_on(count, scene.needs.terms)
 
   (low, high) = if count.is_between(s, t) { (s, t) } else { (t, s) }
-  order_is_transitive(scene.from, low, count)
-  order_is_transitive(count, high, scene.until)
+  order_is_transitive(scene.span.from.value(), low, count)
+  order_is_transitive(count, high, scene.span.until.value())
 }
 
 proof fn still_too_close(scene: Scene, count: Rational, same: Rational) {
@@ -102,7 +101,7 @@ proof fn still_too_close(scene: Scene, count: Rational, same: Rational) {
 }
 
 proof fn close_on_the_way(scene: Scene, need: Need, witness: Rational, end: Rational) {
-  require scene.is_window(need), scene.is_witness(witness, need), scene.spans(end)
+  require scene.is_window(need), scene.is_witness(witness, need), scene.span.covers(end)
   require is_close_at_end(end, scene.a, scene.b, need, scene.needs.terms)
   claim stay_too_close(scene.a, scene.b, witness, end, scene.needs.terms)
 
@@ -130,7 +129,7 @@ proof fn close_on_the_way(scene: Scene, need: Need, witness: Rational, end: Rati
 
 // If the pair is beyond the window's need at an end, they have that need a little inside it too.
 proof fn parts_on_the_way(scene: Scene, need: Need, witness: Rational, end: Rational) {
-  require scene.is_window(need), scene.is_witness(witness, need), scene.spans(end)
+  require scene.is_window(need), scene.is_witness(witness, need), scene.span.covers(end)
   require not is_close_at_end(end, scene.a, scene.b, need, scene.needs.terms)
   claim not stay_too_close(scene.a, scene.b, witness, end, scene.needs.terms)
 
@@ -153,7 +152,7 @@ proof fn parts_on_the_way(scene: Scene, need: Need, witness: Rational, end: Rati
 proof fn end_is_judged(scene: Scene, need: Need, witness: Rational, end: Rational) {
   spec is_close = is_close_at_end(end, scene.a, scene.b, need, scene.needs.terms)
 
-  require scene.is_window(need), scene.is_witness(witness, need), scene.spans(end)
+  require scene.is_window(need), scene.is_witness(witness, need), scene.span.covers(end)
 
   claim stay_too_close(scene.a, scene.b, witness, end, scene.needs.terms) == is_close
 
@@ -169,7 +168,10 @@ proof fn broken_beside(scene: Scene, need: Need, violation: Violation, toward: R
   spec (count, witness) = (violation.count.value(), violation.witness)
   spec (a, b, terms) = (scene.a, scene.b, scene.needs.terms)
 
-  require scene.is_window(need), scene.spans(count), scene.spans(toward), not count.equals(toward)
+  require scene.is_window(need),
+    scene.span.covers(count),
+    scene.span.covers(toward),
+    not count.equals(toward)
   require scene.distance(count).is_below(need.squared.value())
   require witness == scene.beside(count, toward, need),
     violation.need.value() == need.distance.value()
@@ -203,16 +205,16 @@ proof fn violation_happens(scene: Scene, need: Need, closest: Approach, violatio
   (count, least) = (closest.count.value(), closest.squared_distance.value())
   equals_compare_alike(least, scene.distance(count), need.squared.value())
   equals_compare_alike(least, scene.distance(count), scene.needs.terms.need_on(count).squared())
-  order_is_transitive(scene.from, count, scene.until)
+  order_is_transitive(scene.span.from.value(), count, scene.span.until.value())
   prove scene.a.span.covers(count) and scene.b.span.covers(count)
   prove scene.is_too_close(count) == (violation.side == :on)
   if violation.side == :just_before {
-    broken_beside(scene, need, violation, scene.from)
+    broken_beside(scene, need, violation, scene.span.from.value())
   } else if violation.side == :just_after {
     prove not need.is_needed_on(count, scene.needs.terms)
-    prove not scene.from.equals(scene.until)
-    equals_compare_alike(count, scene.from, scene.until)
-    broken_beside(scene, need, violation, scene.until)
+    prove not scene.span.from.value().equals(scene.span.until.value())
+    equals_compare_alike(count, scene.span.from.value(), scene.span.until.value())
+    broken_beside(scene, need, violation, scene.span.until.value())
   }
 }
 
@@ -231,10 +233,10 @@ proof fn violation_is_found(scene: Scene, need: Need, closest: Approach, violati
     still_too_close(scene, violation.witness, count)
   }
 
-  end_is_judged(scene, need, violation.witness, scene.from)
-  end_is_judged(scene, need, violation.witness, scene.until)
+  end_is_judged(scene, need, violation.witness, scene.span.from.value())
+  end_is_judged(scene, need, violation.witness, scene.span.until.value())
   prove every count: Rational {
-    if scene.spans(count)
+    if scene.span.covers(count)
         and need.is_needed_on(count, scene.needs.terms)
         and scene.is_too_close(count) {
       violation.takes_in(count, scene.a, scene.b, scene.needs.terms)
