@@ -235,6 +235,8 @@ fn check_legs(a: Leg, b: Leg, needs: Needs) -> List<Violation> {
   claim is_accounted_for(result, a, b, needs.terms) and are_in_time_order(result)
   claim every violation in result { violation.is_found_on(a, b, needs.terms) }
 
+  // This runs for every pair of legs, so from here down the two counts are borrowed. A `Span` would
+  // have to own copies of them.
   from = if a.span.from.is_below(b.span.from) { b.span.from } else { a.span.from }
   until = if a.span.until.is_below(b.span.until) { a.span.until } else { b.span.until }
   prove every count: Rational {
