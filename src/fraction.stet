@@ -23,6 +23,10 @@ pub fn Fraction.equals(self, other: Fraction) -> Bool {
   not @is_below(other) and not other.is_below(self)
 }
 
+// This is quicker than `equals`, but tells 1/2 from 2/4. So it's only for a shortcut that's safe to
+// miss.
+pub fn Fraction.has_same_terms(self, other: Fraction) -> Bool { self == other }
+
 pub fn Fraction.plus(self, other: Fraction) -> Fraction {
   claim result.value() == @value().plus(other.value())
 

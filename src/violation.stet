@@ -293,6 +293,8 @@ fn check_periods(
     proof period_is_window(shared, period, need)
     proof still_end_by(found, scene.span.from.value(), scene.span.until.value())
 
+    // With just one period, the window is all of the shared time, whose closest approach is known.
+    // That's always so for a pair with no rules.
     closest = if first == last {
       copy overall
     } else {
@@ -370,7 +372,8 @@ fn is_too_close_up_to(
     .equals(squared_distance(a.motion, b.motion, closest.count.value()))
   claim result == is_close_at_end(end.value(), a, b, need, needs.terms)
 
-  squared = if end == closest.count {
+  // The closest approach is often at an end, and then its distance needn't be worked out again.
+  squared = if end.has_same_terms(closest.count) {
     copy closest.squared_distance
   } else {
     motion.squared_distance_on(a.motion, b.motion, end)
