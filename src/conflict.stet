@@ -114,6 +114,7 @@ pub fn find_conflicts(piece: Piece) -> List<Conflict> {
     }
 
     for second in first + 1..size {
+      // None of this dancer's pairs so far has been missed.
       invariant every j in first + 1..second {
         is_listed_or_apart(conflicts, piece, first, j, every_count())
       }

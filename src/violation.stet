@@ -218,7 +218,7 @@ fn violations_on_leg(leg: Leg, route: Route, passed: Int, needs: Needs) -> List<
 
   // The legs that were skipped end before this one starts.
   prove every j in 0..passed { keep_apart(leg, route.legs[j], needs.terms) } by {
-    never_together(leg, route.legs[j], needs.terms)
+    never_together(leg, route.legs[j], needs.terms)  // They have no count in common.
   }
 
   // Those that are left start after it ends.

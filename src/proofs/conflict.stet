@@ -26,6 +26,4 @@ proof fn closest_set_apart(lines: [Violation], position: Int, pair: Pair) {
   claim every other in others {
     pair.parts_between(other, closest) or pair.parts_between(closest, other)
   }
-
-  prove every line in lines { ([closest] + others).has(line) }
 }

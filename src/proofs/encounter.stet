@@ -24,6 +24,8 @@ proof fn legs_agree(route: Route, leg: Leg, other: Leg, count: Rational) {
   claim leg.motion.meets(other.motion, count)
 
   (i, j) = (route.legs.find(leg) else 0, route.legs.find(other) else 0)
+
+  // A route's claim says this of whichever leg is earlier.
   if i < j { prove leg.agrees_with(other) }
   if j < i { prove other.agrees_with(leg) }
 }
@@ -316,10 +318,8 @@ proof fn outside_window(pair: Pair, violations: [Violation], i: Int, k: Int, cou
   if k < i - 1 {
     prove violations[k].is_over_by(near)
     order_is_transitive(violations[k].window.span.until.value(), from, until)
-    order_is_transitive(violations[k].window.span.until.value(), until, count)
   } else if k > i {
     prove near.is_over_by(violations[k])
-    order_is_transitive(count, from, until)
   }
 }
 

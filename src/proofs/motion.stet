@@ -300,7 +300,7 @@ pub proof fn beside_is_alike(
 
   gap = gap_between(a, b)
   weight = gap.weight(count, toward, limit)
-  mediant_is_between(count, toward, weight)
+  mediant_is_between(count, toward, weight)  // So the count beside is on the way to `toward`.
   excess_of_mediant(gap, count, toward, weight, limit)
   first_term_outweighs(
     gap.excess(count, count, limit),

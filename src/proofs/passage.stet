@@ -96,7 +96,7 @@ proof fn same_encounters(cut: Pair, whole: Pair, passage: Passage, s: Rational, 
       cut.is_too_close(count) == whole.is_too_close(count)
     }
   } by {
-    has_no_gap(passage, s, count, t)
+    has_no_gap(passage, s, count, t)              // So this count is in the passage too.
     close_in_passage(cut, whole, passage, count)  // Inside the passage, the cut changes nothing.
   }
 }
