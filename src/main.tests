@@ -16,7 +16,9 @@ fn refused(message: Str) -> CommandResult {
   CommandResult { exit_code: 2, stderr: "formations: {message}\n" }
 }
 
-const trio = embed "../examples/trio.txt"
+const trio: Str = embed "../examples/trio.txt"
+const lift: Str = embed "../examples/lift.txt"
+const readme: Str = embed "../README.md"
 
 const swap_places = """
   spacing 1
@@ -735,6 +737,18 @@ test "a comment can't hide the line that has a collision" with scenarios {
 }
 
 // ---- The command line and the output ----
+
+test "the examples in README.md run as shown" with scenarios {
+  (command, file) = each(
+    ("examples/trio.txt", trio),
+    ("--exact examples/trio.txt", trio),
+    ("--from 8 --to 12 examples/trio.txt", trio),
+    ("examples/lift.txt", lift),
+  )
+  report = answer_to(file, command.cut_text("examples/").0).stdout
+  shown = readme.replace("\n    ", "\n")
+  expect shown.contains("$ tmp/formations {command}\n{report}\n") and shown.contains(file)
+}
 
 test "a second passage can't take the place of one that has a collision" with scenarios {
   (options, repeated) = each(
